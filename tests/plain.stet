@@ -1,0 +1,129 @@
+// The plain version, which the fast code is tested and timed against. It takes one frame at a time,
+// in 64-bit floats, and finds complex roots where the fast code finds quadratic factors. It shares
+// no code and no constant with the package, so that one slip can't change both.
+import math { pi, tau }
+
+const order = 12
+
+pub data Resonance { frequency: F64, bandwidth: F64 }
+
+// Returns the lowest two resonances of a frame, which is three hops long. `steps_per_hop` is how
+// many samples a hop is resampled to.
+pub fn formants(frame: [i16], sample_rate: Int, steps_per_hop: Int) -> (F64, F64)? {
+  rate = F64(sample_rate * steps_per_hop) / F64(frame.size / 3)
+  predictor = try levinson(autocorrelation(resample(frame, steps_per_hop)))
+  candidates = (try roots(predictor))
+    .filter(root => root.im > 0.0)
+    .map(root => Resonance {
+      frequency: root.im.atan2(root.re) * rate / tau,
+      bandwidth: -root.size().ln() * rate / pi,
+    })
+    .filter(each => each.frequency > 150.0 and each.bandwidth < 700.0)
+    .sorted_by(each => each.frequency)
+
+  [first, second, ..] = candidates else return none
+  if first.bandwidth >= 400.0 or second.bandwidth >= 400.0 { return none }
+  if not (180.0 <= first.frequency.round() <= 1200.0) { return none }
+  if not (500.0 <= second.frequency.round() <= 3400.0) { return none }
+  if first.frequency.round() >= second.frequency.round() { return none }
+  (first.frequency, second.frequency)
+}
+
+// Returns the slope of the sound at each step, apart from the six at each end.
+pub fn resample(frame: [i16], steps_per_hop: Int) -> List<F64> {
+  step = F64(frame.size) / F64(3 * steps_per_hop)
+  List.filled_by(3 * steps_per_hop - 12, i => {
+    interpolate(frame, (F64(i) + 6.5) * step, step)
+      - interpolate(frame, (F64(i) + 5.5) * step, step)
+  })
+}
+
+// Returns the sound at a position between samples, through a Hann-windowed sinc filter.
+fn interpolate(frame: [i16], position: F64, step: F64) -> F64 {
+  first = (position - 5.5 * step).ceil().to_int_clamped(0, frame.size)
+  end = (position + 5.5 * step).ceil().to_int_clamped(0, frame.size)
+  var sum = 0.0, weights = 0.0
+  for n in first..end {
+    x = pi * (F64(n) - position) / step
+    weight = (if x == 0.0 { 1.0 } else { x.sin() / x }) * (1.0 + (x / 5.5).cos())
+    sum += weight * F64(frame[n])
+    weights += weight
+  }
+
+  sum / weights
+}
+
+pub fn autocorrelation(signal: [F64]) -> List<F64> {
+  windowed = List.filled_by(signal.size, i => {
+    signal[i] * (0.54 - 0.46 * (tau * F64(i) / F64(signal.size - 1)).cos())
+  })
+
+  List.filled_by(order + 1, lag => {
+    var sum = 0.0
+    for i in lag..windowed.size { sum += windowed[i] * windowed[i - lag] }
+    if lag == 0 { sum * 1.0001 } else { sum }
+  })
+}
+
+// Returns the filter's coefficients, starting with 1, or none if it isn't stable.
+pub fn levinson(correlation: [F64]) -> List<F64>? {
+  var filter: List<F64> = [1.0], error = correlation[0]
+  for m in 1..correlation.size {
+    var sum = 0.0
+    for i, coefficient in filter { sum += coefficient * correlation[m - i] }
+    reflection = -sum / error
+    if not (reflection.abs() < 1.0) { return none }
+
+    filter.push(0.0)
+    filter = List.filled_by(m + 1, i => filter[i] + reflection * filter[m - i])
+    error *= 1.0 - reflection * reflection
+  }
+
+  filter
+}
+
+pub data Complex { re: F64, im: F64 }
+
+pub fn Complex.size(self) -> F64 { @re.hypot(@im) }
+fn Complex.minus(self, z: Complex) -> Complex { Complex { re: @re - z.re, im: @im - z.im } }
+
+fn Complex.times(self, z: Complex) -> Complex {
+  Complex { re: @re * z.re - @im * z.im, im: @re * z.im + @im * z.re }
+}
+
+fn Complex.over(self, z: Complex) -> Complex {
+  norm = z.re * z.re + z.im * z.im
+  @times(Complex { re: z.re / norm, im: -z.im / norm })
+}
+
+// The Durand-Kerner method. The coefficients start with the highest power's, which is 1.
+pub fn roots(polynomial: [F64]) -> List<Complex>? {
+  degree = polynomial.size - 1
+  var found = List.filled_by(degree, i => {
+    angle = 0.3 + tau * F64(i) / F64(degree)
+    Complex { re: 0.9 * angle.cos(), im: 0.9 * angle.sin() }
+  })
+
+  for _ in 0..200 {
+    var moved = 0.0
+    for i in 0..degree {
+      z = found[i]
+      var step = Complex { re: 0.0, im: 0.0 }
+      for coefficient in polynomial {
+        step = step.times(z)
+        step.re += coefficient
+      }
+
+      for j, other in found {
+        if j != i { step = step.over(z.minus(other)) }
+      }
+
+      found[i] = z.minus(step)
+      moved += step.re.abs() + step.im.abs()
+    }
+
+    if moved < 1e-9 { return found }
+  }
+
+  none
+}
