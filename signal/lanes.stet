@@ -1,0 +1,9 @@
+// The vector that the fast code works on. Each lane holds a number of a different frame.
+
+// This is several registers wide, so that the processor always has independent work to overlap.
+pub const count = 32
+
+pub type Row = [F32; count]
+
+pub const zeros: Row = [0.0; count]
+pub const ones: Row = [1.0; count]

@@ -1,0 +1,37 @@
+import ../demo/synth
+import ../tests/plain
+
+fn steps_of(resampler: Resampler, samples: [i16], first_hop: Size) -> List<Row> {
+  var scratch = resampler.new_scratch(), steps = List.filled(resampler.steps_per_hop, lanes.zeros)
+  resampler.run(samples, first_hop, edit scratch, edit steps)
+  steps
+}
+
+// These frames include the first and the last of the recording, and of a run.
+test "each lane's steps are the plain version's" {
+  hop_size = each(110, 160, 220, 441, 480)
+  (first_hop, lane) = each((0, 0), (1, 14), (7, 29), (20, 17))
+  samples = synth.hiss(8000, hop_size * 100, 400)
+  steps = steps_of(Resampler.new(hop_size, 110), samples, first_hop)
+
+  start = (first_hop + lane) * hop_size
+  for i, expected in plain.resample(samples[start..start + 3 * hop_size], 110) {
+    step = i + reach
+    expect F64(steps[step % 110][lane + step / 110]).is_near(expected, 0.05)
+  }
+}
+
+test "a constant offset leaves nothing behind" {
+  steps = steps_of(Resampler.new(441, 100), List.filled(441 * 36, i16(30_000)), 1)
+  expect steps.all(row => row.all(value => value.abs() < 0.01))
+}
+
+test "a tone that's too high for the new rate doesn't come back as a low one" {
+  // At 10 kHz, 9 kHz would be taken for 1 kHz.
+  tone = List.filled_by(480 * 36, i => {
+    synth.record(30_000.0 * (math.tau * 9000.0 * F64(i) / 48_000.0).sin())
+  })
+
+  steps = steps_of(Resampler.new(480, 100), tone, 1)
+  expect steps.all(row => row.all(value => value.abs() < 30.0))
+}
