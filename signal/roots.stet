@@ -1,0 +1,146 @@
+// Finds the roots of the filter in each lane, as six quadratic factors.
+//
+// This is the Durand-Kerner method, applied to factors in place of roots. A factor holds a pair of
+// complex roots or of real ones, so it takes only real arithmetic, and half as many corrections.
+import math { pi }
+import ./lanes { Row }
+import ./predictor { Filters, order }
+
+pub const factor_count = order / 2
+
+const sweeps_per_guess = 14
+
+// A lane has settled when one sweep's corrections add up to less than this.
+const tolerance: F32 = 0.001
+
+// A correction is shortened to this, since one that's far from the answer tends to overshoot.
+const max_correction: F32 = 0.5
+
+// Factor i is z^2 + p[i] z + q[i]. An unsolved lane holds NaNs.
+pub data Factors { p: [Row; factor_count], q: [Row; factor_count] }
+
+// A lane gets stuck if two real roots that belong together are in different factors. So one that
+// hasn't settled starts again from the next of these guesses.
+const guesses = [
+  tube(0.5),
+  tube_with_real_roots(-0.8, 0.6),
+  tube_with_real_roots(0.2, 0.8),
+  tube_with_real_roots(-0.8, -0.2),
+  tube(0.15),
+]
+
+// A p and a q for each factor.
+type Guess = [(F32, F32); factor_count]
+
+// Returns evenly spaced resonances, which is what a plain tube has.
+fn tube(offset: F64) -> Guess {
+  var guess = [(F32(0), F32(0)); factor_count]
+  for i, edit factor in guess { factor = resonance((F64(i) + offset) / F64(factor_count)) }
+  guess
+}
+
+// Returns one resonance fewer, and a pair of real roots.
+fn tube_with_real_roots(low: F32, high: F32) -> Guess {
+  var guess = [(-(low + high), low * high); factor_count]
+  for i in 0..factor_count - 1 { guess[i] = resonance((F64(i) + 0.5) / F64(factor_count - 1)) }
+  guess
+}
+
+// Returns the factor with roots of size 0.9 at this fraction of the band.
+fn resonance(place: F64) -> (F32, F32) { (F32(-1.8 * (place * pi).cos()), 0.81) }
+
+// For each lane, 1 if it has yet to settle, or else 0.
+type Flags = [u32; lanes.count]
+
+// Solves the lanes whose bit is set in `wanted`, and leaves the others unsolved. A lane stops
+// changing once it has settled, so its answer doesn't depend on the other lanes.
+pub simd fn factorize(filters: Filters, wanted: u32) -> Factors {
+  var is_moving: Flags = [0; lanes.count]
+  for k in 0..lanes.count { is_moving[k] = (wanted >> k) & 1 }
+
+  unsolved = [[F32.nan(); lanes.count]; factor_count]
+  var factors = Factors { p: unsolved, q: unsolved }
+  for guess in guesses {
+    for i, (p, q) in guess { factors.reset(i, is_moving, p, q) }
+    for _ in 0..sweeps_per_guess {
+      if not sweep(filters, edit factors, edit is_moving) { return factors }
+    }
+  }
+
+  for i in 0..factor_count { factors.reset(i, is_moving, F32.nan(), F32.nan()) }
+  factors
+}
+
+inline fn Factors.reset(edit self, i: Size, chosen: Flags, p: F32, q: F32) {
+  for k in 0..lanes.count {
+    @p[i][k] = if chosen[k] != 0 { p } else { @p[i][k] }
+    @q[i][k] = if chosen[k] != 0 { q } else { @q[i][k] }
+  }
+}
+
+// Corrects every factor once, and returns whether any lane is still moving.
+inline fn sweep(filters: Filters, edit factors: Factors, edit is_moving: Flags) -> Bool {
+  var moved = lanes.zeros
+  for i in 0..factor_count { correct(filters, i, is_moving, edit factors, edit moved) }
+
+  var any_moving: u32 = 0
+  for k in 0..lanes.count {
+    is_moving[k] = if moved[k] < tolerance { 0 } else { is_moving[k] }
+    any_moving |= is_moving[k]
+  }
+
+  any_moving != 0
+}
+
+// Corrects factor i by the polynomial divided by the other factors, all modulo factor i.
+inline fn correct(
+  filters: Filters,
+  i: Size,
+  is_moving: [u32; lanes.count],
+  edit factors: Factors,
+  edit moved: Row,
+) {
+  require i < factor_count
+
+  p = factors.p[i]
+  q = factors.q[i]
+
+  // By Horner's rule, the polynomial is a z + b.
+  var a = lanes.ones, b = filters[0]
+  for n in 1..order {
+    for k in 0..lanes.count {
+      (a[k], b[k]) = ((-a[k]).mul_add(p[k], b[k]), (-a[k]).mul_add(q[k], filters[n][k]))
+    }
+  }
+
+  // The product of the other factors is c z + d.
+  var c = lanes.zeros, d = lanes.ones
+  for offset in 1..factor_count {
+    j = (i + offset) % factor_count
+    for k in 0..lanes.count {
+      (e, f) = (factors.p[j][k] - p[k], factors.q[j][k] - q[k])
+      (c[k], d[k]) =
+        (c[k].mul_add((-e).mul_add(p[k], f), d[k] * e), (-c[k]).mul_add(e * q[k], d[k] * f))
+    }
+  }
+
+  // Solve (x z + y)(c z + d) = a z + b. The correction is x and y, once they've been scaled.
+  for k in 0..lanes.count {
+    (g, h) = ((-c[k]).mul_add(p[k], d[k]), c[k] * q[k])
+    determinant = d[k].mul_add(g, c[k] * h)
+    x = a[k].mul_add(d[k], -b[k] * c[k])
+    y = b[k].mul_add(g, a[k] * h)
+    size = x.abs() + y.abs()
+    shortened = size * (1.0 / max_correction)
+    divisor = if determinant.abs() > shortened {
+      determinant
+    } else {
+      shortened.copysign(determinant)
+    }
+
+    scale = 1.0 / divisor
+    factors.p[i][k] = if is_moving[k] != 0 { x.mul_add(scale, p[k]) } else { p[k] }
+    factors.q[i][k] = if is_moving[k] != 0 { y.mul_add(scale, q[k]) } else { q[k] }
+    moved[k] = size.mul_add(scale.abs(), moved[k])
+  }
+}
