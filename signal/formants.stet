@@ -1,0 +1,89 @@
+// Picks a vowel's two lowest resonances, its formants, from the roots of a frame's filter.
+import math { pi, tau }
+import ./lanes { Row }
+import ./roots { Factors, factor_count }
+
+// These cover the vowels of adult voices, in Hz.
+pub type FirstFormant = Int where 180 <= it <= 1200
+pub type SecondFormant = Int where 500 <= it <= 3400
+
+// F1 rises as the mouth opens. F2 rises as the tongue moves forward and the lips spread.
+pub data Formants { f1: FirstFormant, f2: SecondFormant }
+
+// A root that's lower or broader than these shapes the voice as a whole, and is passed over.
+const lowest_candidate = 150.0
+const broadest_candidate = 700.0
+
+// A formant has to be sharper than this. The gaps between the limits on candidates and those on
+// formants are deliberate. A root in a gap leaves the frame unsolved, so a rounding error can never
+// turn one pair of formants into another.
+const broadest_formant = 400.0
+
+// Holds those limits in terms of a factor z^2 + p z + q, whose roots have a size of sqrt(q), and an
+// angle whose cosine is -p / 2 sqrt(q).
+pub type Picker { hertz_per_radian: F32, max_cosine: F32, min_candidate_q: F32, min_formant_q: F32 }
+
+// `rate` is the filter's sample rate.
+pub fn Picker.new(rate: F64) -> Picker {
+  Picker {
+    hertz_per_radian: F32(rate / tau),
+    max_cosine: F32((tau * lowest_candidate / rate).cos()),
+    min_candidate_q: F32((-tau * broadest_candidate / rate).exp()),
+    min_formant_q: F32((-tau * broadest_formant / rate).exp()),
+  }
+}
+
+// Returns none for each lane that's unsolved, or whose resonances aren't those of a vowel.
+pub fn Picker.pick(self, factors: Factors) -> [Formants?; lanes.count] {
+  (first, second) = @lowest_two(factors)
+  var found: [Formants?; lanes.count] = [none; lanes.count]
+  for k in 0..lanes.count {
+    if first.q[k] > @min_formant_q and second.q[k] > @min_formant_q {
+      found[k] = formants_of(@hertz(first.cosine[k]), @hertz(second.cosine[k]))
+    }
+  }
+
+  found
+}
+
+// Returns none unless these frequencies could be a vowel's.
+pub fn formants_of(f1: Int, f2: Int) -> Formants? {
+  if f1 >= f2 { return none }
+  Formants { f1: try FirstFormant.of(f1), f2: try SecondFormant.of(f2) }
+}
+
+fn Picker.hertz(self, cosine: F32) -> Int {
+  (cosine.acos() * @hertz_per_radian + 0.5).to_int() else panic("a candidate's cosine is in range")
+}
+
+// One root in each lane. A lane that has none has a q of 0.
+type Candidates { cosine: Row, q: Row }
+
+simd fn Picker.lowest_two(self, factors: Factors) -> (Candidates, Candidates) {
+  // The lower a root is, the larger its cosine. A NaN fails every comparison, and so do real roots,
+  // whose "cosine" is beyond 1 or -1.
+  var first = Candidates { cosine: [-1.0; lanes.count], q: lanes.zeros }
+  var second = first
+  for i in 0..factor_count {
+    for k in 0..lanes.count {
+      q = factors.q[i][k]
+      cosine = -0.5 * factors.p[i][k] / q.sqrt()
+      is_candidate = (q > @min_candidate_q) & (cosine < @max_cosine)
+      is_first = is_candidate & (cosine > first.cosine[k])
+      is_in_two = is_candidate & (cosine > second.cosine[k])
+      second.cosine[k] = if is_first {
+        first.cosine[k]
+      } else if is_in_two {
+        cosine
+      } else {
+        second.cosine[k]
+      }
+
+      second.q[k] = if is_first { first.q[k] } else if is_in_two { q } else { second.q[k] }
+      first.cosine[k] = if is_first { cosine } else { first.cosine[k] }
+      first.q[k] = if is_first { q } else { first.q[k] }
+    }
+  }
+
+  (first, second)
+}
