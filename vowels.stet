@@ -1,3 +1,91 @@
 // Finds the resonances in a recorded vowel, and says how near it came to a target.
 
 pub module
+
+import ./signal/formants
+import ./signal/framing { Limits, frame_count, frame_samples, hops_per_frame }
+import ./signal/solver { Solver }
+
+pub type HopSize = framing.HopSize
+
+pub type Amplitude = framing.Amplitude
+
+pub type SecondFormant = formants.SecondFormant
+
+pub type FirstFormant = formants.FirstFormant
+
+pub type Formants = formants.Formants
+pub type Frame = solver.Frame
+
+// A shorter throat spreads its resonances over a wider band, in Hz. `low` suits most men, and
+// `high` most women.
+pub table Voice | band: Int {
+  low           | 5000
+  high          | 5500
+}
+
+// The levels are on the scale of the samples, where 32,767 is full.
+pub data Settings {
+  // A frame is silent if its samples' standard deviation is less. 100 is 50 dB below full scale.
+  silence_level: framing.Amplitude = 100,
+  // A frame is clipped if any sample is this far from zero. Some recorders clip short of full
+  // scale.
+  clipping_level: framing.Amplitude = 32_000,
+}
+
+// This is the most that audio hardware commonly offers.
+pub const max_sample_rate = 384_000
+
+// A recording at less than `lowest` doesn't hold the voice's whole band.
+pub data UnsupportedSampleRate { lowest: Int }
+
+UnsupportedSampleRate is Shown {
+  fn text(self) -> Text {
+    "the sample rate has to be from {@lowest} to {max_sample_rate} Hz"
+  }
+}
+
+const hops_per_second = 100
+
+// Holds the filters for one sample rate and voice. Make it once, and use it for every attempt.
+pub type Analyzer {
+  // The number of samples from the start of one frame to the start of the next.
+  pub readonly hop_size: HopSize,
+  pub readonly settings: Settings,
+  solver: Solver,
+}
+
+pub fn Analyzer.new(sample_rate: Int, voice: Voice, settings: Settings = Settings {}) -> Analyzer
+    fails UnsupportedSampleRate {
+  claim succeeds == (2 * voice.band <= sample_rate <= max_sample_rate)
+  claim if succeeds {
+    result.hop_size == sample_rate / 100 and result.settings == settings
+  }
+
+  lowest = 2 * voice.band
+  if not (lowest <= sample_rate <= max_sample_rate) { fail UnsupportedSampleRate { lowest } }
+
+  hop_size = sample_rate / hops_per_second
+  Analyzer {
+    hop_size,
+    settings,
+    solver: Solver.new(sample_rate, hop_size, lowest / hops_per_second),
+  }
+}
+
+// The number of samples in a frame, which lasts about 30 ms.
+pub fn Analyzer.frame_size(self) -> Size { hops_per_frame * @hop_size }
+
+// Analyzes a mono recording. Frame i is the `frame_size()` samples from `i * hop_size` on.
+pub fn Analyzer.frames(self, samples: [i16]) -> List<Frame> {
+  claim result.size == frame_count(samples.size, @hop_size)
+  claim every i, frame in result {
+    solver.quality_of(frame) == framing.quality_of(frame_samples(samples, @hop_size, i), @limits())
+  }
+
+  @solver.solve(samples, framing.screen(samples, @hop_size, @limits()))
+}
+
+fn Analyzer.limits(self) -> Limits {
+  Limits { silence: @settings.silence_level, clipping: @settings.clipping_level }
+}
