@@ -1,0 +1,139 @@
+// Links the formants of neighboring frames, and finds the stretch in which they're steadiest.
+import ../signal/formants { Formants }
+import ../signal/solver { Frame }
+import ./bark { Millibarks }
+
+// A number of frames. The upper limit is longer than a breath, and keeps the sums within 64 bits.
+pub type StretchFrames = Int where 2 <= it <= 10_000
+
+// A mouth can't move a formant by more than a Bark in one hop, so a larger jump means that the two
+// frames picked different resonances.
+const max_jump = bark.unit
+
+// Says whether both frames are good, and have the same two resonances.
+pub spec fn is_linked(earlier: Frame, later: Frame) -> Bool {
+  earlier is :good(a)
+    and later is :good(b)
+    and (bark.of(a.f1) - bark.of(b.f1)).abs() <= 1000
+    and (bark.of(a.f2) - bark.of(b.f2)).abs() <= 1000
+}
+
+// Says whether there are `size` frames from `first` on, which are all good and linked.
+pub spec fn is_held(frames: [Frame], first: Int, size: Int) -> Bool {
+  0 <= first
+    and first + size <= frames.size
+    and (every i in first..first + size { frames[i] is :good(_) })
+    and (every i in first + 1..first + size { is_linked(frames[i - 1], frames[i]) })
+}
+
+// The variance of F1 plus that of F2, in millibarks, times the square of the number of frames.
+pub spec fn spread(frames: [Frame]) -> Int {
+  frames.size * frames.sum(frame => square_of(frame))
+    - frames.sum(frame => x_of(frame)) * frames.sum(frame => x_of(frame))
+    - frames.sum(frame => y_of(frame)) * frames.sum(frame => y_of(frame))
+}
+
+spec fn x_of(frame: Frame) -> Int {
+  if frame is :good(pair) { bark.of(pair.f1) } else { 0 }
+}
+
+spec fn y_of(frame: Frame) -> Int {
+  if frame is :good(pair) { bark.of(pair.f2) } else { 0 }
+}
+
+spec fn square_of(frame: Frame) -> Int { x_of(frame) * x_of(frame) + y_of(frame) * y_of(frame) }
+
+// Says whether no held stretch is steadier than the one at `first`, and no earlier one is as
+// steady.
+pub spec fn is_steadiest(frames: [Frame], first: Int, size: Int) -> Bool {
+  is_held(frames, first, size) and every other in 0..frames.size {
+    if is_held(frames, other, size) {
+      spread(frames[first..first + size]) + Int(other < first)
+        <= spread(frames[other..other + size])
+    }
+  }
+}
+
+pub data Steadiest { first: Size, spread: Int }
+
+// Finds the steadiest run of `size` linked frames, in one pass.
+pub fn steadiest(frames: [Frame], size: StretchFrames) -> Steadiest? {
+  claim if result is some(best) {
+    is_steadiest(frames, best.first, size)
+      and best.spread == spread(frames[best.first..best.first + size])
+  } else {
+    every first in 0..frames.size { not is_held(frames, first, size) }
+  }
+
+  var best: Steadiest? = none
+
+  // The frames from `first` up to the current one are linked, and `totals` adds them up.
+  var first: Size = 0, totals = Totals {}
+  for i, frame in frames {
+    invariant first <= i < first + size and is_held(frames, first, i - first)
+    invariant totals.adds_up(frames[first..i])
+    invariant is_best_before(frames, size, best, first)
+
+    :good(pair) = frame else {
+      (first, totals) = (i + 1, Totals {})
+      continue
+    }
+
+    if first < i and not follows(frames[i - 1], pair) { (first, totals) = (i, Totals {}) }
+    prove is_best_before(frames, size, best, first)
+    totals.add(frame, 1)
+    prove totals.adds_up(frames[first..i + 1])
+    prove is_held(frames, first, i + 1 - first)
+    if i + 1 - first < size { continue }
+
+    candidate = Steadiest { first, spread: totals.spread(size) }
+    prove candidate.spread == spread(frames[first..first + size])
+    if best is not some(other) or candidate.spread < other.spread { best = candidate }
+    totals.add(frames[first], -1)
+    first += 1
+  }
+
+  best
+}
+
+fn follows(earlier: Frame, pair: Formants) -> Bool {
+  claim result == is_linked(earlier, :good(pair))
+
+  :good(before) = earlier else return false
+  (bark.of(before.f1) - bark.of(pair.f1)).abs() <= max_jump
+    and (bark.of(before.f2) - bark.of(pair.f2)).abs() <= max_jump
+}
+
+type Totals { x: Int = 0, y: Int = 0, squares: Int = 0 }
+
+fn Totals.add(edit self, frame: Frame, sign: Int) {
+  claim @x == old @x + sign * x_of(frame) and @y == old @y + sign * y_of(frame)
+  claim @squares == old @squares + sign * square_of(frame)
+
+  :good(pair) = frame else panic("only good frames are linked")
+  (x, y) = (bark.of(pair.f1), bark.of(pair.f2))
+  @x += sign * x
+  @y += sign * y
+  @squares += sign * (x * x + y * y)
+}
+
+fn Totals.spread(self, size: Int) -> Int { size * @squares - @x * @x - @y * @y }
+
+spec fn Totals.adds_up(self, frames: [Frame]) -> Bool {
+  @x == frames.sum(frame => x_of(frame))
+    and @y == frames.sum(frame => y_of(frame))
+    and @squares == frames.sum(frame => square_of(frame))
+}
+
+// Says whether `best` is the steadiest of the held stretches that start before `limit`.
+spec fn is_best_before(frames: [Frame], size: Int, best: Steadiest?, limit: Int) -> Bool {
+  found = best else return every other in 0..limit { not is_held(frames, other, size) }
+  found.first < limit
+    and is_held(frames, found.first, size)
+    and found.spread == spread(frames[found.first..found.first + size])
+    and every other in 0..limit {
+      if is_held(frames, other, size) {
+        found.spread + Int(other < found.first) <= spread(frames[other..other + size])
+      }
+    }
+}
