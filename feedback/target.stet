@@ -1,0 +1,129 @@
+// Says how far a vowel is from its target, and which way to move it.
+import ../signal/formants { Formants, formants_of }
+import ./bark
+
+// The whole range of hearing is 24 Bark, so a larger tolerance was probably given in Hz.
+type Radius = Int where 1 <= it <= 24 * bark.unit
+
+// A circle on the vowel chart, whose axes are F1 and F2 on the Bark scale.
+pub type Target { pub readonly formants: Formants, radius: Radius }
+
+pub type InvalidTarget = formants | tolerance
+
+InvalidTarget is Shown {
+  fn text(self) -> Text {
+    match self {
+      :formants => "F1 has to be from 180 to 1200 Hz, and F2 above it and from 500 to 3400 Hz"
+      :tolerance => "the tolerance has to be from 0.001 to 24 Bark"
+    }
+  }
+}
+
+// Takes the formants in Hz and the tolerance in Bark. It refuses formants that the analysis never
+// reports, since nobody could reach them.
+pub fn Target.new(f1: Int, f2: Int, tolerance: F64 = 1.0) -> Target fails InvalidTarget {
+  formants = formants_of(f1, f2) else fail InvalidTarget.formants
+  if not (0.001 <= tolerance <= 24.0) { fail InvalidTarget.tolerance }
+
+  radius = (tolerance * F64(bark.unit)).round().to_int() else panic("the tolerance is in range")
+  Target { formants, radius }
+}
+
+pub type Move = raise | lower | keep
+
+// The way that each formant should move in the next attempt.
+pub data Direction { f1: Move, f2: Move }
+
+table mouth_cue(f1: Move) -> Str? {
+  :raise => "open your mouth more"
+  :lower => "open your mouth less"
+  :keep  => none
+}
+
+table tongue_cue(f2: Move) -> Str? {
+  :raise => "bring your tongue forward"
+  :lower => "pull your tongue back"
+  :keep  => none
+}
+
+Direction is Shown {
+  fn text(self) -> Text {
+    cues = [mouth_cue(@f1), tongue_cue(@f2)].filter_map(cue => cue)
+    if cues.is_empty() { "keep it just like that" } else { cues.join(" and ") }
+  }
+}
+
+// The distance is in Bark, from the target's center.
+pub data Comparison { distance: F64, is_on_target: Bool, direction: Direction }
+
+// Says whether the move would take a formant toward the one that's wanted, if it moves it at all.
+pub spec fn leads_toward(move: Move, spoken: Int, wanted: Int) -> Bool {
+  match move {
+    :raise => spoken < wanted
+    :lower => spoken > wanted
+    :keep => true
+  }
+}
+
+pub spec fn squared_gap(spoken: bark.Hertz, wanted: bark.Hertz) -> Int {
+  (bark.of(wanted) - bark.of(spoken)) * (bark.of(wanted) - bark.of(spoken))
+}
+
+pub fn Target.compare(self, spoken: Formants) -> Comparison {
+  spec f1_error = squared_gap(spoken.f1, @formants.f1)
+  spec f2_error = squared_gap(spoken.f2, @formants.f2)
+
+  claim result.is_on_target == (f1_error + f2_error <= @radius * @radius)
+
+  // The advice never leads away from the target.
+  claim leads_toward(result.direction.f1, spoken.f1, @formants.f1)
+  claim leads_toward(result.direction.f2, spoken.f2, @formants.f2)
+
+  // A hit gets no advice, and a miss gets some for the formant that's farther off.
+  claim result.is_on_target == (result.direction.f1 is :keep and result.direction.f2 is :keep)
+  claim if not result.is_on_target and f1_error >= f2_error { result.direction.f1 is not :keep }
+  claim if not result.is_on_target and f2_error >= f1_error { result.direction.f2 is not :keep }
+
+  (f1_rise, f2_rise) = @gaps(spoken)
+  is_on_target = f1_rise * f1_rise + f2_rise * f2_rise <= @radius * @radius
+  direction = if is_on_target {
+    Direction { f1: :keep, f2: :keep }
+  } else {
+    Direction { f1: @move_across(f1_rise), f2: @move_across(f2_rise) }
+  }
+
+  Comparison { distance: @distance(spoken), is_on_target, direction }
+}
+
+// A formant is left alone if it's within the square that fits inside the target's circle, so that
+// the speaker only has to think about what matters.
+fn Target.move_across(self, gap: Int) -> Move {
+  if 2 * gap * gap <= @radius * @radius { :keep } else if gap > 0 { :raise } else { :lower }
+}
+
+// Returns how far each formant has to rise, in millibarks.
+fn Target.gaps(self, spoken: Formants) -> (Int, Int) {
+  (bark.of(@formants.f1) - bark.of(spoken.f1), bark.of(@formants.f2) - bark.of(spoken.f2))
+}
+
+fn Target.distance(self, spoken: Formants) -> F64 {
+  (f1_gap, f2_gap) = @gaps(spoken)
+  F64(f1_gap * f1_gap + f2_gap * f2_gap).sqrt() / F64(bark.unit)
+}
+
+pub type Progress = closer | about_the_same | farther
+
+// This is about the least change in a vowel that a listener notices, in Bark.
+const noticeable = 0.25
+
+// Says whether a later attempt came nearer to this target than an earlier one.
+pub fn Target.progress(self, earlier: Formants, later: Formants) -> Progress {
+  gain = @distance(earlier) - @distance(later)
+  if gain >= noticeable {
+    :closer
+  } else if gain <= -noticeable {
+    :farther
+  } else {
+    :about_the_same
+  }
+}
