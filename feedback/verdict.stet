@@ -1,0 +1,108 @@
+// Decides whether an attempt can be scored, and scores it.
+import ../signal/formants { Formants }
+import ../signal/framing { HopSize, hops_per_frame }
+import ../signal/solver { Frame }
+import ./bark
+import ./stretch { StretchFrames, is_held, is_steadiest }
+import ./target { Comparison, Target }
+
+// The steadiest part of an attempt, which is `samples[start..end]`.
+pub data Stretch {
+  start: Size,
+  end: Size,
+  // The mean over its frames, to the nearest Hz.
+  formants: Formants,
+  // The standard deviation of its frames' places on the vowel chart, in Bark. Less is steadier.
+  wobble: F64,
+}
+
+pub type Unclear =
+  | too_few_good_frames
+  | not_held  // There were enough good frames, but with gaps or jumps between them.
+
+Unclear is Shown {
+  fn text(self) -> Text {
+    match self {
+      :too_few_good_frames => "too little of the recording was a clear vowel"
+      :not_held => "the vowel wasn't held for long enough without a break"
+    }
+  }
+}
+
+pub type Verdict = scored(Stretch, Comparison) | unclear(Unclear)
+
+// Says whether these are the mean formants of the frames, which are all good.
+pub spec fn is_mean(mean: Formants, frames: [Frame]) -> Bool {
+  is_rounded(mean.f1, frames.sum(frame => f1_of(frame)), frames.size)
+    and is_rounded(mean.f2, frames.sum(frame => f2_of(frame)), frames.size)
+}
+
+spec fn is_rounded(mean: Int, sum: Int, count: Int) -> Bool {
+  2 * (mean * count - sum).abs() <= count
+}
+
+spec fn f1_of(frame: Frame) -> Int {
+  if frame is :good(pair) { pair.f1 } else { 0 }
+}
+
+spec fn f2_of(frame: Frame) -> Int {
+  if frame is :good(pair) { pair.f2 } else { 0 }
+}
+
+// Says whether the stretch runs from the first sample of the steadiest `size` frames to their last,
+// and has their formants.
+pub spec fn is_exact(found: Stretch, frames: [Frame], hop_size: HopSize, size: Int) -> Bool {
+  first = found.start / hop_size
+  found.start == first * hop_size
+    and found.end == (first + size - 1 + hops_per_frame) * hop_size
+    and is_steadiest(frames, first, size)
+    and is_mean(found.formants, frames[first..first + size])
+}
+
+// Says whether this is the verdict that the frames call for.
+pub spec fn is_fair(
+  verdict: Verdict,
+  frames: [Frame],
+  hop_size: HopSize,
+  size: Int,
+  target: Target,
+) -> Bool {
+  match verdict {
+    :scored(found, comparison) => is_exact(found, frames, hop_size, size)
+      and identical(comparison, target.compare(found.formants))
+    :unclear(reason) => (every first in 0..frames.size { not is_held(frames, first, size) })
+      and (reason is :too_few_good_frames) == (frames.count(frame => frame is :good(_)) < size)
+  }
+}
+
+pub fn judge(frames: [Frame], hop_size: HopSize, size: StretchFrames, target: Target) -> Verdict {
+  claim is_fair(result, frames, hop_size, size, target)
+
+  best = stretch.steadiest(frames, size) else {
+    has_enough = frames.count(frame => frame is :good(_)) >= size
+    return :unclear(if has_enough { :not_held } else { :too_few_good_frames })
+  }
+
+  found = Stretch {
+    start: best.first * hop_size,
+    end: (best.first + size - 1 + hops_per_frame) * hop_size,
+    formants: mean_formants(frames[best.first..best.first + size]),
+    wobble: F64(best.spread).sqrt() / F64(size * bark.unit),
+  }
+
+  :scored(found, target.compare(found.formants))
+}
+
+fn mean_formants(frames: [Frame]) -> Formants {
+  require frames.size > 0
+  claim is_mean(result, frames)
+
+  var f1 = 0, f2 = 0
+  for frame in frames {
+    :good(pair) = frame else panic("a stretch has only good frames")
+    f1 += pair.f1
+    f2 += pair.f2
+  }
+
+  Formants { f1: (f1 + frames.size / 2) / frames.size, f2: (f2 + frames.size / 2) / frames.size }
+}

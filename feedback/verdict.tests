@@ -1,0 +1,31 @@
+fn good(f1: Int, f2: Int) -> Frame { :good(Formants { f1, f2 }) }
+
+fn judge_three(frames: [Frame]) -> Verdict {
+  judge(frames, 441, 3, Target.new(500, 1500) catch _ { panic("it's a valid target") })
+}
+
+test "a score has the stretch's sample positions, mean and wobble" {
+  frames = [Frame.silent, :clipped, good(700, 1100), good(740, 1100), good(722, 1101), :unsolved]
+  :scored(found, comparison) = judge_three(frames) else panic("it has three good frames")
+  expect (found.start, found.end) == (882, 3087)
+  expect found.formants == Formants { f1: 721, f2: 1100 }
+
+  // F1 is at 7.055, 7.348 and 7.217 Bark.
+  expect found.wobble.is_near(0.120, 0.001)
+  expect comparison.direction.f1 == :lower and comparison.direction.f2 == :raise
+}
+
+test "a steadier stretch wins over one that's on target" {
+  frames = [good(500, 1500), good(505, 1500), good(500, 1500)] + List.filled(3, good(300, 2200))
+  expect judge_three(frames) is :scored(found, comparison)
+    and found.start == 3 * 441
+    and not comparison.is_on_target
+}
+
+test "an attempt without three good frames in a row is unclear" {
+  vowel = good(500, 1500)
+  expect judge_three([]) == :unclear(:too_few_good_frames)
+  expect judge_three([vowel, vowel, :silent, :clipped, :unsolved]) == :unclear(:too_few_good_frames)
+  expect judge_three([vowel, vowel, :clipped, vowel]) == :unclear(:not_held)
+  expect judge_three([vowel, good(1100, 2500), vowel]) == :unclear(:not_held)
+}
