@@ -2,20 +2,32 @@
 
 pub module
 
+import ./feedback/stretch
+import ./feedback/target as targets
+import ./feedback/verdict as verdicts
 import ./signal/formants
 import ./signal/framing { Limits, frame_count, frame_samples, hops_per_frame }
 import ./signal/solver { Solver }
 
-pub type HopSize = framing.HopSize
-
 pub type Amplitude = framing.Amplitude
-
-pub type SecondFormant = formants.SecondFormant
+pub type HopSize = framing.HopSize
+pub type StretchFrames = stretch.StretchFrames
 
 pub type FirstFormant = formants.FirstFormant
-
+pub type SecondFormant = formants.SecondFormant
 pub type Formants = formants.Formants
 pub type Frame = solver.Frame
+
+pub type Target = targets.Target
+pub type InvalidTarget = targets.InvalidTarget
+pub type Comparison = targets.Comparison
+pub type Direction = targets.Direction
+pub type Move = targets.Move
+pub type Progress = targets.Progress
+
+pub type Verdict = verdicts.Verdict
+pub type Stretch = verdicts.Stretch
+pub type Unclear = verdicts.Unclear
 
 // A shorter throat spreads its resonances over a wider band, in Hz. `low` suits most men, and
 // `high` most women.
@@ -24,13 +36,15 @@ pub table Voice | band: Int {
   high          | 5500
 }
 
-// The levels are on the scale of the samples, where 32,767 is full.
+// The two levels are on the scale of the samples, where 32,767 is full.
 pub data Settings {
   // A frame is silent if its samples' standard deviation is less. 100 is 50 dB below full scale.
-  silence_level: framing.Amplitude = 100,
+  silence_level: Amplitude = 100,
   // A frame is clipped if any sample is this far from zero. Some recorders clip short of full
   // scale.
-  clipping_level: framing.Amplitude = 32_000,
+  clipping_level: Amplitude = 32_000,
+  // An attempt is scored on this many good frames in a row. 20 of them last about 220 ms.
+  stretch_frames: StretchFrames = 20,
 }
 
 // This is the most that audio hardware commonly offers.
@@ -78,12 +92,41 @@ pub fn Analyzer.frame_size(self) -> Size { hops_per_frame * @hop_size }
 
 // Analyzes a mono recording. Frame i is the `frame_size()` samples from `i * hop_size` on.
 pub fn Analyzer.frames(self, samples: [i16]) -> List<Frame> {
-  claim result.size == frame_count(samples.size, @hop_size)
-  claim every i, frame in result {
-    solver.quality_of(frame) == framing.quality_of(frame_samples(samples, @hop_size, i), @limits())
-  }
+  claim @is_screened(result, samples)
 
   @solver.solve(samples, framing.screen(samples, @hop_size, @limits()))
+}
+
+pub data Attempt { frames: List<Frame>, verdict: Verdict }
+
+// Analyzes a mono recording of one attempt at a vowel, and scores it against the target.
+pub fn Analyzer.assess(self, samples: [i16], target: Target) -> Attempt {
+  claim @is_screened(result.frames, samples)
+  claim verdicts.is_fair(result.verdict, result.frames, @hop_size, @settings.stretch_frames, target)
+
+  // Whatever is scored can be played back, and not one sample of it is clipped.
+  claim if result.verdict is :scored(found, _) {
+    found.start < found.end <= samples.size
+      and not framing.is_clipped(samples[found.start..found.end], @settings.clipping_level)
+  }
+
+  frames = @frames(samples)
+  verdict = verdicts.judge(frames, @hop_size, @settings.stretch_frames, target)
+  proof if verdict is :scored(found, _) {
+    first = found.start / @hop_size
+    framing.run_is_unclipped(
+      samples, @hop_size, first, @settings.stretch_frames, @settings.clipping_level,
+    )
+  }
+
+  Attempt { frames, verdict }
+}
+
+// Says whether there's a frame for each hop, which is silent or clipped just when its samples are.
+spec fn Analyzer.is_screened(self, frames: [Frame], samples: [i16]) -> Bool {
+  frames.size == frame_count(samples.size, @hop_size) and every i, frame in frames {
+    solver.quality_of(frame) == framing.quality_of(frame_samples(samples, @hop_size, i), @limits())
+  }
 }
 
 fn Analyzer.limits(self) -> Limits {

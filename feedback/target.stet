@@ -13,7 +13,7 @@ pub type InvalidTarget = formants | tolerance
 InvalidTarget is Shown {
   fn text(self) -> Text {
     match self {
-      :formants => "F1 has to be from 180 to 1200 Hz, and F2 above it and from 500 to 3400 Hz"
+      :formants => "F1 has to be 180 to 1200 Hz, and F2 500 to 3400 Hz and at least 100 Hz above it"
       :tolerance => "the tolerance has to be from 0.001 to 24 Bark"
     }
   }

@@ -12,7 +12,7 @@ expect advice(270, 2290) == "open your mouth more and pull your tongue back"
 fn plain_bark(hertz: Int) -> F64 { 26.81 / (1.0 + 1960.0 / F64(hertz)) - 0.53 }
 
 test "the distance is the one on the Bark chart" (wanted: Formants, spoken: Formants) {
-  if wanted.f1 >= wanted.f2 { return }
+  if wanted.f2 - wanted.f1 < 100 { return }
 
   expected = (plain_bark(wanted.f1) - plain_bark(spoken.f1)).hypot(
     plain_bark(wanted.f2) - plain_bark(spoken.f2)

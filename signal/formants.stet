@@ -10,6 +10,9 @@ pub type SecondFormant = Int where 500 <= it <= 3400
 // F1 rises as the mouth opens. F2 rises as the tongue moves forward and the lips spread.
 pub data Formants { f1: FirstFormant, f2: SecondFormant }
 
+// Two roots that are nearer than this, in Hz, are one peak. A pure tone gives such a pair.
+const min_separation = 100
+
 // A root that's lower or broader than these shapes the voice as a whole, and is passed over.
 const lowest_candidate = 150.0
 const broadest_candidate = 700.0
@@ -48,8 +51,8 @@ pub fn Picker.pick(self, factors: Factors) -> [Formants?; lanes.count] {
 
 // Returns none unless these frequencies could be a vowel's.
 pub fn formants_of(f1: Int, f2: Int) -> Formants? {
-  if f1 >= f2 { return none }
-  Formants { f1: try FirstFormant.of(f1), f2: try SecondFormant.of(f2) }
+  pair = Formants { f1: try FirstFormant.of(f1), f2: try SecondFormant.of(f2) }
+  if pair.f2 - pair.f1 >= min_separation { pair } else { none }
 }
 
 fn Picker.hertz(self, cosine: F32) -> Int {

@@ -50,5 +50,6 @@ test formants_of {
   1201, 1500 => none
   300, 499   => none
   300, 3401  => none
-  800, 800   => none
+  800, 899   => none
+  800, 900   => Formants { f1: 800, f2: 900 }
 }

@@ -19,3 +19,42 @@ proof fn quality_follows_level(level: Level, samples: [i16], size: Int, limits: 
   require level.describes(samples, limits.clipping), size == samples.size
   claim level.quality(size, limits.silence) == quality_of(samples, limits)
 }
+
+// If no frame of a run is clipped, then no sample that the run covers is.
+pub proof fn run_is_unclipped(
+  samples: [i16],
+  hop_size: HopSize,
+  first: Size,
+  count: Int,
+  limit: Int,
+) {
+  require count >= 1, (first + count - 1 + hops_per_frame) * hop_size <= samples.size
+  require every frame in first..first + count {
+    not is_clipped(frame_samples(samples, hop_size, frame), limit)
+  }
+
+  claim not is_clipped(
+    samples[first * hop_size..(first + count - 1 + hops_per_frame) * hop_size],
+    limit,
+  )
+
+  spec last = first + count - 1
+  prove not is_clipped(frame_samples(samples, hop_size, last), limit)
+  if count > 1 {
+    run_is_unclipped(samples, hop_size, first, count - 1, limit)
+    overlap_is_unclipped(
+      samples,
+      first * hop_size,
+      last * hop_size,
+      (last - 1 + hops_per_frame) * hop_size,
+      (last + hops_per_frame) * hop_size,
+      limit,
+    )
+  }
+}
+
+proof fn overlap_is_unclipped(samples: [i16], a: Int, b: Int, c: Int, d: Int, limit: Int) {
+  require 0 <= a <= b <= c <= d <= samples.size
+  require not is_clipped(samples[a..c], limit), not is_clipped(samples[b..d], limit)
+  claim not is_clipped(samples[a..d], limit)
+}

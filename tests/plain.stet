@@ -25,7 +25,7 @@ pub fn formants(frame: [i16], sample_rate: Int, steps_per_hop: Int) -> (F64, F64
   if first.bandwidth >= 400.0 or second.bandwidth >= 400.0 { return none }
   if not (180.0 <= first.frequency.round() <= 1200.0) { return none }
   if not (500.0 <= second.frequency.round() <= 3400.0) { return none }
-  if first.frequency.round() >= second.frequency.round() { return none }
+  if second.frequency.round() - first.frequency.round() < 100.0 { return none }
   (first.frequency, second.frequency)
 }
 

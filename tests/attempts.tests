@@ -1,0 +1,113 @@
+// Whole attempts, as a practice app would pass them in.
+import math { tau }
+import random
+import vowels { Analyzer, Formants, Settings, Stretch, Target, Verdict, Voice }
+import ../demo/synth { Vowel }
+import ./speakers
+
+const rate = 16_000
+
+fn verdict_on(samples: [i16], wanted: Vowel = speakers.man(0), voice: Voice = :low) -> Verdict {
+  (Analyzer.new(rate, voice).assess(samples, Target.new(wanted.f1, wanted.f2)).verdict) catch _ {
+    panic("the rate and the target are valid")
+  }
+}
+
+fn stretch_of(samples: [i16]) -> Stretch {
+  :scored(found, _) = verdict_on(samples) else panic("the attempt is unclear")
+  found
+}
+
+fn pause(ms: Size) -> List<i16> { synth.hiss(20, rate, ms) }
+
+test "each vowel hits its own target, and misses the far corner of the chart" {
+  index = each(0..speakers.vowel_count)
+  (vowel, voice) = each((speakers.man(index), Voice.low), (speakers.woman(index), Voice.high))
+  samples = pause(200) + synth.say(vowel, rate, 500) + pause(200)
+  expect verdict_on(samples, vowel, voice) is :scored(_, hit) and hit.is_on_target
+
+  far = speakers.man(if vowel.f2 > 1500 { 5 } else { 0 })
+  :scored(_, miss) = verdict_on(samples, far, voice) else panic("unclear")
+  expect not miss.is_on_target
+  expect miss.direction.f2 == if vowel.f2 > 1500 { :lower } else { :raise }
+}
+
+test "the stretch is where the vowel was held, and not where it was being searched for" {
+  var samples = pause(137)
+  for step in 0..8 {
+    samples.append(synth.say(Vowel { f1: 300 + 30 * step, f2: 2200 - 60 * step }, rate, 50))
+  }
+
+  held_from = samples.size
+  samples.append(synth.say(speakers.man(2), rate, 300))
+  found = stretch_of(samples + pause(100))
+  expect held_from - 160 <= found.start and found.end <= samples.size + 160
+  expect found.end - found.start == 22 * 160
+}
+
+test "the stretch, cut out by its positions, gets the very same score" {
+  sample_rate = each(11_025, 22_050, 44_100, 48_000)
+  analyzer = Analyzer.new(sample_rate, :high)
+  target = Target.new(600, 2200)
+  samples = synth.hiss(20, sample_rate, 333) + synth.say(speakers.woman(2), sample_rate, 600)
+  :scored(found, comparison) = analyzer.assess(samples, target).verdict else panic("unclear")
+
+  cut = samples[found.start..found.end]
+  whole = Stretch { ..found, start: 0, end: cut.size }
+  expect analyzer.assess(cut, target).verdict == :scored(whole, comparison)
+  expect analyzer.assess(cut[1..], target).verdict == :unclear(:too_few_good_frames)
+}
+
+test "a clipped or silent vowel earns nothing, though it's right on target" {
+  spoiled = synth.say(Vowel { ..speakers.man(0), peak: each(60_000, 100), noise: 0 }, rate, 600)
+  expect verdict_on(spoiled) == :unclear(:too_few_good_frames)
+
+  other = synth.say(speakers.man(4), rate, 300)
+  expect verdict_on(spoiled + other) is :scored(_, comparison) and not comparison.is_on_target
+}
+
+test "one clipped sample splits a vowel in two" {
+  var samples = synth.say(speakers.man(0), rate, 400)
+  samples[3200] = -32_768
+  expect verdict_on(samples) == :unclear(:not_held)
+}
+
+test "an app can ask for a shorter hold" {
+  samples = synth.say(speakers.man(0), rate, 100)
+  analyzer = Analyzer.new(rate, :low, Settings { stretch_frames: 8 })
+  expect verdict_on(samples) == :unclear(:too_few_good_frames)
+  :scored(found, _) = analyzer.assess(samples, Target.new(270, 2290)).verdict else panic("unclear")
+  expect (found.start, found.end) == (0, 1600)
+}
+
+expect verdict_on([]) == :unclear(:too_few_good_frames)
+
+test "hiss and rumble are unclear" (seed: u32) {
+  var samples = synth.hiss(3000, rate, 1000, seed)
+  drag = each(0, 1, 9)
+  for i in 1..samples.size {
+    samples[i] = i16((samples[i] + drag * samples[i - 1]) / (drag + 1))
+  }
+
+  expect verdict_on(samples) is :unclear(_)
+}
+
+test "a hum or a beep is unclear" {
+  frequency = each(50.0, 60.0, 120.0, 250.0, 440.0, 1000.0, 3000.0)
+  noise = each(0.0, 30.0, 300.0)
+  var rng = random.new(1)
+  samples = List.filled_by(rate, i => {
+    synth.record(8000.0 * (tau * frequency * F64(i) / F64(rate)).sin() + noise * rng.normal())
+  })
+
+  expect verdict_on(samples) is :unclear(_)
+}
+
+test "any samples at all get a verdict" (pattern: List<i16>, size: u8, voice: Voice) {
+  if pattern.is_empty() { return }
+
+  samples = List.filled_by(size * 25, i => pattern[i % pattern.size])
+  if verdict_on(samples, voice: voice) is :scored(found, comparison) {
+    expect found.wobble.is_finite() and comparison.distance.is_finite()
+  }
+}
