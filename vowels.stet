@@ -94,7 +94,8 @@ pub fn Analyzer.frame_size(self) -> Size { hops_per_frame * @hop_size }
 pub fn Analyzer.frames(self, samples: [i16]) -> List<Frame> {
   claim @is_screened(result, samples)
 
-  @solver.solve(samples, framing.screen(samples, @hop_size, @limits()))
+  limits = Limits { silence: @settings.silence_level, clipping: @settings.clipping_level }
+  @solver.solve(samples, framing.screen(samples, @hop_size, limits))
 }
 
 pub data Attempt { frames: List<Frame>, verdict: Verdict }
@@ -124,11 +125,8 @@ pub fn Analyzer.assess(self, samples: [i16], target: Target) -> Attempt {
 
 // Says whether there's a frame for each hop, which is silent or clipped just when its samples are.
 spec fn Analyzer.is_screened(self, frames: [Frame], samples: [i16]) -> Bool {
+  limits = Limits { silence: @settings.silence_level, clipping: @settings.clipping_level }
   frames.size == frame_count(samples.size, @hop_size) and every i, frame in frames {
-    solver.quality_of(frame) == framing.quality_of(frame_samples(samples, @hop_size, i), @limits())
+    solver.quality_of(frame) == framing.quality_of(frame_samples(samples, @hop_size, i), limits)
   }
-}
-
-fn Analyzer.limits(self) -> Limits {
-  Limits { silence: @settings.silence_level, clipping: @settings.clipping_level }
 }
