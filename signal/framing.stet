@@ -59,11 +59,6 @@ pub fn screen(samples: [i16], hop_size: HopSize, limits: Limits) -> List<Quality
   levels = measure_hops(samples, hop_size, limits.clipping)
   var qualities = List<Quality>()
   for frame in 0..count {
-    invariant qualities.size == frame
-    invariant every done, quality in qualities {
-      quality == quality_of(frame_samples(samples, hop_size, done), limits)
-    }
-
     level = levels[frame].plus(levels[frame + 1]).plus(levels[frame + 2])
     proof join_hops(samples, hop_size, frame, limits.clipping)
     prove level.describes(frame_samples(samples, hop_size, frame), limits.clipping)

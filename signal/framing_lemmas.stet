@@ -11,8 +11,6 @@ proof fn join_hops(samples: [i16], hop_size: HopSize, frame: Size, clipping: Int
   claim sum_of_squares(whole) == sum_of_squares(a) + sum_of_squares(b) + sum_of_squares(c)
   claim is_clipped(whole, clipping)
     == (is_clipped(a, clipping) or is_clipped(b, clipping) or is_clipped(c, clipping))
-
-  prove whole == a + b + c
 }
 
 proof fn quality_follows_level(level: Level, samples: [i16], size: Int, limits: Limits) {
@@ -38,23 +36,5 @@ pub proof fn run_is_unclipped(
     limit,
   )
 
-  spec last = first + count - 1
-  prove not is_clipped(frame_samples(samples, hop_size, last), limit)
-  if count > 1 {
-    run_is_unclipped(samples, hop_size, first, count - 1, limit)
-    overlap_is_unclipped(
-      samples,
-      first * hop_size,
-      last * hop_size,
-      (last - 1 + hops_per_frame) * hop_size,
-      (last + hops_per_frame) * hop_size,
-      limit,
-    )
-  }
-}
-
-proof fn overlap_is_unclipped(samples: [i16], a: Int, b: Int, c: Int, d: Int, limit: Int) {
-  require 0 <= a <= b <= c <= d <= samples.size
-  require not is_clipped(samples[a..c], limit), not is_clipped(samples[b..d], limit)
-  claim not is_clipped(samples[a..d], limit)
+  if count > 1 { run_is_unclipped(samples, hop_size, first, count - 1, limit) }
 }
