@@ -12,3 +12,13 @@
 4. I'm scored on the steadiest stretch, however near or far from the target it is.
 5. The advice never sends me away from my target, and I always get some when I've missed it.
 6. The fast code finds the same resonances as the plain version, within the tolerance.
+
+## Other rules
+- A frame starts every `sample_rate / 100` samples, rounded down, and is three times that long. Samples after the last whole frame are ignored.
+- By default a frame is silent below a standard deviation of 100, and clipped if one sample reaches 32,000 either side of zero. A frame that's both is clipped.
+- F1 and F2 are the lowest two roots above 150 Hz with a bandwidth under 700 Hz. The frame is unsolved unless both bandwidths are under 400 Hz, F1 is 180 to 1200 Hz, and F2 is 500 to 3400 Hz and at least 100 Hz above F1. A target's formants have the same ranges.
+- Neighboring frames are linked if neither formant moves by more than 1 Bark. One frame that isn't good ends a run.
+- An unclear attempt has `:too_few_good_frames` if the whole recording has fewer than `stretch_frames`, and is otherwise `:not_held`.
+- Of equally steady stretches, the earliest is scored. A vowel that glides slowly is still scored, and its `wobble` shows it.
+- The edge of a target counts as a hit. After a miss, a formant that's within 71% of the tolerance gets no advice.
+- An attempt is closer or farther only if its distance changed by at least 0.25 Bark.
