@@ -1,0 +1,153 @@
+// Gives exactly the package's answers, one frame at a time. Where plain.stet says what's right to
+// within a tolerance, this fixes each rounding, so that making the package faster changes no score.
+// It shares no code and no constant with the package.
+import math { pi, tau }
+
+const order = 12
+
+// `weights[s]` has the first sample that step s of a hop reads, and the weights from there on.
+pub type Model { hop_size: Int, rate: F64, pub readonly weights: List<(Int, List<F32>)> }
+
+pub fn Model.new(sample_rate: Int, steps_per_hop: Int) -> Model {
+  hop_size = sample_rate / 100
+  step_size = F64(hop_size) / F64(steps_per_hop)
+  weights = List.filled_by(steps_per_hop, step => {
+    pair = step - step % 2
+    first = ((pair - 6) * hop_size).floor_div(steps_per_hop) + 1
+    end = ((pair + 7) * hop_size).ceil_div(steps_per_hop)
+    before = low_pass(first, end, (F64(step) - 0.5) * step_size, step_size)
+    after = low_pass(first, end, (F64(step) + 0.5) * step_size, step_size)
+    (first, List.filled_by(end - first, i => F32(after[i] - before[i])))
+  })
+
+  Model { hop_size, rate: F64(sample_rate * steps_per_hop) / F64(hop_size), weights }
+}
+
+fn low_pass(first: Int, end: Int, center: F64, step_size: F64) -> List<F64> {
+  weights = List.filled_by(end - first, i => {
+    offset = (F64(first + i) - center) / step_size
+    if offset.abs() >= 5.5 { return 0.0 }
+    sinc = if offset == 0.0 { 1.0 } else { (pi * offset).sin() / (pi * offset) }
+    sinc * (1.0 + (pi * offset / 5.5).cos())
+  })
+
+  total = math.sum(weights)
+  weights.map(weight => weight / total)
+}
+
+// Returns the two formants of a frame, which is three hops long.
+pub fn Model.formants(self, frame: [i16]) -> (Int, Int)? {
+  @pick(try factorize(try levinson(autocorrelation(@resample(frame)))))
+}
+
+pub fn Model.resample(self, frame: [i16]) -> List<F32> {
+  List.filled_by(3 * @weights.size - 12, i => {
+    (first, weights) = @weights[(i + 6) % @weights.size]
+    start = (i + 6) / @weights.size * @hop_size + first
+    var sum = F32(0)
+    for tap, weight in weights {
+      if weight != 0.0 { sum = F32(frame[start + tap]).mul_add(weight, sum) }
+    }
+
+    sum
+  })
+}
+
+pub fn autocorrelation(signal: [F32]) -> List<F32> {
+  windowed = List.filled_by(signal.size, i => {
+    signal[i] * F32(0.54 - 0.46 * (tau * F64(i) / F64(signal.size - 1)).cos())
+  })
+
+  List.filled_by(order + 1, lag => {
+    var sum = F32(0)
+    for i in lag..windowed.size { sum = windowed[i].mul_add(windowed[i - lag], sum) }
+    sum
+  })
+}
+
+// Returns the filter's coefficients after the leading 1, or none if it isn't stable.
+pub fn levinson(correlation: [F32]) -> List<F32>? {
+  var filter = List<F32>(), error = correlation[0] * 1.0001
+  for m in 0..order {
+    var sum = correlation[m + 1]
+    for i in 0..m { sum = filter[i].mul_add(correlation[m - i], sum) }
+    reflection = -sum / error
+    if not (reflection.abs() < 1.0) { return none }
+
+    error *= 1.0 - reflection * reflection
+    filter = List.filled_by(m, i => reflection.mul_add(filter[m - 1 - i], filter[i]))
+    filter.push(reflection)
+  }
+
+  filter
+}
+
+// Returns the p and the q of each factor z^2 + p z + q.
+pub fn factorize(filter: [F32]) -> List<(F32, F32)>? {
+  guesses = [
+    tube(6, 0.5),
+    with_real_roots(-0.8, 0.6),
+    with_real_roots(0.2, 0.8),
+    with_real_roots(-0.8, -0.2),
+    tube(6, 0.15),
+  ]
+
+  for guess in guesses {
+    var factors = copy guess
+    for _ in 0..14 {
+      var moved = F32(0)
+      for i in 0..6 { correct(filter, i, edit factors, edit moved) }
+      if moved < 0.001 { return factors }
+    }
+  }
+
+  none
+}
+
+fn tube(count: Size, offset: F64) -> List<(F32, F32)> {
+  List.filled_by(count, i => (F32(-1.8 * ((F64(i) + offset) / F64(count) * pi).cos()), F32(0.81)))
+}
+
+fn with_real_roots(low: F32, high: F32) -> List<(F32, F32)> {
+  tube(5, 0.5) + [(-(low + high), low * high)]
+}
+
+fn correct(filter: [F32], i: Size, edit factors: [(F32, F32)], edit moved: F32) {
+  (p, q) = factors[i]
+  var a = F32(1), b = filter[0]
+  for n in 1..order { (a, b) = ((-a).mul_add(p, b), (-a).mul_add(q, filter[n])) }
+
+  var c = F32(0), d = F32(1)
+  for offset in 1..6 {
+    other = factors[(i + offset) % 6]
+    (e, f) = (other.0 - p, other.1 - q)
+    (c, d) = (c.mul_add((-e).mul_add(p, f), d * e), (-c).mul_add(e * q, d * f))
+  }
+
+  (g, h) = ((-c).mul_add(p, d), c * q)
+  determinant = d.mul_add(g, c * h)
+  (x, y) = (a.mul_add(d, -b * c), b.mul_add(g, a * h))
+  size = x.abs() + y.abs()
+  limit = 2.0 * size
+  scale = 1.0 / if determinant.abs() > limit { determinant } else { limit.copysign(determinant) }
+  factors[i] = (x.mul_add(scale, p), y.mul_add(scale, q))
+  moved = size.mul_add(scale.abs(), moved)
+}
+
+fn Model.pick(self, factors: [(F32, F32)]) -> (Int, Int)? {
+  max_cosine = F32((tau * 150.0 / @rate).cos())
+  candidates = factors
+    .map(((p, q)) => (-0.5 * p / q.sqrt(), q))
+    .filter(((cosine, q)) => q > @q_of(700.0) and -1.0 < cosine < max_cosine)
+    .sorted_by(((cosine, _)) => -cosine)
+
+  [first, second, ..] = candidates else return none
+  if first.1 <= @q_of(400.0) or second.1 <= @q_of(400.0) { return none }
+
+  (f1, f2) = (try @hertz(first.0), try @hertz(second.0))
+  if 180 <= f1 <= 1200 and 500 <= f2 <= 3400 and f2 - f1 >= 100 { (f1, f2) } else { none }
+}
+
+fn Model.q_of(self, bandwidth: F64) -> F32 { F32((-tau * bandwidth / @rate).exp()) }
+
+fn Model.hertz(self, cosine: F32) -> Int? { (cosine.acos() * F32(@rate / tau) + 0.5).to_int() }

@@ -1,0 +1,79 @@
+// Expects the package's frames to be exactly the model's, with no tolerance.
+import random
+import vowels { Analyzer, Formants, Frame, Settings, Voice }
+import ../demo/synth { Vowel }
+import ./speakers
+
+fn expected_frame(model: Model, samples: [i16], settings: Settings) -> Frame {
+  if samples.any(sample => Int(sample).abs() >= settings.clipping_level) { return :clipped }
+
+  var sum = 0, squares = 0
+  for sample in samples {
+    (sum, squares) = (sum + sample, squares + Int(sample).pow(2))
+  }
+
+  if samples.size * squares - sum * sum < (samples.size * settings.silence_level).pow(2) {
+    return :silent
+  }
+
+  if model.formants(samples) is some((f1, f2)) { :good(Formants { f1, f2 }) } else { :unsolved }
+}
+
+fn expect_same(samples: [i16], sample_rate: Int, voice: Voice, settings: Settings = Settings {}) {
+  analyzer = Analyzer.new(sample_rate, voice, settings) catch _ { panic("the rate is supported") }
+  model = Model.new(sample_rate, voice.band / 50)
+  hop_size = sample_rate / 100
+  expect analyzer.frames(samples) == List.filled_by(max(samples.size / hop_size - 2, 0), i => {
+    expected_frame(model, samples[i * hop_size..(i + 3) * hop_size], settings)
+  })
+}
+
+test "every vowel's frames are the model's" {
+  index = each(0..speakers.vowel_count)
+  (vowel, voice) = each((speakers.man(index), Voice.low), (speakers.woman(index), Voice.high))
+  expect_same(synth.say(Vowel { ..vowel, noise: 150 }, 16_000, 400), 16_000, voice)
+}
+
+test "the frames are the model's at every sample rate" {
+  rate = each(11_000, 11_025, 12_345, 12_800, 22_050, 44_100, 48_000, 96_000, 384_000)
+  expect_same(synth.say(speakers.woman(4), rate, 60), rate, each(Voice.all))
+}
+
+test "the frames are the model's wherever a vowel starts and ends" {
+  pause = synth.hiss(30, 11_025, each(0, 15, 140, 160, 290, 310, 620))
+  vowel = synth.say(speakers.man(3), 11_025, each(30, 160, 170, 320, 330, 950))
+  expect_same(pause + vowel + pause, 11_025, :low)
+}
+
+// Hiss makes the search for roots slow, and now and then makes it start again.
+test "the frames of a long hiss are the model's" {
+  var samples = synth.hiss(3000, 10_000, 4000)
+  drag = each(0, 3)
+  for i in 1..samples.size {
+    samples[i] = i16((samples[i] + drag * samples[i - 1]) / (drag + 1))
+  }
+
+  expect_same(samples, 10_000, :low)
+}
+
+test "generated recordings' frames are the model's" (seed: u32, voice: Voice) {
+  var rng = random.new(seed), samples = List<i16>()
+  rate = rng.between(11_000, 14_000)
+  for _ in 0..rng.between(1, 4) {
+    level = F64(1 << rng.below(16)) * (1.0 + rng.float())
+    offset = if rng.below(3) == 0 { F64(rng.between(-32_000, 32_000)) } else { 0.0 }
+    (pull, drag) = (3.6 * rng.float() - 1.8, 0.85 + 0.14 * rng.float())
+    var last = 0.0, earlier = 0.0
+    for _ in 0..rng.below(600) {
+      (last, earlier) = (pull * last - drag * earlier + 0.1 * rng.normal(), last)
+      samples.push(synth.record(offset + level * last))
+    }
+  }
+
+  settings = Settings {
+    silence_level: rng.between(1, 180).pow(rng.between(1, 2)),
+    clipping_level: 32_767 - rng.below(180).pow(2),
+  }
+
+  expect_same(samples, rate, voice, settings)
+}
