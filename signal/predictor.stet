@@ -24,56 +24,85 @@ pub fn new_window(steps_per_hop: StepCount) -> List<F32> {
   List.filled_by(size, i => F32(0.54 - 0.46 * (tau * F64(i) / F64(size - 1)).cos()))
 }
 
-// Returns the scratch space that `fit` needs. Its first `order` rows stay zero.
-pub fn new_scratch(window: [F32]) -> List<Row> { List.filled(order + window.size, lanes.zeros) }
-
 // Takes the steps of one hop in each lane, and fits a filter to the frame that starts there.
-pub fn fit(steps: [Row], window: [F32], edit scratch: [Row]) -> Filters {
+pub fn fit(steps: [Row], window: [F32]) -> Filters {
   require window.size == hops_per_frame * steps.size - 2 * reach
-  require scratch.size == order + window.size
 
-  join_hops(steps, window, edit scratch[order..])
-  levinson(autocorrelate(scratch))
+  levinson(autocorrelate(steps, window))
 }
 
-simd fn join_hops(steps: [Row], window: [F32], edit frames: [Row]) {
+// The sums and the recent steps of this many lanes just fit in AVX-512's registers.
+const half_count = lanes.count / 2
+
+type HalfRow = [F32; half_count]
+
+// With several steps in a pass, the recent ones are moved along less often.
+const pass_size = 6
+
+// `recent` has the last steps under the window, newest first.
+type Correlator { sums: [HalfRow; order + 1], recent: [HalfRow; order] }
+
+simd fn autocorrelate(steps: [Row], window: [F32]) -> [Row; order + 1] {
   second = steps.size - reach
   third = second + steps.size
-  apply_window(steps[reach..], 0, window[..second], edit frames[..second])
-  apply_window(steps, 1, window[second..third], edit frames[second..third])
-  apply_window(steps[..second], 2, window[third..], edit frames[third..])
-}
-
-inline fn apply_window(steps: [Row], shift: Size, window: [F32], edit out: [Row]) {
-  require window.size == steps.size, out.size == steps.size
-
-  for i, weight in window {
-    var row = [F32(0); lanes.count]
-    for k in 0..lanes.count { row[k] = steps[i][k] * weight }
-    for k in 0..lanes.count { out[i][k] = row[(k + shift) % lanes.count] }
-  }
-}
-
-// The frames have to start with `order` rows of zeros, so that every lag can take the same steps.
-simd fn autocorrelate(frames: [Row]) -> [Row; order + 1] {
   var correlation = [lanes.zeros; order + 1]
   for half in 0..2 {
-    var sums = [[F32(0); 16]; order + 1]
-    for i in order..frames.size {
-      for lag in 0..order + 1 {
-        for k in 0..16 {
-          lane = half * 16 + k
-          sums[lag][k] = frames[i][lane].mul_add(frames[i - lag][lane], sums[lag][k])
-        }
-      }
+    var correlator = Correlator {
+      sums: [[0.0; half_count]; order + 1],
+      recent: [[0.0; half_count]; order],
     }
 
+    correlator.add(steps[reach..], half * half_count, window[..second])
+    correlator.add(steps, half * half_count + 1, window[second..third])
+    correlator.add(steps[..second], half * half_count + 2, window[third..])
     for lag in 0..order + 1 {
-      for k in 0..16 { correlation[lag][half * 16 + k] = sums[lag][k] }
+      for k in 0..half_count {
+        correlation[lag][half * half_count + k] = correlator.sums[lag][k]
+      }
     }
   }
 
   correlation
+}
+
+// Adds the steps of one hop to each frame, from the lanes that start at `first_lane`.
+inline fn Correlator.add(edit self, steps: [Row], first_lane: Size, window: [F32]) {
+  require window.size == steps.size
+
+  whole = window.size - window.size % pass_size
+  for at in 0..whole by pass_size { @add_pass<pass_size>(steps, first_lane, window, at) }
+  for at in whole..window.size { @add_pass<1>(steps, first_lane, window, at) }
+}
+
+inline fn Correlator.add_pass<n>(
+  edit self,
+  steps: [Row],
+  first_lane: Size,
+  window: [F32],
+  at: Size,
+) {
+  require window.size == steps.size, at + n <= steps.size
+
+  var newest = [[F32(0); half_count]; n]
+  for i in 0..n {
+    for k in 0..half_count {
+      newest[i][k] = steps[at + i][(first_lane + k) % lanes.count] * window[at + i]
+    }
+  }
+
+  for lag in 0..order + 1 {
+    for i in 0..n {
+      earlier = if lag <= i { newest[i - lag] } else { @recent[lag - i - 1] }
+      for k in 0..half_count {
+        @sums[lag][k] = newest[i][k].mul_add(earlier[k], @sums[lag][k])
+      }
+    }
+  }
+
+  for back in 0..order {
+    i = order - 1 - back
+    @recent[i] = if i < n { newest[n - 1 - i] } else { @recent[i - n] }
+  }
 }
 
 // The Levinson-Durbin recursion. Each pass turns the best filter of one order into that of the

@@ -1,11 +1,7 @@
 import random
 import ../tests/plain
 
-fn fit_steps(steps: [Row]) -> Filters {
-  window = new_window(steps.size)
-  var scratch = new_scratch(window)
-  fit(steps, window, edit scratch)
-}
+fn fit_steps(steps: [Row]) -> Filters { fit(steps, new_window(steps.size)) }
 
 // Each lane gets noise that rings at a frequency of its own.
 fn ringing_steps(count: Size, seed: Int) -> List<Row> {
