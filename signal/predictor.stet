@@ -24,7 +24,7 @@ pub fn new_window(steps_per_hop: StepCount) -> List<F32> {
   List.filled_by(size, i => F32(0.54 - 0.46 * (tau * F64(i) / F64(size - 1)).cos()))
 }
 
-// Takes the steps of one hop in each lane, and fits a filter to the frame that starts there.
+// Takes the resampler's steps for each lane, and fits a filter to the frame that starts there.
 pub fn fit(steps: [Row], window: [F32]) -> Filters {
   require window.size == hops_per_frame * steps.size - 2 * reach
 
@@ -43,8 +43,7 @@ const pass_size = 6
 type Correlator { sums: [HalfRow; order + 1], recent: [HalfRow; order] }
 
 simd fn autocorrelate(steps: [Row], window: [F32]) -> [Row; order + 1] {
-  second = steps.size - reach
-  third = second + steps.size
+  size = steps.size
   var correlation = [lanes.zeros; order + 1]
   for half in 0..2 {
     var correlator = Correlator {
@@ -52,9 +51,9 @@ simd fn autocorrelate(steps: [Row], window: [F32]) -> [Row; order + 1] {
       recent: [[0.0; half_count]; order],
     }
 
-    correlator.add(steps[reach..], half * half_count, window[..second])
-    correlator.add(steps, half * half_count + 1, window[second..third])
-    correlator.add(steps[..second], half * half_count + 2, window[third..])
+    correlator.add(steps, half * half_count, window[..size])
+    correlator.add(steps, half * half_count + 1, window[size..2 * size])
+    correlator.add(steps[..size - 2 * reach], half * half_count + 2, window[2 * size..])
     for lag in 0..order + 1 {
       for k in 0..half_count {
         correlation[lag][half * half_count + k] = correlator.sums[lag][k]

@@ -21,7 +21,7 @@ test "each lane's filter is the plain version's, for its own three hops" (seed: 
   steps = ringing_steps(size, seed)
   filters = fit_steps(steps)
   for lane in 0..frames_per_batch {
-    frame = List.filled_by(3 * size - 12, i => F64(steps[(i + 6) % size][lane + (i + 6) / size]))
+    frame = List.filled_by(3 * size - 12, i => F64(steps[i % size][lane + i / size]))
     expected = plain.levinson(plain.autocorrelation(frame)) else panic("it's stable")
     for i in 0..order { expect F64(filters[i][lane]).is_near(expected[i + 1], 0.002) }
   }

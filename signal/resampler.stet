@@ -10,45 +10,53 @@ import ./lanes { Row }
 // A step depends only on the samples that are less than this many steps from it.
 pub const reach = 6
 
-// This many steps are worked out together, so that they share the loads of their samples.
-const group_size = 2
+// So a sample between steps j and j + 1 adds to the steps from j - 5 to j + 6.
+const span = 2 * reach
 
-pub type StepCount = Int where 100 <= it <= 3840 and it % group_size == 0
+pub const max_steps = 110
+
+pub type StepCount = Int where 100 <= it <= max_steps and it % 2 == 0
 
 pub type Resampler {
   pub readonly hop_size: HopSize,
   pub readonly steps_per_hop: StepCount,
-  // The number of samples that are read on each side of a hop.
-  margin: Size,
-  groups: List<Group>,
-}
-
-// `first` is the row that the first weights apply to, counted from the start of the margin.
-type Group { first: Size, weights: List<[F32; group_size]> }
+  // For each sample of a hop, its weight in each step that it adds to.
+  weights: List<[F32; span]>,
+  // For each step of a hop, the first sample that's at or after the next step.
+  ends: [u16; max_steps],
+} where weights.size == hop_size
 
 pub fn Resampler.new(hop_size: HopSize, steps_per_hop: StepCount) -> Resampler {
   require steps_per_hop <= hop_size
 
+  var ends = [u16(0); max_steps]
+  for step in 0..steps_per_hop {
+    ends[step] = u16(((step + 1) * hop_size).ceil_div(steps_per_hop))
+  }
+
   step_size = F64(hop_size) / F64(steps_per_hop)
-  margin = (reach * hop_size).ceil_div(steps_per_hop)
-  groups = List.filled_by(steps_per_hop / group_size, group => {
-    step = group * group_size
-    first = ((step - reach) * hop_size).floor_div(steps_per_hop) + 1
-    end = ((step + group_size - 1 + reach) * hop_size).ceil_div(steps_per_hop)
+  var weights = List.filled(hop_size, [F32(0); span])
+  for pair in 0..steps_per_hop by 2 {
+    first = ((pair - reach) * hop_size).floor_div(steps_per_hop) + 1
+    end = ((pair + 1 + reach) * hop_size).ceil_div(steps_per_hop)
 
     // A step's slope is the difference between the sound half a step after it and before it.
-    var weights = List.filled(end - first, [F32(0); group_size])
-    var before = low_pass(first, end, (F64(step) - 0.5) * step_size, step_size)
-    for member in 0..group_size {
-      after = low_pass(first, end, (F64(step + member) + 0.5) * step_size, step_size)
-      for i, edit weight in weights { weight[member] = F32(after[i] - before[i]) }
+    var before = low_pass(first, end, (F64(pair) - 0.5) * step_size, step_size)
+    for step in pair..pair + 2 {
+      after = low_pass(first, end, (F64(step) + 0.5) * step_size, step_size)
+      for sample in first..end {
+        slot = step + reach - 1 - (sample * steps_per_hop).floor_div(hop_size)
+        if 0 <= slot < span {
+          weights[sample.floor_mod(hop_size)][slot] =
+            F32(after[sample - first] - before[sample - first])
+        }
+      }
+
       before = after
     }
+  }
 
-    Group { first: first + margin, weights }
-  })
-
-  Resampler { hop_size, steps_per_hop, margin, groups }
+  Resampler { hop_size, steps_per_hop, weights, ends }
 }
 
 // Returns the weights of the samples `first..end` that give the sound at `center`, without the
@@ -66,93 +74,142 @@ fn low_pass(first: Int, end: Int, center: F64, step_size: F64) -> List<F64> {
   weights.map(weight => weight / total)
 }
 
-// Returns the scratch space that `run` needs.
-pub fn Resampler.new_scratch(self) -> List<Row> {
-  List.filled((@hop_size + 2 * @margin).round_up(16), lanes.zeros)
-}
-
-// Resamples as many hops as there are lanes, starting at `first_hop`. Row i of `steps` gets step i
-// of each. The sound before and after the recording is taken to be zero.
-pub fn Resampler.run(
-  self,
-  samples: [i16],
-  first_hop: Size,
-  edit scratch: [Row],
-  edit steps: [Row],
-) {
+// Resamples as many hops as there are lanes, from the start of the samples. Row i of `steps` gets
+// step i + 6 of each, so its last rows reach into the next hop. The sound after the samples is
+// taken to be zero.
+pub fn Resampler.run(self, samples: [i16], edit steps: [Row]) {
   require steps.size == @steps_per_hop
 
-  start = first_hop * @hop_size - @margin
-  size = (lanes.count - 1) * @hop_size + scratch.size
-  if start >= 0 and start + size <= samples.size {
-    deal(samples[start..start + size], @hop_size, edit scratch)
+  size = (lanes.count + 1) * @hop_size
+  if samples.size >= size {
+    @filter(samples, edit steps)
   } else {
-    deal(padded(samples, start, size), @hop_size, edit scratch)
+    var padded = List.filled(size, i16(0))
+    padded[..samples.size].copy_from(samples)
+    @filter(padded, edit steps)
+  }
+}
+
+// Samples are dealt to the lanes a few at a time, so that they never leave the nearest cache.
+const tile_size = 8
+
+// This holds two tiles, and the most samples that lie between two steps, which is 39.
+const ring_size = 64
+
+// The samples from `next` to `dealt` of each lane's hop are waiting in `rows`.
+type Ring { rows: [[i16; lanes.count]; ring_size], next: Size = 0, dealt: Size = 0 }
+
+// The sums of the steps that the next sample adds to.
+type Sums = [Row; span]
+
+simd fn Resampler.filter(self, samples: [i16], edit steps: [Row]) {
+  require samples.size >= (lanes.count + 1) * @hop_size, steps.size == @steps_per_hop
+
+  var ring = Ring { rows: [[0; lanes.count]; ring_size] }, sums = [[F32(0); lanes.count]; span]
+
+  // The first 11 steps to finish began in the hop before, so they aren't this lane's. Most of the
+  // work on them is skipped, as is most of that on the next lane's steps at the end.
+  for j in 0..4 { _ = @advance<8, span>(samples, j, edit ring, edit sums) }
+  for j in 4..8 { _ = @advance<4, span>(samples, j, edit ring, edit sums) }
+  for j in 8..@steps_per_hop {
+    finished = @advance<0, span>(samples, j, edit ring, edit sums)
+    if j >= span - 1 { store(finished, edit steps[j - (span - 1)]) }
   }
 
-  filter(scratch, @groups, edit steps)
+  (ring.next, ring.dealt) = (0, 0)
+  later = samples[@hop_size..]
+  edit last = steps[@steps_per_hop - (span - 1)..]
+  for j in 0..3 {
+    store(@advance<0, 11>(later, j, edit ring, edit sums), edit last[j])
+  }
+
+  for j in 3..7 {
+    store(@advance<0, 8>(later, j, edit ring, edit sums), edit last[j])
+  }
+
+  for j in 7..11 {
+    store(@advance<0, 4>(later, j, edit ring, edit sums), edit last[j])
+  }
 }
 
-fn padded(samples: [i16], start: Int, size: Size) -> List<i16> {
-  var out = List.filled(max(-start, 0), i16(0))
-  out.extend(samples[max(start, 0)..].first_items(size - out.size))
-  out.grow_to(size, 0)
-  out
+inline fn store(row: Row, edit out: Row) {
+  for k in 0..lanes.count { out[k] = row[k] }
 }
 
-// Gives each lane its own hop, so that row i holds sample i of each.
-simd fn deal(samples: [i16], hop_size: HopSize, edit rows: [Row]) {
-  require samples.size == (lanes.count - 1) * hop_size + rows.size, rows.size % 16 == 0
+// Adds the samples between steps j and j + 1 to `sums[low..high]`. That finishes the first sum,
+// which is returned, and the others move down.
+inline fn Resampler.advance<low, high>(
+  self,
+  samples: [i16],
+  j: Size,
+  edit ring: Ring,
+  edit sums: Sums,
+) -> Row {
+  require j < max_steps
 
-  for block in 0..rows.size / 16 {
+  end = Int(@ends[j])
+  while ring.dealt < end + tile_size {
+    deal(samples[ring.dealt..], @hop_size, ring.dealt & (ring_size - tile_size), edit ring.rows)
+    ring.dealt += tile_size
+  }
+
+  // A guard inside this loop would keep the sums in memory.
+  weights = @weights[..end]
+  for at in ring.next..end {
+    var sound = lanes.zeros
+    for k in 0..lanes.count { sound[k] = F32(ring.rows[at % ring_size][k]) }
+    for t in low..high {
+      for k in 0..lanes.count { sums[t][k] = sound[k].mul_add(weights[at][t], sums[t][k]) }
+    }
+  }
+
+  ring.next = end
+  var finished = lanes.zeros
+  store(sums[0], edit finished)
+  for t in 0..span - 1 {
+    for k in 0..lanes.count { sums[t][k] = sums[t + 1][k] }
+  }
+
+  for k in 0..lanes.count { sums[span - 1][k] = 0.0 }
+  finished
+}
+
+// Gives each lane its own hop, so that row `first + i` holds sample i of each.
+inline fn deal(
+  samples: [i16],
+  hop_size: HopSize,
+  first: Size,
+  edit ring: [[i16; lanes.count]; ring_size],
+) {
+  require samples.size >= (lanes.count - 1) * hop_size + tile_size, first + tile_size <= ring_size
+
+  var tile = [[i16(0); lanes.count]; tile_size]
+  for i in 0..tile_size {
+    for quarter in 0..4 {
+      start = (i + 8 * quarter) * hop_size
+      run = samples[start..start + 8]
+      for k in 0..8 { tile[i][8 * quarter + k] = run[k] }
+    }
+  }
+
+  turned = interleave(interleave(interleave(tile)))
+  for i in 0..tile_size {
+    for k in 0..lanes.count { ring[first + i][k] = turned[i][k] }
+  }
+}
+
+// Shuffles the top half of the rows into the bottom half. Doing that three times transposes each
+// square of them.
+inline fn interleave(tile: [[i16; 32]; 8]) -> [[i16; 32]; 8] {
+  var out = [[i16(0); 32]; 8]
+  for i in 0..4 {
     for half in 0..2 {
-      var tile = [[F32(0); 16]; 16]
-      for lane in 0..16 {
-        at = (half * 16 + lane) * hop_size + block * 16
-        run = samples[at..at + 16]
-        for i in 0..16 { tile[lane][i] = F32(run[i]) }
+      for k in 0..32 {
+        from = k / 8 * 8 + half * 4 + k % 8 / 2
+        out[2 * i + half][k] = if k % 2 == 0 { tile[i][from] } else { tile[i + 4][from] }
       }
-
-      turned = interleave(interleave(interleave(interleave(tile))))
-      for i in 0..16 {
-        for lane in 0..16 { rows[block * 16 + i][half * 16 + lane] = turned[i][lane] }
-      }
-    }
-  }
-}
-
-// Shuffles the top half of the rows into the bottom half. Doing that four times transposes them.
-inline fn interleave(tile: [[F32; 16]; 16]) -> [[F32; 16]; 16] {
-  var out = [[F32(0); 16]; 16]
-  for i in 0..8 {
-    for k in 0..16 {
-      out[2 * i][k] = if k % 2 == 0 { tile[i][k / 2] } else { tile[i + 8][k / 2] }
-    }
-
-    for k in 0..16 {
-      out[2 * i + 1][k] = if k % 2 == 0 { tile[i][8 + k / 2] } else { tile[i + 8][8 + k / 2] }
     }
   }
 
   out
-}
-
-simd fn filter(rows: [Row], groups: [Group], edit steps: [Row]) {
-  require steps.size == groups.size * group_size
-
-  for index, group in groups {
-    var sums = [[F32(0); lanes.count]; group_size]
-    taps = rows[group.first..group.first + group.weights.size]
-    for i, weights in group.weights {
-      for member in 0..group_size {
-        for k in 0..lanes.count {
-          sums[member][k] = taps[i][k].mul_add(weights[member], sums[member][k])
-        }
-      }
-    }
-
-    for member in 0..group_size {
-      for k in 0..lanes.count { steps[index * group_size + member][k] = sums[member][k] }
-    }
-  }
 }

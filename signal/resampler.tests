@@ -1,9 +1,10 @@
 import ../demo/synth
+import ../tests/exact
 import ../tests/plain
 
 fn steps_of(resampler: Resampler, samples: [i16], first_hop: Size) -> List<Row> {
-  var scratch = resampler.new_scratch(), steps = List.filled(resampler.steps_per_hop, lanes.zeros)
-  resampler.run(samples, first_hop, edit scratch, edit steps)
+  var steps = List.filled(resampler.steps_per_hop, lanes.zeros)
+  resampler.run(samples[first_hop * resampler.hop_size..], edit steps)
   steps
 }
 
@@ -16,8 +17,18 @@ test "each lane's steps are the plain version's" {
 
   start = (first_hop + lane) * hop_size
   for i, expected in plain.resample(samples[start..start + 3 * hop_size], 110) {
-    step = i + reach
-    expect F64(steps[step % 110][lane + step / 110]).is_near(expected, 0.05)
+    expect F64(steps[i % 110][lane + i / 110]).is_near(expected, 0.05)
+  }
+}
+
+test "each lane's steps are exactly the model's" {
+  (hop_size, count) = each((100, 100), (111, 110), (160, 110), (441, 100), (480, 110), (3840, 100))
+  samples = synth.hiss(12_000, hop_size * 100, 320)
+  steps = steps_of(Resampler.new(hop_size, count), samples, 0)
+  model = exact.Model.new(hop_size * 100, count)
+  for lane in [0, 15, 29] {
+    expected = model.resample(samples[lane * hop_size..(lane + 3) * hop_size])
+    expect List.filled_by(expected.size, i => steps[i % count][lane + i / count]) == expected
   }
 }
 

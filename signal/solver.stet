@@ -46,7 +46,6 @@ fn label(quality: Quality, found: Formants?) -> Frame {
 
 fn Solver.find_formants(self, samples: [i16], qualities: [Quality]) -> List<Formants?> {
   var found = List<Formants?>.filled(qualities.size, none)
-  var hops = @resampler.new_scratch()
   var steps = List.filled(@resampler.steps_per_hop, lanes.zeros)
 
   // Each batch starts at an audible frame, so a pause costs nothing here.
@@ -56,7 +55,7 @@ fn Solver.find_formants(self, samples: [i16], qualities: [Quality]) -> List<Form
 
     first = next + skipped
     next = min(first + frames_per_batch, qualities.size)
-    @resampler.run(samples, first, edit hops, edit steps)
+    @resampler.run(samples[first * @resampler.hop_size..], edit steps)
     filters = predictor.fit(steps, @window)
     factors = roots.factorize(filters, audible_lanes(qualities[first..next]))
     found[first..next].copy_from(@picker.pick(factors)[..next - first])
