@@ -107,7 +107,6 @@ test "any samples at all get a verdict" (pattern: List<i16>, size: u8, voice: Vo
   if pattern.is_empty() { return }
 
   samples = List.filled_by(size * 25, i => pattern[i % pattern.size])
-  if verdict_on(samples, voice: voice) is :scored(found, comparison) {
-    expect found.wobble.is_finite() and comparison.distance.is_finite()
-  }
+  expect verdict_on(samples, voice: voice) is not :scored(found, comparison)
+    or (found.wobble.is_finite() and comparison.distance.is_finite())
 }
