@@ -4,6 +4,8 @@
 
 part framing_lemmas
 
+import masks
+
 pub const hops_per_frame = 3
 
 // The number of samples in a hop, for sample rates from 10 to 384 kHz.
@@ -98,19 +100,63 @@ fn measure_hops(samples: [i16], hop_size: HopSize, clipping: Amplitude) -> List<
   })
 }
 
-simd fn measure(hop: [i16], clipping: Amplitude) -> Level {
-  require hop.size <= 3840
-  claim result.describes(hop, clipping)
+// This many samples are measured at once.
+const block_size = 32
 
-  var sum: i32 = 0, squares = 0, lowest: i16 = 0, highest: i16 = 0
-  for sample in hop {
-    sum += i32(sample)
-    squares += Int(i32(sample) * i32(sample))
-    lowest = min(lowest, sample)
-    highest = max(highest, sample)
+type Block = [i16; block_size]
+
+// Running totals, each for its own part of a block. The low and the high 16 bits of the squares
+// are added up separately, so that a hop's worth of them fits.
+type Tally {
+  sums: [i32; 16] = [0; 16],
+  lows: [i32; 16] = [0; 16],
+  highs: [i32; 16] = [0; 16],
+  lowest: Block = [0; block_size],
+  highest: Block = [0; block_size],
+}
+
+simd fn measure(hop: [i16], clipping: Amplitude) -> Level {
+  require block_size <= hop.size <= 3840
+  tested claim result.describes(hop, clipping)
+
+  var tally = Tally {}, block: Block = [0; block_size]
+  whole = (hop.size - 1) / block_size
+  for i in 0..whole {
+    for k in 0..block_size { block[k] = hop[i * block_size + k] }
+    tally.add(block)
   }
 
-  Level { sum, squares, is_clipped: highest >= clipping or lowest <= -clipping }
+  // The last block overlaps the one before, whose samples are replaced by zeros.
+  overlap = i16((whole + 1) * block_size - hop.size)
+  for k in 0..block_size { block[k] = hop[hop.size - block_size + k] }
+  for k in 0..block_size {
+    block[k] = if i16(k) >= overlap { block[k] } else { 0 }
+  }
+
+  tally.add(block)
+  tally.level(i16(clipping))
+}
+
+inline fn Tally.add(edit self, block: Block) {
+  for k in 0..block_size { @lowest[k] = min(@lowest[k], block[k]) }
+  for k in 0..block_size { @highest[k] = max(@highest[k], block[k]) }
+  for k in 0..16 {
+    (a, b) = (block[2 * k], block[2 * k + 1])
+    @sums[k] += i32(a) + i32(b)
+
+    // Two squares can add up to 2^31, which needs the bit that an i32 has for its sign.
+    squares = u32.wrap(i32(a) * i32(a) +% i32(b) * i32(b))
+    @lows[k] += i32(squares & 0xffff)
+    @highs[k] += i32(squares >> 16)
+  }
+}
+
+inline fn Tally.level(self, limit: i16) -> Level {
+  var sum: i32 = 0, squares = 0
+  for k in 0..16 { sum += @sums[k] }
+  for k in 0..16 { squares += Int(@highs[k]) * 65_536 + Int(@lows[k]) }
+  clipped = masks.bitmask_x32(k => (@highest[k] >= limit) | (@lowest[k] <= -limit))
+  Level { sum, squares, is_clipped: clipped != 0 }
 }
 
 fn Level.plus(self, other: Level) -> Level {

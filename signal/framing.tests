@@ -36,3 +36,17 @@ test "a sample just short of the limit isn't clipped" {
 test "a signal that's stuck at full scale is clipped, and not silent" {
   expect screen(List.filled(3 * 3840, i16(-32_768)), 3840, limits) == [:clipped]
 }
+
+test "a hop's level is exact, whatever is left after its last whole block" {
+  size = each(100, 127, 128, 129, 441, 3839, 3840)
+  hop = List.filled_by(size, i => i16.wrap(i * i * 7919 + 32_768))
+  expect measure(hop, 32_767) == Level {
+    sum: hop.sum(sample => Int(sample)),
+    squares: hop.sum(sample => Int(sample).pow(2)),
+    is_clipped: true,
+  }
+}
+
+test "the largest squares are added up exactly" {
+  expect measure(List.filled(3840, i16(-32_768)), 32_767).squares == 3840 << 30
+}
