@@ -36,17 +36,28 @@ pub fn Picker.new(rate: F64) -> Picker {
   }
 }
 
-// Returns none for each lane that's unsolved, or whose resonances aren't those of a vowel.
-pub fn Picker.pick(self, factors: Factors) -> [Formants?; lanes.count] {
+// The lowest two resonances in each lane, in Hz. Both are 0 unless it has two that are sharp
+// enough.
+pub data Peaks { f1: [u16; lanes.count], f2: [u16; lanes.count] }
+
+// Returns none if the lane is unsolved, or its resonances aren't those of a vowel.
+pub fn Peaks.formants(self, lane: Size) -> Formants? {
+  require lane < lanes.count
+
+  formants_of(@f1[lane], @f2[lane])
+}
+
+pub simd fn Picker.pick(self, factors: Factors) -> Peaks {
   (first, second) = @lowest_two(factors)
-  var found: [Formants?; lanes.count] = [none; lanes.count]
+  var peaks = Peaks { f1: [0; lanes.count], f2: [0; lanes.count] }
   for k in 0..lanes.count {
-    if first.q[k] > @min_formant_q and second.q[k] > @min_formant_q {
-      found[k] = formants_of(@hertz(first.cosine[k]), @hertz(second.cosine[k]))
-    }
+    is_sharp = (first.q[k] > @min_formant_q) & (second.q[k] > @min_formant_q)
+    (f1, f2) = (@hertz(first.cosine[k]), @hertz(second.cosine[k]))
+    peaks.f1[k] = if is_sharp { f1 } else { 0 }
+    peaks.f2[k] = if is_sharp { f2 } else { 0 }
   }
 
-  found
+  peaks
 }
 
 // Returns none unless these frequencies could be a vowel's.
@@ -55,14 +66,12 @@ pub fn formants_of(f1: Int, f2: Int) -> Formants? {
   if pair.f2 - pair.f1 >= min_separation { pair } else { none }
 }
 
-fn Picker.hertz(self, cosine: F32) -> Int {
-  (cosine.acos() * @hertz_per_radian + 0.5).to_int() else panic("a candidate's cosine is in range")
-}
+inline fn Picker.hertz(self, cosine: F32) -> u16 { u16(cosine.acos() * @hertz_per_radian + 0.5) }
 
 // One root in each lane. A lane that has none has a q of 0.
 type Candidates { cosine: Row, q: Row }
 
-simd fn Picker.lowest_two(self, factors: Factors) -> (Candidates, Candidates) {
+inline fn Picker.lowest_two(self, factors: Factors) -> (Candidates, Candidates) {
   // The lower a root is, the larger its cosine. A NaN fails every comparison, and so do real roots,
   // whose "cosine" is beyond 1 or -1.
   var first = Candidates { cosine: [-1.0; lanes.count], q: lanes.zeros }

@@ -13,7 +13,7 @@ fn pick_from(resonances: [(Int, Int)], rest: (F32, F32) = (F32.nan(), F32.nan())
     factors.q[i][21] = F32(radius * radius)
   }
 
-  Picker.new(rate).pick(factors)[21]
+  Picker.new(rate).pick(factors).formants(21)
 }
 
 const neutral = Formants { f1: 500, f2: 1500 }

@@ -58,7 +58,8 @@ fn Solver.find_formants(self, samples: [i16], qualities: [Quality]) -> List<Form
     @resampler.run(samples[first * @resampler.hop_size..], edit steps)
     filters = predictor.fit(steps, @window)
     factors = roots.factorize(filters, audible_lanes(qualities[first..next]))
-    found[first..next].copy_from(@picker.pick(factors)[..next - first])
+    peaks = @picker.pick(factors)
+    for lane, edit pair in found[first..next] { pair = peaks.formants(lane) }
   }
 
   found
