@@ -10,5 +10,20 @@ pub type Millibarks = Int where 0 <= it <= 18_000
 
 pub fn of(hertz: Hertz) -> Millibarks { 26_810 * hertz / (1960 + hertz) }
 
+const millibarks: [u16; 4001] = tabulate()
+
+fn tabulate() -> [u16; 4001] {
+  var values = [u16(0); 4001]
+  for hertz in 0..4001 { values[hertz] = u16(of(hertz)) }
+  values
+}
+
+// Saves the division, in a loop over every frame.
+pub inline fn look_up(hertz: Hertz) -> u16 {
+  tested claim result == of(hertz)
+
+  millibarks[hertz]
+}
+
 // Traunmüller's formula gives 8.53 Bark at 1 kHz, after subtracting 0.53.
 expect of(1000) == 9057

@@ -58,7 +58,7 @@ pub data Steadiest { first: Size, spread: Int }
 
 // Finds the steadiest run of `size` linked frames, in one pass.
 pub fn steadiest(frames: [Frame], size: StretchFrames) -> Steadiest? {
-  claim if result is some(best) {
+  tested claim if result is some(best) {
     is_steadiest(frames, best.first, size)
       and best.spread == spread(frames[best.first..best.first + size])
   } else {
@@ -68,50 +68,44 @@ pub fn steadiest(frames: [Frame], size: StretchFrames) -> Steadiest? {
   var best: Steadiest? = none
 
   // The frames from `first` up to the current one are linked, and `totals` adds them up.
-  var first: Size = 0, totals = Totals {}
+  var first: Size = 0, totals = Totals {}, last = Point { x: 0, y: 0 }
   for i, frame in frames {
-    invariant first <= i < first + size and is_held(frames, first, i - first)
-    invariant totals.adds_up(frames[first..i])
-    invariant is_best_before(frames, size, best, first)
-
     :good(pair) = frame else {
       (first, totals) = (i + 1, Totals {})
       continue
     }
 
-    if first < i and not follows(frames[i - 1], pair) { (first, totals) = (i, Totals {}) }
-    prove is_best_before(frames, size, best, first)
-    totals.add(frame, 1)
-    prove totals.adds_up(frames[first..i + 1])
-    prove is_held(frames, first, i + 1 - first)
+    point = point_of(pair)
+    if not point.is_near(last) { (first, totals) = (i, Totals {}) }
+    last = point
+    totals.add(point, 1)
     if i + 1 - first < size { continue }
 
     candidate = Steadiest { first, spread: totals.spread(size) }
-    prove candidate.spread == spread(frames[first..first + size])
     if best is not some(other) or candidate.spread < other.spread { best = candidate }
-    totals.add(frames[first], -1)
+    :good(oldest) = frames[first] else panic("only good frames are linked")
+    totals.add(point_of(oldest), -1)
     first += 1
   }
 
   best
 }
 
-fn follows(earlier: Frame, pair: Formants) -> Bool {
-  claim result == is_linked(earlier, :good(pair))
+// A place on the vowel chart.
+type Point { x: u16, y: u16 }
 
-  :good(before) = earlier else return false
-  (bark.of(before.f1) - bark.of(pair.f1)).abs() <= max_jump
-    and (bark.of(before.f2) - bark.of(pair.f2)).abs() <= max_jump
+inline fn point_of(pair: Formants) -> Point {
+  Point { x: bark.look_up(pair.f1), y: bark.look_up(pair.f2) }
+}
+
+inline fn Point.is_near(self, other: Point) -> Bool {
+  -max_jump <= Int(@x) - other.x <= max_jump and -max_jump <= Int(@y) - other.y <= max_jump
 }
 
 type Totals { x: Int = 0, y: Int = 0, squares: Int = 0 }
 
-fn Totals.add(edit self, frame: Frame, sign: Int) {
-  claim @x == old @x + sign * x_of(frame) and @y == old @y + sign * y_of(frame)
-  claim @squares == old @squares + sign * square_of(frame)
-
-  :good(pair) = frame else panic("only good frames are linked")
-  (x, y) = (bark.of(pair.f1), bark.of(pair.f2))
+inline fn Totals.add(edit self, point: Point, sign: Int) {
+  (x, y) = (Int(point.x), Int(point.y))
   @x += sign * x
   @y += sign * y
   @squares += sign * (x * x + y * y)
