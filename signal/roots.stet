@@ -13,9 +13,6 @@ const sweeps_per_guess = 14
 // A lane has settled when one sweep's corrections add up to less than this.
 const tolerance: F32 = 0.001
 
-// A correction is shortened to this, since one that's far from the answer tends to overshoot.
-const max_correction: F32 = 0.5
-
 // Factor i is z^2 + p[i] z + q[i]. An unsolved lane holds NaNs.
 pub data Factors { p: [Row; factor_count], q: [Row; factor_count] }
 
@@ -80,8 +77,16 @@ inline fn Factors.reset(edit self, i: Size, chosen: Flags, p: F32, q: F32) {
 
 // Corrects every factor once, and returns whether any lane is still moving.
 inline fn sweep(filters: Filters, edit factors: Factors, edit is_moving: Flags) -> Bool {
+  // Each correction has to wait for the last, but the remainders don't, so they're found first.
+  var remainders = [([F32(0); lanes.count], [F32(0); lanes.count]); factor_count]
+  for i in 0..factor_count {
+    remainders[i] = remainder_of(filters, factors.p[i], factors.q[i])
+  }
+
   var moved = lanes.zeros
-  for i in 0..factor_count { correct(filters, i, is_moving, edit factors, edit moved) }
+  for i in 0..factor_count {
+    correct(remainders[i], i, is_moving, edit factors, edit moved)
+  }
 
   var any_moving: u32 = 0
   for k in 0..lanes.count {
@@ -92,9 +97,22 @@ inline fn sweep(filters: Filters, edit factors: Factors, edit is_moving: Flags) 
   any_moving != 0
 }
 
+// Returns a and b, where the polynomial is a z + b modulo z^2 + p z + q, by Horner's rule.
+inline fn remainder_of(filters: Filters, p: Row, q: Row) -> (Row, Row) {
+  var a = lanes.zeros, b = lanes.zeros
+  for k in 0..lanes.count { (a[k], b[k]) = (filters[0][k] - p[k], filters[1][k] - q[k]) }
+  for n in 2..order {
+    for k in 0..lanes.count {
+      (a[k], b[k]) = ((-a[k]).mul_add(p[k], b[k]), (-a[k]).mul_add(q[k], filters[n][k]))
+    }
+  }
+
+  (a, b)
+}
+
 // Corrects factor i by the polynomial divided by the other factors, all modulo factor i.
 inline fn correct(
-  filters: Filters,
+  remainder: (Row, Row),
   i: Size,
   is_moving: [u32; lanes.count],
   edit factors: Factors,
@@ -105,17 +123,16 @@ inline fn correct(
   p = factors.p[i]
   q = factors.q[i]
 
-  // By Horner's rule, the polynomial is a z + b.
-  var a = lanes.ones, b = filters[0]
-  for n in 1..order {
-    for k in 0..lanes.count {
-      (a[k], b[k]) = ((-a[k]).mul_add(p[k], b[k]), (-a[k]).mul_add(q[k], filters[n][k]))
-    }
-  }
+  (a, b) = remainder
 
   // The product of the other factors is c z + d.
-  var c = lanes.zeros, d = lanes.ones
-  for offset in 1..factor_count {
+  var c = lanes.zeros, d = lanes.zeros
+  next = (i + 1) % factor_count
+  for k in 0..lanes.count {
+    (c[k], d[k]) = (factors.p[next][k] - p[k], factors.q[next][k] - q[k])
+  }
+
+  for offset in 2..factor_count {
     j = (i + offset) % factor_count
     for k in 0..lanes.count {
       (e, f) = (factors.p[j][k] - p[k], factors.q[j][k] - q[k])
@@ -128,19 +145,15 @@ inline fn correct(
   for k in 0..lanes.count {
     (g, h) = ((-c[k]).mul_add(p[k], d[k]), c[k] * q[k])
     determinant = d[k].mul_add(g, c[k] * h)
-    x = a[k].mul_add(d[k], -b[k] * c[k])
+    x = a[k].mul_add(d[k], -(b[k] * c[k]))
     y = b[k].mul_add(g, a[k] * h)
     size = x.abs() + y.abs()
-    shortened = size * (1.0 / max_correction)
-    divisor = if determinant.abs() > shortened {
-      determinant
-    } else {
-      shortened.copysign(determinant)
-    }
 
-    scale = 1.0 / divisor
-    factors.p[i][k] = if is_moving[k] != 0 { x.mul_add(scale, p[k]) } else { p[k] }
-    factors.q[i][k] = if is_moving[k] != 0 { y.mul_add(scale, q[k]) } else { q[k] }
-    moved[k] = size.mul_add(scale.abs(), moved[k])
+    // A correction is shortened to 1/2, since one that's far from the answer tends to overshoot.
+    scale = 1.0 / if determinant.abs() > size + size { determinant.abs() } else { size + size }
+    (signed_x, signed_y) = if determinant < 0.0 { (-x, -y) } else { (x, y) }
+    factors.p[i][k] = if is_moving[k] != 0 { signed_x.mul_add(scale, p[k]) } else { p[k] }
+    factors.q[i][k] = if is_moving[k] != 0 { signed_y.mul_add(scale, q[k]) } else { q[k] }
+    moved[k] = size.mul_add(scale, moved[k])
   }
 }
