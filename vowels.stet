@@ -6,7 +6,7 @@ import ./feedback/stretch
 import ./feedback/target as targets
 import ./feedback/verdict as verdicts
 import ./signal/formants
-import ./signal/framing { Limits, frame_count, frame_samples, hops_per_frame }
+import ./signal/framing { Limits, hops_per_frame }
 import ./signal/solver { Solver }
 
 pub type Amplitude = framing.Amplitude
@@ -95,7 +95,7 @@ pub fn Analyzer.frames(self, samples: [i16]) -> List<Frame> {
   claim @is_screened(result, samples)
 
   limits = Limits { silence: @settings.silence_level, clipping: @settings.clipping_level }
-  @solver.solve(samples, framing.screen(samples, @hop_size, limits))
+  @solver.solve(samples, @hop_size, limits)
 }
 
 pub data Attempt { frames: List<Frame>, verdict: Verdict }
@@ -123,10 +123,7 @@ pub fn Analyzer.assess(self, samples: [i16], target: Target) -> Attempt {
   Attempt { frames, verdict }
 }
 
-// Says whether there's a frame for each hop, which is silent or clipped just when its samples are.
 spec fn Analyzer.is_screened(self, frames: [Frame], samples: [i16]) -> Bool {
   limits = Limits { silence: @settings.silence_level, clipping: @settings.clipping_level }
-  frames.size == frame_count(samples.size, @hop_size) and every i, frame in frames {
-    solver.quality_of(frame) == framing.quality_of(frame_samples(samples, @hop_size, i), limits)
-  }
+  solver.is_screened(frames, samples, @hop_size, limits)
 }

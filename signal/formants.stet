@@ -38,7 +38,10 @@ pub fn Picker.new(rate: F64) -> Picker {
 
 // The lowest two resonances in each lane, in Hz. Both are 0 unless it has two that are sharp
 // enough.
-pub data Peaks { f1: [u16; lanes.count], f2: [u16; lanes.count] }
+pub data Peaks {
+  f1: [u16; lanes.count] = [0; lanes.count],
+  f2: [u16; lanes.count] = [0; lanes.count],
+}
 
 // Returns none if the lane is unsolved, or its resonances aren't those of a vowel.
 pub fn Peaks.formants(self, lane: Size) -> Formants? {
@@ -49,7 +52,7 @@ pub fn Peaks.formants(self, lane: Size) -> Formants? {
 
 pub simd fn Picker.pick(self, factors: Factors) -> Peaks {
   (first, second) = @lowest_two(factors)
-  var peaks = Peaks { f1: [0; lanes.count], f2: [0; lanes.count] }
+  var peaks = Peaks {}
   for k in 0..lanes.count {
     is_sharp = (first.q[k] > @min_formant_q) & (second.q[k] > @min_formant_q)
     (f1, f2) = (@hertz(first.cosine[k]), @hertz(second.cosine[k]))

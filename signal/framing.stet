@@ -103,6 +103,9 @@ fn measure_hops(samples: [i16], hop_size: HopSize, clipping: Amplitude) -> List<
 // This many samples are measured at once.
 const block_size = 32
 
+// The processor's own prefetching stops at each page, so the samples this far on are asked for.
+const read_ahead = 2048
+
 type Block = [i16; block_size]
 
 // Running totals, each for its own part of a block. The low and the high 16 bits of the squares
@@ -123,6 +126,7 @@ simd fn measure(hop: [i16], clipping: Amplitude) -> Level {
   whole = (hop.size - 1) / block_size
   for i in 0..whole {
     for k in 0..block_size { block[k] = hop[i * block_size + k] }
+    hop.prefetch(i * block_size + read_ahead)
     tally.add(block)
   }
 

@@ -156,6 +156,8 @@ inline fn Resampler.advance<low, high>(
   // A guard inside this loop would keep the sums in memory.
   weights = @weights[..end]
   for at in ring.next..end {
+    // Memory is idle here, so fetch the next batch, a cache line for each row of this one.
+    samples.prefetch(lanes.count * (@hop_size + at))
     var sound = lanes.zeros
     for k in 0..lanes.count { sound[k] = F32(ring.rows[at % ring_size][k]) }
     for t in low..high {

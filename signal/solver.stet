@@ -1,6 +1,7 @@
-// Runs the audible frames of a recording through the vector code, a batch at a time.
-import ./formants { Formants, Picker }
-import ./framing { HopSize, Quality }
+// Screens a recording's frames and runs the audible ones through the vector code, a batch at a
+// time. The batches share nothing, so idle cores take some of them.
+import ./formants { Formants, Peaks, Picker }
+import ./framing { HopSize, Limits, Quality, frame_count, frame_samples, hops_per_frame }
 import ./lanes
 import ./predictor { frames_per_batch }
 import ./resampler { Resampler, StepCount }
@@ -27,13 +28,42 @@ pub spec fn quality_of(frame: Frame) -> Quality {
   }
 }
 
-// `qualities` has an item for each frame of the samples.
-pub fn Solver.solve(self, samples: [i16], qualities: [Quality]) -> List<Frame> {
-  claim result.size == qualities.size
-  claim every i, frame in result { quality_of(frame) == qualities[i] }
+// Says whether there's a frame for each hop, which is silent or clipped just when its samples are.
+pub spec fn is_screened(
+  frames: [Frame],
+  samples: [i16],
+  hop_size: HopSize,
+  limits: Limits,
+) -> Bool {
+  frames.size == frame_count(samples.size, hop_size) and every i, frame in frames {
+    quality_of(frame) == framing.quality_of(frame_samples(samples, hop_size, i), limits)
+  }
+}
 
-  found = @find_formants(samples, qualities)
-  List.filled_by(qualities.size, i => label(qualities[i], found[i]))
+pub fn Solver.solve(self, samples: [i16], hop_size: HopSize, limits: Limits) -> List<Frame> {
+  require hop_size == @resampler.hop_size
+  tested claim is_screened(result, samples, hop_size, limits)
+
+  var frames = List<Frame>.filled(frame_count(samples.size, hop_size), :silent)
+  frames.parallel_chunks(frames_per_batch, (first, edit batch) => {
+    sound = samples[first * hop_size..]
+    qualities =
+      framing.screen(sound[..(batch.size + hops_per_frame - 1) * hop_size], hop_size, limits)
+    peaks = @find_peaks(sound, audible_lanes(qualities))
+    for lane, edit frame in batch { frame = label(qualities[lane], peaks.formants(lane)) }
+  })
+
+  frames
+}
+
+// Solves the frames at the start of the sound whose bit is set in `wanted`.
+fn Solver.find_peaks(self, sound: [i16], wanted: u32) -> Peaks {
+  if wanted == 0 { return Peaks {} }
+
+  var rows = [[F32(0); lanes.count]; resampler.max_steps]
+  edit steps = rows[..@resampler.steps_per_hop]
+  @resampler.run(sound, edit steps)
+  @picker.pick(roots.factorize(predictor.fit(steps, @window), wanted))
 }
 
 fn label(quality: Quality, found: Formants?) -> Frame {
@@ -42,27 +72,6 @@ fn label(quality: Quality, found: Formants?) -> Frame {
     :clipped => :clipped
     :audible => if found is some(pair) { :good(pair) } else { :unsolved }
   }
-}
-
-fn Solver.find_formants(self, samples: [i16], qualities: [Quality]) -> List<Formants?> {
-  var found = List<Formants?>.filled(qualities.size, none)
-  var steps = List.filled(@resampler.steps_per_hop, lanes.zeros)
-
-  // Each batch starts at an audible frame, so a pause costs nothing here.
-  var next: Size = 0
-  while qualities[next..].find(:audible) is some(skipped) {
-    decreases qualities.size - next
-
-    first = next + skipped
-    next = min(first + frames_per_batch, qualities.size)
-    @resampler.run(samples[first * @resampler.hop_size..], edit steps)
-    filters = predictor.fit(steps, @window)
-    factors = roots.factorize(filters, audible_lanes(qualities[first..next]))
-    peaks = @picker.pick(factors)
-    for lane, edit pair in found[first..next] { pair = peaks.formants(lane) }
-  }
-
-  found
 }
 
 fn audible_lanes(batch: [Quality]) -> u32 {

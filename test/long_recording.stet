@@ -31,6 +31,11 @@ fn check(sample_rate: Int, seconds: Size) {
   if stretch.start != start or stretch.end != samples.size { panic("the stretch is misplaced") }
   if not comparison.is_on_target { panic("the vowel missed its target") }
 
+  // The babble repeats every 20 frames, whichever core and lane each of them fell to.
+  for i in 20..seconds * 100 - 2 {
+    if attempt.frames[i] != attempt.frames[i - 20] { panic("frame {i} isn't like its twin") }
+  }
+
   for i in 0..attempt.frames.size by 997 {
     at = i * analyzer.hop_size
     expected = plain.formants(samples[at..at + analyzer.frame_size()], sample_rate, 100)
