@@ -2,7 +2,8 @@
 import math { tau }
 import ./framing { hops_per_frame }
 import ./lanes { Row }
-import ./resampler { StepCount, reach }
+import ./resampler { StepCount }
+import ./weights { reach }
 
 // That's two poles for each of the five resonances in the band, and two for the voice itself.
 pub const order = 12

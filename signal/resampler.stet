@@ -3,15 +3,9 @@
 //
 // Each lane takes one hop. Every hop becomes the same whole number of steps, so all the lanes use
 // the same weights, whatever the ratio of the two rates.
-import math { pi }
 import ./framing { HopSize }
 import ./lanes { Row }
-
-// A step depends only on the samples that are less than this many steps from it.
-pub const reach = 6
-
-// So a sample between steps j and j + 1 adds to the steps from j - 5 to j + 6.
-const span = 2 * reach
+import ./weights { span }
 
 pub const max_steps = 110
 
@@ -34,44 +28,12 @@ pub fn Resampler.new(hop_size: HopSize, steps_per_hop: StepCount) -> Resampler {
     ends[step] = u16(((step + 1) * hop_size).ceil_div(steps_per_hop))
   }
 
-  step_size = F64(hop_size) / F64(steps_per_hop)
-  var weights = List.filled(hop_size, [F32(0); span])
-  for pair in 0..steps_per_hop by 2 {
-    first = ((pair - reach) * hop_size).floor_div(steps_per_hop) + 1
-    end = ((pair + 1 + reach) * hop_size).ceil_div(steps_per_hop)
-
-    // A step's slope is the difference between the sound half a step after it and before it.
-    var before = low_pass(first, end, (F64(pair) - 0.5) * step_size, step_size)
-    for step in pair..pair + 2 {
-      after = low_pass(first, end, (F64(step) + 0.5) * step_size, step_size)
-      for sample in first..end {
-        slot = step + reach - 1 - (sample * steps_per_hop).floor_div(hop_size)
-        if 0 <= slot < span {
-          weights[sample.floor_mod(hop_size)][slot] =
-            F32(after[sample - first] - before[sample - first])
-        }
-      }
-
-      before = after
-    }
+  Resampler {
+    hop_size,
+    steps_per_hop,
+    weights: weights.by_sample(hop_size, ends[..steps_per_hop]),
+    ends,
   }
-
-  Resampler { hop_size, steps_per_hop, weights, ends }
-}
-
-// Returns the weights of the samples `first..end` that give the sound at `center`, without the
-// frequencies that are too high for steps of this size. They're a Hann-windowed sinc.
-fn low_pass(first: Int, end: Int, center: F64, step_size: F64) -> List<F64> {
-  radius = F64(reach) - 0.5
-  weights = List.filled_by(end - first, i => {
-    offset = (F64(first + i) - center) / step_size
-    if offset.abs() >= radius { return 0.0 }
-    sinc = if offset == 0.0 { 1.0 } else { (pi * offset).sin() / (pi * offset) }
-    sinc * (1.0 + (pi * offset / radius).cos())
-  })
-
-  total = math.sum(weights)
-  weights.map(weight => weight / total)
 }
 
 // Resamples as many hops as there are lanes, from the start of the samples. Row i of `steps` gets

@@ -1,3 +1,4 @@
+import math
 import ../demo/synth
 import ../tests/exact
 import ../tests/plain
