@@ -104,7 +104,7 @@ fn measure_hops(samples: [i16], hop_size: HopSize, clipping: Amplitude) -> List<
 const block_size = 32
 
 // The processor's own prefetching stops at each page, so the samples this far on are asked for.
-const read_ahead = 2048
+const read_ahead = 1024
 
 type Block = [i16; block_size]
 

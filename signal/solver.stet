@@ -53,6 +53,8 @@ pub fn Solver.solve(self, samples: [i16], hop_size: HopSize, limits: Limits) -> 
     for lane, edit frame in batch { frame = label(qualities[lane], peaks.formants(lane)) }
   })
 
+  // Other cores wrote most of these. Asking for all at once is quicker than waiting for each.
+  for i in 0..frames.size by 3 { frames.prefetch(i) }
   frames
 }
 
