@@ -20,7 +20,7 @@ fn tabulate() -> [u16; 4001] {
 
 // Saves the division, in a loop over every frame.
 pub inline fn look_up(hertz: Hertz) -> u16 {
-  tested claim result == of(hertz)
+  claim result == of(hertz)
 
   millibarks[hertz]
 }

@@ -58,7 +58,7 @@ pub data Steadiest { first: Size, spread: Int }
 
 // Finds the steadiest run of `size` linked frames, in one pass.
 pub fn steadiest(frames: [Frame], size: StretchFrames) -> Steadiest? {
-  tested claim if result is some(best) {
+  claim if result is some(best) {
     is_steadiest(frames, best.first, size)
       and best.spread == spread(frames[best.first..best.first + size])
   } else {
@@ -70,18 +70,28 @@ pub fn steadiest(frames: [Frame], size: StretchFrames) -> Steadiest? {
   // The frames from `first` up to the current one are linked, and `totals` adds them up.
   var first: Size = 0, totals = Totals {}, last = Point { x: 0, y: 0 }
   for i, frame in frames {
+    invariant first <= i < first + size and is_held(frames, first, i - first)
+    invariant totals.adds_up(frames[first..i])
+    invariant first == i or (last.x == x_of(frames[i - 1]) and last.y == y_of(frames[i - 1]))
+    invariant is_best_before(frames, size, best, first)
+
     :good(pair) = frame else {
       (first, totals) = (i + 1, Totals {})
       continue
     }
 
     point = point_of(pair)
+    prove first == i or point.is_near(last) == is_linked(frames[i - 1], frame)
     if not point.is_near(last) { (first, totals) = (i, Totals {}) }
     last = point
+    prove is_best_before(frames, size, best, first)
     totals.add(point, 1)
+    prove totals.adds_up(frames[first..i + 1])
+    prove is_held(frames, first, i + 1 - first)
     if i + 1 - first < size { continue }
 
     candidate = Steadiest { first, spread: totals.spread(size) }
+    prove candidate.spread == spread(frames[first..first + size])
     if best is not some(other) or candidate.spread < other.spread { best = candidate }
     :good(oldest) = frames[first] else panic("only good frames are linked")
     totals.add(point_of(oldest), -1)

@@ -120,14 +120,18 @@ type Tally {
 
 simd fn measure(hop: [i16], clipping: Amplitude) -> Level {
   require block_size <= hop.size <= 3840
-  tested claim result.describes(hop, clipping)
+  claim result.describes(hop, clipping)
 
   var tally = Tally {}, block: Block = [0; block_size]
   whole = (hop.size - 1) / block_size
   for i in 0..whole {
+    invariant tally.describes(hop[..i * block_size], clipping)
+
     for k in 0..block_size { block[k] = hop[i * block_size + k] }
     hop.prefetch(i * block_size + read_ahead)
+    spec before = tally
     tally.add(block)
+    proof add_block(before, tally, block, hop, i * block_size, (i + 1) * block_size, clipping)
   }
 
   // The last block overlaps the one before, whose samples are replaced by zeros.
@@ -137,11 +141,42 @@ simd fn measure(hop: [i16], clipping: Amplitude) -> Level {
     block[k] = if i16(k) >= overlap { block[k] } else { 0 }
   }
 
+  spec before = tally
   tally.add(block)
+  proof add_block(before, tally, block, hop, whole * block_size, hop.size, clipping)
   tally.level(i16(clipping))
 }
 
+spec fn Tally.squares(self) -> Int { @highs.sum() * 65_536 + @lows.sum() }
+
+spec fn Tally.reaches(self, limit: Int) -> Bool {
+  any k in 0..block_size { @highest[k] >= limit or @lowest[k] <= -limit }
+}
+
+spec fn Tally.describes(self, samples: [i16], clipping: Int) -> Bool {
+  @sums.sum() == samples.sum()
+    and @squares() == sum_of_squares(samples)
+    and @reaches(clipping) == is_clipped(samples, clipping)
+}
+
+spec fn Tally.has_added(self, before: Tally, block: Block) -> Bool {
+  (every k in 0..block_size {
+    @lowest[k] == min(before.lowest[k], block[k])
+      and @highest[k] == max(before.highest[k], block[k])
+  })
+    and (every k in 0..16 {
+      @sums[k] == before.sums[k] + block[2 * k] + block[2 * k + 1]
+        and @highs[k] * 65_536 + @lows[k]
+          == before.highs[k] * 65_536
+            + before.lows[k]
+            + block[2 * k] * block[2 * k]
+            + block[2 * k + 1] * block[2 * k + 1]
+    })
+}
+
 inline fn Tally.add(edit self, block: Block) {
+  claim @has_added(old self, block)
+
   for k in 0..block_size { @lowest[k] = min(@lowest[k], block[k]) }
   for k in 0..block_size { @highest[k] = max(@highest[k], block[k]) }
   for k in 0..16 {
@@ -156,6 +191,10 @@ inline fn Tally.add(edit self, block: Block) {
 }
 
 inline fn Tally.level(self, limit: i16) -> Level {
+  require limit > 0
+  claim result.sum == @sums.sum() and result.squares == @squares()
+  claim result.is_clipped == @reaches(limit)
+
   var sum: i32 = 0, squares = 0
   for k in 0..16 { sum += @sums[k] }
   for k in 0..16 { squares += Int(@highs[k]) * 65_536 + Int(@lows[k]) }

@@ -1,5 +1,46 @@
 part of framing
 
+// The block has `hop[start..end]` at its end, after any zeros.
+proof fn add_block(
+  before: Tally,
+  after: Tally,
+  block: Block,
+  hop: [i16],
+  start: Size,
+  end: Size,
+  clipping: Amplitude,
+) {
+  require start <= end <= min(hop.size, start + block_size)
+  require every k in 0..block_size {
+    block[k] == if end - block_size + k >= start { hop[end - block_size + k] } else { 0 }
+  }
+
+  require before.describes(hop[..start], clipping), after.has_added(before, block)
+  claim after.describes(hop[..end], clipping)
+
+  spec zeros = block_size - (end - start)
+  prove block[zeros..] == hop[start..end]
+  prove block[..zeros].sum() == 0 and sum_of_squares(block[..zeros]) == 0
+  prove block.sum() == hop[start..end].sum()
+  prove sum_of_squares(block) == sum_of_squares(hop[start..end])
+  prove is_clipped(block, clipping) == is_clipped(hop[start..end], clipping)
+  add_pairs(before, after, block, 16)
+  prove after.reaches(clipping) == (before.reaches(clipping) or is_clipped(block, clipping))
+  prove is_clipped(hop[..end], clipping)
+    == (is_clipped(hop[..start], clipping) or is_clipped(hop[start..end], clipping))
+}
+
+proof fn add_pairs(before: Tally, after: Tally, block: Block, count: Size) {
+  require count <= 16, after.has_added(before, block)
+  claim after.sums[..count].sum() == before.sums[..count].sum() + block[..2 * count].sum()
+  claim after.highs[..count].sum() * 65_536 + after.lows[..count].sum()
+    == before.highs[..count].sum() * 65_536
+      + before.lows[..count].sum()
+      + sum_of_squares(block[..2 * count])
+
+  if count > 0 { add_pairs(before, after, block, count - 1) }
+}
+
 proof fn join_hops(samples: [i16], hop_size: HopSize, frame: Size, clipping: Int) {
   require (frame + hops_per_frame) * hop_size <= samples.size
 

@@ -42,7 +42,7 @@ pub spec fn is_screened(
 
 pub fn Solver.solve(self, samples: [i16], hop_size: HopSize, limits: Limits) -> List<Frame> {
   require hop_size == @resampler.hop_size
-  tested claim is_screened(result, samples, hop_size, limits)
+  claim is_screened(result, samples, hop_size, limits)
 
   var frames = List<Frame>.filled(frame_count(samples.size, hop_size), :silent)
   frames.parallel_chunks(frames_per_batch, (first, edit batch) => {
