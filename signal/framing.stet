@@ -125,6 +125,7 @@ simd fn measure(hop: [i16], clipping: Amplitude) -> Level {
   var tally = Tally {}, block: Block = [0; block_size]
   whole = (hop.size - 1) / block_size
   for i in 0..whole {
+    // The tally covers the blocks so far.
     invariant tally.describes(hop[..i * block_size], clipping)
 
     for k in 0..block_size { block[k] = hop[i * block_size + k] }
