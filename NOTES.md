@@ -4,6 +4,7 @@
 - **What is "the direction of improvement"?** It may be the way to move the vowel next time, or whether this attempt beat the last one. The package gives both.
 - **How few good frames are "too few"?** An attempt needs 20 in a row (about 220 ms), which the app can change. That default and the others below are a programmer's choices, and no therapist has reviewed them.
 - **What is the tolerance against the plain version?** It's taken to be 2 Hz, far less than anyone can hear in a vowel.
+- **May tuning move a resonance within that tolerance?** It's taken not to, since a change of 1 Hz in one frame can change which stretch is scored. Allowing it would open up faster arithmetic.
 
 ## Rules that must always hold
 1. I'm never scored on sound that was silent, clipped or couldn't be solved.
