@@ -38,6 +38,14 @@ pub fn hiss(noise: Int, sample_rate: Int, ms: Size, seed: Int = 0) -> List<i16> 
   List.filled_by(sample_rate * ms / 1000, _ => record(F64(noise) * rng.normal()))
 }
 
+// Adds up pure tones, each of which is a frequency and an amplitude.
+pub fn tones(parts: [(F64, F64)], sample_rate: Int, ms: Size) -> List<i16> {
+  List.filled_by(sample_rate * ms / 1000, i => {
+    turn = tau * F64(i) / F64(sample_rate)
+    record(math.sum(parts.map(((frequency, amplitude)) => amplitude * (frequency * turn).sin())))
+  })
+}
+
 // Rounds and clips a value, as a 16-bit recorder does.
 pub fn record(value: F64) -> i16 { i16(value.round().to_int_clamped(-32_768, 32_767)) }
 

@@ -11,13 +11,20 @@ pub const order = 12
 // A frame takes its hops from its own lane and the next two, so the last two lanes hold no frame.
 pub const frames_per_batch = lanes.count - (hops_per_frame - 1)
 
-// This has the effect of white noise 40 dB below the frame. It keeps the equations well enough
-// conditioned for 32-bit floats, even if the frame is a pure tone.
-const noise_floor: F32 = 1.0001
+// This has the effect of white noise 40 dB below the frame. It keeps the equations solvable, even
+// if the frame is a pure tone.
+pub const noise_floor = 1.0001
 
 // In each lane, the polynomial z^12 + a[0] z^11 + … + a[11], whose roots are the filter's poles.
 // The lane of a frame that has no stable filter holds NaNs.
 pub type Filters = [Row; order]
+
+pub data Fit {
+  filters: Filters,
+  // How much a filter magnifies the rounding of its frame's sums. That's its prediction gain, times
+  // the sum of the squares of its coefficients.
+  sensitivity: Row,
+}
 
 // Returns a Hamming window. It leaves out the steps that depend on samples outside the frame.
 pub fn new_window(steps_per_hop: StepCount) -> List<F32> {
@@ -26,7 +33,7 @@ pub fn new_window(steps_per_hop: StepCount) -> List<F32> {
 }
 
 // Takes the resampler's steps for each lane, and fits a filter to the frame that starts there.
-pub fn fit(steps: [Row], window: [F32]) -> Filters {
+pub fn fit(steps: [Row], window: [F32]) -> Fit {
   require window.size == hops_per_frame * steps.size - 2 * reach
 
   levinson(autocorrelate(steps, window))
@@ -107,9 +114,9 @@ inline fn Correlator.add_pass<n>(
 
 // The Levinson-Durbin recursion. Each pass turns the best filter of one order into that of the
 // next.
-simd fn levinson(correlation: [Row; order + 1]) -> Filters {
+simd fn levinson(correlation: [Row; order + 1]) -> Fit {
   var filter = [lanes.zeros; order], error = lanes.zeros
-  for k in 0..lanes.count { error[k] = correlation[0][k] * noise_floor }
+  for k in 0..lanes.count { error[k] = correlation[0][k] * F32(noise_floor) }
 
   for m in 0..order {
     var sum = correlation[m + 1], reflection = lanes.zeros
@@ -135,5 +142,13 @@ simd fn levinson(correlation: [Row; order + 1]) -> Filters {
     filter[m] = reflection
   }
 
-  filter
+  var sensitivity = lanes.ones
+  for i in 0..order {
+    for k in 0..lanes.count {
+      sensitivity[k] = filter[i][k].mul_add(filter[i][k], sensitivity[k])
+    }
+  }
+
+  for k in 0..lanes.count { sensitivity[k] *= correlation[0][k] / error[k] }
+  Fit { filters: filter, sensitivity }
 }

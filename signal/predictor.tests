@@ -1,7 +1,7 @@
 import random
 import ../tests/plain
 
-fn fit_steps(steps: [Row]) -> Filters { fit(steps, new_window(steps.size)) }
+fn fit_steps(steps: [Row]) -> Filters { fit(steps, new_window(steps.size)).filters }
 
 // Each lane gets noise that rings at a frequency of its own.
 fn ringing_steps(count: Size, seed: Int) -> List<Row> {
@@ -38,6 +38,6 @@ test "a lane whose filter would be unstable has none" {
   var correlation = [lanes.zeros; order + 1]
   correlation[0] = lanes.ones
   correlation[order][3] = 1.5
-  filters = levinson(correlation)
+  filters = levinson(correlation).filters
   expect filters.all(row => row[3].is_nan() and row[2] == 0.0)
 }

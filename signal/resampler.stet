@@ -3,7 +3,7 @@
 //
 // Each lane takes one hop. Every hop becomes the same whole number of steps, so all the lanes use
 // the same weights, whatever the ratio of the two rates.
-import ./framing { HopSize }
+import ./framing { HopSize, hops_per_frame }
 import ./lanes { Row }
 import ./weights { span }
 
@@ -50,6 +50,35 @@ pub fn Resampler.run(self, samples: [i16], edit steps: [Row]) {
     padded[..samples.size].copy_from(samples)
     @filter(padded, edit steps)
   }
+}
+
+// Returns the steps of one frame as `run` would, but in 64-bit floats.
+pub simd fn Resampler.run_precisely(self, frame: [i16]) -> List<F64> {
+  require frame.size == hops_per_frame * @hop_size
+
+  // For each step, what the samples between it and the next add to the steps that they reach.
+  var shares = [[0.0; span]; hops_per_frame * max_steps]
+  for hop in 0..hops_per_frame {
+    samples = frame[hop * @hop_size..(hop + 1) * @hop_size]
+    var next: Size = 0
+    for j in 0..@steps_per_hop {
+      var share = [0.0; span]
+      end = Int(@ends[j])
+      for at in next..end {
+        sound = F64(samples[at])
+        for t in 0..span { share[t] = sound.mul_add(F64(@weights[at][t]), share[t]) }
+      }
+
+      shares[hop * @steps_per_hop + j] = share
+      next = end
+    }
+  }
+
+  List.filled_by(hops_per_frame * @steps_per_hop - span, i => {
+    var sum = 0.0
+    for t in 0..span { sum += shares[i + t][span - 1 - t] }
+    sum
+  })
 }
 
 // Samples are dealt to the lanes a few at a time, so that they never leave the nearest cache.

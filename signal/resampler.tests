@@ -33,6 +33,13 @@ test "each lane's steps are exactly the model's" {
   }
 }
 
+test "a frame's precise steps are exactly the model's" {
+  (hop_size, count) = each((100, 100), (111, 110), (441, 100), (3840, 110))
+  frame = synth.hiss(12_000, hop_size * 100, 30)
+  expect Resampler.new(hop_size, count).run_precisely(frame)
+    == exact.Model.new(hop_size * 100, count).precise_resample(frame)
+}
+
 test "a constant offset leaves nothing behind" {
   steps = steps_of(Resampler.new(441, 100), List.filled(441 * 36, i16(30_000)), 1)
   expect steps.all(row => row.all(value => value.abs() < 0.01))

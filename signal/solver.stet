@@ -1,9 +1,11 @@
 // Screens a recording's frames and runs the audible ones through the vector code, a batch at a
 // time. The batches share nothing, so idle cores take some of them.
+import masks
 import ./formants { Formants, Peaks, Picker }
 import ./framing { HopSize, Limits, Quality, frame_count, frame_samples, hops_per_frame }
 import ./lanes
 import ./predictor { frames_per_batch }
+import ./refit
 import ./resampler { Resampler, StepCount }
 import ./roots
 
@@ -65,7 +67,20 @@ fn Solver.find_peaks(self, sound: [i16], wanted: u32) -> Peaks {
   var rows = [[F32(0); lanes.count]; resampler.max_steps]
   edit steps = rows[..@resampler.steps_per_hop]
   @resampler.run(sound, edit steps)
-  @picker.pick(roots.factorize(predictor.fit(steps, @window), wanted))
+  var fit = predictor.fit(steps, @window), solvable = wanted
+  doubtful = wanted & masks.bitmask_x32(k => refit.is_needed(fit.sensitivity[k]))
+  for lane in 0..frames_per_batch {
+    if (doubtful >> lane) & 1 == 0 { continue }
+
+    frame = sound[lane * @resampler.hop_size..(lane + hops_per_frame) * @resampler.hop_size]
+    if refit.fit(frame, @resampler, @window) is some(filter) {
+      for i, coefficient in filter { fit.filters[i][lane] = coefficient }
+    } else {
+      solvable &= ~(u32(1) << lane)
+    }
+  }
+
+  @picker.pick(roots.factorize(fit.filters, solvable))
 }
 
 fn label(quality: Quality, found: Formants?) -> Frame {

@@ -81,3 +81,14 @@ test "generated pairs of tones agree" (seed: u32) {
 
   expect compare(samples, 16_000, :low).1 <= 1
 }
+
+// In 32-bit floats alone, a frame of each of these was 4 to 5 Hz off.
+test "tones that magnify rounding agree" {
+  parts: List<(F64, F64)> = each(
+    [(2580.0, 5000.0), (3800.0, 6000.0)],
+    [(1990.0, 2000.0), (2400.0, 7000.0), (2490.0, 2000.0), (4730.0, 2000.0)],
+    [(3000.0, 3000.0), (3210.0, 8000.0), (3870.0, 2000.0), (4630.0, 8000.0)],
+  )
+  (both, only_one) = compare(synth.tones(parts, 16_000, 100), 16_000, :low)
+  expect both > 0 and only_one == 0
+}

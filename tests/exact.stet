@@ -37,7 +37,14 @@ fn low_pass(first: Int, end: Int, center: F64, step_size: F64) -> List<F64> {
 
 // Returns the two formants of a frame, which is three hops long.
 pub fn Model.formants(self, frame: [i16]) -> (Int, Int)? {
-  @pick(try factorize(try levinson(autocorrelation(@resample(frame)))))
+  filter = if levinson(autocorrelation(@resample(frame))) is some((rough, sensitivity))
+      and sensitivity < 300.0 {
+    rough
+  } else {
+    try precise_levinson(precise_autocorrelation(@precise_resample(frame)))
+  }
+
+  @pick(try factorize(filter))
 }
 
 pub fn Model.resample(self, frame: [i16]) -> List<F32> {
@@ -53,11 +60,10 @@ pub fn Model.resample(self, frame: [i16]) -> List<F32> {
   })
 }
 
-pub fn autocorrelation(signal: [F32]) -> List<F32> {
-  windowed = List.filled_by(signal.size, i => {
-    signal[i] * F32(0.54 - 0.46 * (tau * F64(i) / F64(signal.size - 1)).cos())
-  })
+fn hamming(i: Size, size: Size) -> F32 { F32(0.54 - 0.46 * (tau * F64(i) / F64(size - 1)).cos()) }
 
+pub fn autocorrelation(signal: [F32]) -> List<F32> {
+  windowed = List.filled_by(signal.size, i => signal[i] * hamming(i, signal.size))
   List.filled_by(order + 1, lag => {
     var sum = F32(0)
     for i in lag..windowed.size { sum = windowed[i].mul_add(windowed[i - lag], sum) }
@@ -65,8 +71,9 @@ pub fn autocorrelation(signal: [F32]) -> List<F32> {
   })
 }
 
-// Returns the filter's coefficients after the leading 1, or none if it isn't stable.
-pub fn levinson(correlation: [F32]) -> List<F32>? {
+// Returns the filter's coefficients after the leading 1 and its sensitivity, or none if it isn't
+// stable.
+pub fn levinson(correlation: [F32]) -> (List<F32>, F32)? {
   var filter = List<F32>(), error = correlation[0] * 1.0001
   for m in 0..order {
     var sum = correlation[m + 1]
@@ -79,7 +86,53 @@ pub fn levinson(correlation: [F32]) -> List<F32>? {
     filter.push(reflection)
   }
 
-  filter
+  var squares = F32(1)
+  for coefficient in filter { squares = coefficient.mul_add(coefficient, squares) }
+  (filter, squares * (correlation[0] / error))
+}
+
+// These three repeat the steps above in 64-bit floats.
+pub fn Model.precise_resample(self, frame: [i16]) -> List<F64> {
+  List.filled_by(3 * @weights.size - 12, i => {
+    (first, weights) = @weights[(i + 6) % @weights.size]
+    start = (i + 6) / @weights.size * @hop_size + first
+
+    // The samples between two steps are added up by themselves first.
+    var shares = [0.0; 12], sum = 0.0
+    for tap, weight in weights {
+      if weight == 0.0 { continue }
+      edit share = shares[(start + tap) * @weights.size / @hop_size - i]
+      share = F64(frame[start + tap]).mul_add(F64(weight), share)
+    }
+
+    for share in shares { sum += share }
+    sum
+  })
+}
+
+fn precise_autocorrelation(signal: [F64]) -> List<F64> {
+  windowed = List.filled_by(signal.size, i => signal[i] * F64(hamming(i, signal.size)))
+  List.filled_by(order + 1, lag => {
+    var sum = 0.0
+    for i in lag..windowed.size { sum = windowed[i].mul_add(windowed[i - lag], sum) }
+    sum
+  })
+}
+
+fn precise_levinson(correlation: [F64]) -> List<F32>? {
+  var filter = List<F64>(), error = correlation[0] * 1.0001
+  for m in 0..order {
+    var sum = correlation[m + 1]
+    for i in 0..m { sum += filter[i] * correlation[m - i] }
+    reflection = -sum / error
+    if not (reflection.abs() < 1.0) { return none }
+
+    error *= 1.0 - reflection * reflection
+    filter = List.filled_by(m, i => filter[i] + reflection * filter[m - 1 - i])
+    filter.push(reflection)
+  }
+
+  filter.map(coefficient => F32(coefficient))
 }
 
 // Returns the p and the q of each factor z^2 + p z + q.

@@ -45,6 +45,12 @@ test "the frames are the model's wherever a vowel starts and ends" {
   expect_same(pause + vowel + pause, 11_025, :low)
 }
 
+test "the frames that are fitted again in 64-bit floats are the model's" {
+  rate = each(11_025, 16_000, 44_100)
+  tones = synth.tones([(700.0, 3000.0), (2580.0, 5000.0), (3800.0, 6000.0)], rate, 200)
+  expect_same(tones + synth.say(speakers.man(2), rate, 100) + tones, rate, each(Voice.all))
+}
+
 // Hiss makes the search for roots slow, and now and then makes it start again.
 test "the frames of a long hiss are the model's" {
   var samples = synth.hiss(3000, 10_000, 4000)
