@@ -48,18 +48,27 @@ pub spec fn quality_of(samples: [i16], limits: Limits) -> Quality {
   if is_silent(samples, limits.silence) { :silent } else { :audible }
 }
 
-// Returns the quality of each frame. It reads a sample once, though three frames share it.
-pub fn screen(samples: [i16], hop_size: HopSize, limits: Limits) -> List<Quality> {
+// A frame's quality, and the sums of its samples and of their squares.
+pub data Screening { quality: Quality, sum: Int, squares: Int }
+
+pub spec fn Screening.describes(self, samples: [i16], limits: Limits) -> Bool {
+  @quality == quality_of(samples, limits)
+    and @sum == samples.sum()
+    and @squares == sum_of_squares(samples)
+}
+
+// Screens each frame. It reads a sample once, though three frames share it.
+pub fn screen(samples: [i16], hop_size: HopSize, limits: Limits) -> List<Screening> {
   claim result.size == frame_count(samples.size, hop_size)
-  claim every frame, quality in result {
-    quality == quality_of(frame_samples(samples, hop_size, frame), limits)
+  claim every frame, screening in result {
+    screening.describes(frame_samples(samples, hop_size, frame), limits)
   }
 
   count = frame_count(samples.size, hop_size)
   if count == 0 { return [] }
 
   levels = measure_hops(samples, hop_size, limits.clipping)
-  var qualities = List<Quality>()
+  var screenings = List<Screening>()
   for frame in 0..count {
     level = levels[frame].plus(levels[frame + 1]).plus(levels[frame + 2])
     proof join_hops(samples, hop_size, frame, limits.clipping)
@@ -71,10 +80,10 @@ pub fn screen(samples: [i16], hop_size: HopSize, limits: Limits) -> List<Quality
       hops_per_frame * hop_size,
       limits,
     )
-    qualities.push(quality)
+    screenings.push(Screening { quality, sum: level.sum, squares: level.squares })
   }
 
-  qualities
+  screenings
 }
 
 type Level { sum: Int, squares: Int, is_clipped: Bool }

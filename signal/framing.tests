@@ -5,6 +5,10 @@ fn buzz(size: Size, amplitude: Int, offset: Int = 0) -> List<i16> {
   List.filled_by(size, i => i16(offset + if i % 2 == 0 { amplitude } else { -amplitude }))
 }
 
+fn qualities(samples: [i16], hop_size: HopSize) -> List<Quality> {
+  screen(samples, hop_size, limits).map(screening => screening.quality)
+}
+
 test frame_count {
   0, 100      => 0
   299, 100    => 0
@@ -16,25 +20,25 @@ test frame_count {
 
 test "a frame is silent just below the limit, whatever its offset" {
   offset = each(0, 20_000, -20_000)
-  expect screen(buzz(300, 99, offset), 100, limits) == [:silent]
-  expect screen(buzz(300, 100, offset), 100, limits) == [:audible]
+  expect qualities(buzz(300, 99, offset), 100) == [:silent]
+  expect qualities(buzz(300, 100, offset), 100) == [:audible]
 }
 
 test "one clipped sample spoils exactly the frames that hold it" {
   at = each(0, 99, 100, 299, 300, 450, 799, 800)
   var samples = buzz(850, 5000)
   samples[at] = each(32_000, -32_000, 32_767, -32_768)
-  for frame, quality in screen(samples, 100, limits) {
+  for frame, quality in qualities(samples, 100) {
     expect quality == if frame * 100 <= at < frame * 100 + 300 { :clipped } else { :audible }
   }
 }
 
 test "a sample just short of the limit isn't clipped" {
-  expect screen(buzz(300, 31_999), 100, limits) == [:audible]
+  expect qualities(buzz(300, 31_999), 100) == [:audible]
 }
 
 test "a signal that's stuck at full scale is clipped, and not silent" {
-  expect screen(List.filled(3 * 3840, i16(-32_768)), 3840, limits) == [:clipped]
+  expect qualities(List.filled(3 * 3840, i16(-32_768)), 3840) == [:clipped]
 }
 
 test "a hop's level is exact, whatever is left after its last whole block" {

@@ -21,6 +21,8 @@ pub type Filters = [Row; order]
 
 pub data Fit {
   filters: Filters,
+  // The sum of the squares of the frame's steps, under the window.
+  energy: Row,
   // How much a filter magnifies the rounding of its frame's sums. That's its prediction gain, times
   // the sum of the squares of its coefficients.
   sensitivity: Row,
@@ -150,5 +152,5 @@ simd fn levinson(correlation: [Row; order + 1]) -> Fit {
   }
 
   for k in 0..lanes.count { sensitivity[k] *= correlation[0][k] / error[k] }
-  Fit { filters: filter, sensitivity }
+  Fit { filters: filter, energy: correlation[0], sensitivity }
 }

@@ -1,6 +1,7 @@
 // Fits a filter to one frame in 64-bit floats, for the few frames that 32 bits could get wrong. It
 // takes over ten times as long as a lane does.
 import arrays
+import ./framing { Screening }
 import ./predictor { noise_floor, order }
 import ./resampler { Resampler }
 
@@ -8,12 +9,35 @@ import ./resampler { Resampler }
 // reaches that, but a few pure tones can have ten times as much.
 const max_sensitivity: F32 = 300.0
 
-// Says whether a lane's filter may be too far from the exact one. It is if the lane has none.
-pub inline fn is_needed(sensitivity: F32) -> Bool { not (sensitivity < max_sensitivity) }
+// A frame has no sound in the voice's band unless the mean square of its windowed steps is this
+// much of its samples' variance. That's 40 dB down, as the window takes 4 dB. It's more than the
+// resampler lets through of a sound that's well above the band.
+const faintest = 4e-5
 
-// Returns the coefficients after the leading 1, or none if the frame has no stable filter.
-pub fn fit(frame: [i16], resampler: Resampler, window: [F32]) -> [F32; order]? {
-  levinson(autocorrelate(resampler.run_precisely(frame), window))
+// Returns the energy below which a frame might be too faint. It counts a constant offset as sound,
+// since in a lane the rounding of that can drown the steps too.
+pub inline fn doubtful_energy(squares: Int, sample_count: Size, step_count: Size) -> F32 {
+  F32(squares) * F32(faintest * F64(step_count) / F64(sample_count))
+}
+
+// Says whether a lane's filter may be too far from the exact one. It is if the lane has none.
+pub inline fn is_needed(sensitivity: F32, energy: F32, doubtful_energy: F32) -> Bool {
+  not ((sensitivity < max_sensitivity) & (energy > doubtful_energy))
+}
+
+// Returns the coefficients after the leading 1, or none if the frame has no sound in the voice's
+// band or no stable filter.
+pub fn fit(
+  frame: [i16],
+  screening: Screening,
+  resampler: Resampler,
+  window: [F32],
+) -> [F32; order]? {
+  mean = F64(screening.sum) / F64(frame.size)
+  variance = F64(screening.squares) / F64(frame.size) - mean * mean
+  correlation = autocorrelate(resampler.run_precisely(frame, mean), window)
+  if correlation[0] < faintest * variance * F64(window.size) { return none }
+  levinson(correlation)
 }
 
 // A few more lags than the filter needs make whole vectors.

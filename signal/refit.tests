@@ -4,7 +4,9 @@ import ../tests/plain
 test "the filter of two pure tones is the plain version's" {
   (rate, count) = each((10_000, 100), (16_000, 110), (44_100, 100))
   frame = synth.tones([(2580.0, 5000.0), (3800.0, 6000.0)], rate, 30)
-  filter = fit(frame, Resampler.new(rate / 100, count), predictor.new_window(count))
+  [screening] = framing.screen(frame, rate / 100, framing.Limits { silence: 1, clipping: 32_767 })
+    else panic("it's one frame")
+  filter = fit(frame, screening, Resampler.new(rate / 100, count), predictor.new_window(count))
     else panic("it's stable")
   expected =
     plain.levinson(plain.autocorrelation(plain.resample(frame, count))) else panic("it's stable")
@@ -12,4 +14,4 @@ test "the filter of two pure tones is the plain version's" {
 }
 
 expect levinson([0.0; lag_count]) is none
-expect is_needed(F32.nan())
+expect is_needed(F32.nan(), 1.0, 0.0)

@@ -52,8 +52,9 @@ pub fn Resampler.run(self, samples: [i16], edit steps: [Row]) {
   }
 }
 
-// Returns the steps of one frame as `run` would, but in 64-bit floats.
-pub simd fn Resampler.run_precisely(self, frame: [i16]) -> List<F64> {
+// Returns the steps of one frame as `run` would, but in 64-bit floats. The samples' mean is taken
+// off first, since the rounding of the weights would let a little of it through.
+pub simd fn Resampler.run_precisely(self, frame: [i16], mean: F64) -> List<F64> {
   require frame.size == hops_per_frame * @hop_size
 
   // For each step, what the samples between it and the next add to the steps that they reach.
@@ -65,7 +66,7 @@ pub simd fn Resampler.run_precisely(self, frame: [i16]) -> List<F64> {
       var share = [0.0; span]
       end = Int(@ends[j])
       for at in next..end {
-        sound = F64(samples[at])
+        sound = F64(samples[at]) - mean
         for t in 0..span { share[t] = sound.mul_add(F64(@weights[at][t]), share[t]) }
       }
 

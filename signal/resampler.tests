@@ -36,8 +36,8 @@ test "each lane's steps are exactly the model's" {
 test "a frame's precise steps are exactly the model's" {
   (hop_size, count) = each((100, 100), (111, 110), (441, 100), (3840, 110))
   frame = synth.hiss(12_000, hop_size * 100, 30)
-  expect Resampler.new(hop_size, count).run_precisely(frame)
-    == exact.Model.new(hop_size * 100, count).precise_resample(frame)
+  expect Resampler.new(hop_size, count).run_precisely(frame, 12.3)
+    == exact.Model.new(hop_size * 100, count).precise_resample(frame, 12.3)
 }
 
 test "a constant offset leaves nothing behind" {

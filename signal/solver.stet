@@ -1,8 +1,7 @@
 // Screens a recording's frames and runs the audible ones through the vector code, a batch at a
 // time. The batches share nothing, so idle cores take some of them.
-import masks
 import ./formants { Formants, Peaks, Picker }
-import ./framing { HopSize, Limits, Quality, frame_count, frame_samples, hops_per_frame }
+import ./framing { HopSize, Limits, Quality, Screening, frame_count, frame_samples, hops_per_frame }
 import ./lanes
 import ./predictor { frames_per_batch }
 import ./refit
@@ -49,10 +48,12 @@ pub fn Solver.solve(self, samples: [i16], hop_size: HopSize, limits: Limits) -> 
   var frames = List<Frame>.filled(frame_count(samples.size, hop_size), :silent)
   frames.parallel_chunks(frames_per_batch, (first, edit batch) => {
     sound = samples[first * hop_size..]
-    qualities =
+    screenings =
       framing.screen(sound[..(batch.size + hops_per_frame - 1) * hop_size], hop_size, limits)
-    peaks = @find_peaks(sound, audible_lanes(qualities))
-    for lane, edit frame in batch { frame = label(qualities[lane], peaks.formants(lane)) }
+    peaks = @find_peaks(sound, screenings)
+    for lane, edit frame in batch {
+      frame = label(screenings[lane].quality, peaks.formants(lane))
+    }
   })
 
   // Other cores wrote most of these. Asking for all at once is quicker than waiting for each.
@@ -60,27 +61,33 @@ pub fn Solver.solve(self, samples: [i16], hop_size: HopSize, limits: Limits) -> 
   frames
 }
 
-// Solves the frames at the start of the sound whose bit is set in `wanted`.
-fn Solver.find_peaks(self, sound: [i16], wanted: u32) -> Peaks {
+// Solves the audible frames at the start of the sound.
+fn Solver.find_peaks(self, sound: [i16], screenings: [Screening]) -> Peaks {
+  require screenings.size <= frames_per_batch
+
+  var wanted = audible_lanes(screenings)
   if wanted == 0 { return Peaks {} }
 
   var rows = [[F32(0); lanes.count]; resampler.max_steps]
   edit steps = rows[..@resampler.steps_per_hop]
   @resampler.run(sound, edit steps)
-  var fit = predictor.fit(steps, @window), solvable = wanted
-  doubtful = wanted & masks.bitmask_x32(k => refit.is_needed(fit.sensitivity[k]))
-  for lane in 0..frames_per_batch {
-    if (doubtful >> lane) & 1 == 0 { continue }
+  var fit = predictor.fit(steps, @window)
 
-    frame = sound[lane * @resampler.hop_size..(lane + hops_per_frame) * @resampler.hop_size]
-    if refit.fit(frame, @resampler, @window) is some(filter) {
+  hop_size = @resampler.hop_size
+  for lane, screening in screenings {
+    floor = refit.doubtful_energy(screening.squares, hops_per_frame * hop_size, @window.size)
+    if screening.quality is not :audible { continue }
+    if not refit.is_needed(fit.sensitivity[lane], fit.energy[lane], floor) { continue }
+
+    frame = sound[lane * hop_size..(lane + hops_per_frame) * hop_size]
+    if refit.fit(frame, screening, @resampler, @window) is some(filter) {
       for i, coefficient in filter { fit.filters[i][lane] = coefficient }
     } else {
-      solvable &= ~(u32(1) << lane)
+      wanted &= ~(u32(1) << lane)
     }
   }
 
-  @picker.pick(roots.factorize(fit.filters, solvable))
+  @picker.pick(roots.factorize(fit.filters, wanted))
 }
 
 fn label(quality: Quality, found: Formants?) -> Frame {
@@ -91,10 +98,10 @@ fn label(quality: Quality, found: Formants?) -> Frame {
   }
 }
 
-fn audible_lanes(batch: [Quality]) -> u32 {
+fn audible_lanes(batch: [Screening]) -> u32 {
   require batch.size <= lanes.count
 
   var mask: u32 = 0
-  for lane, quality in batch { mask |= u32(quality is :audible) << lane }
+  for lane, screening in batch { mask |= u32(screening.quality is :audible) << lane }
   mask
 }

@@ -92,3 +92,10 @@ test "tones that magnify rounding agree" {
   (both, only_one) = compare(synth.tones(parts, 16_000, 100), 16_000, :low)
   expect both > 0 and only_one == 0
 }
+
+// Rounding was all that the fast code found in these, which are far above the voice's band.
+test "a short pattern that's repeated agrees" {
+  pattern: List<i16> = each([4702, 1876, 5026], [5105, 4455, 4903])
+  samples = List.filled_by(22_050, i => pattern[i % pattern.size])
+  expect compare(samples, 44_100, :low) == (0, 0)
+}

@@ -103,6 +103,34 @@ test "a hum or a beep is unclear" {
   expect verdict_on(samples) is :unclear(_)
 }
 
+test "no sound above the voice's band has a good frame" {
+  (sample_rate, voice) = (each(22_050, 44_100, 48_000), each(Voice.all))
+  analyzer = Analyzer.new(sample_rate, voice)
+
+  // At the lower rate, this tone would be taken for a first formant.
+  second = (F64(2 * voice.band - 500), each(0.0, 9000.0))
+  for frequency in voice.band * 7 / 5..sample_rate / 2 by 350 {
+    samples = synth.tones([(F64(frequency), 9000.0), second], sample_rate, 40)
+    expect analyzer.frames(samples) == [:unsolved, :unsolved]
+  }
+}
+
+test "a tone of 14,700 Hz is unclear" {
+  samples = synth.tones([(14_700.0, each(500.0, 8000.0, 30_000.0))], 44_100, 500)
+  attempt = Analyzer.new(44_100, :low).assess(samples, Target.new(597, 1265))
+  expect attempt.verdict == :unclear(:too_few_good_frames)
+}
+
+test "a vowel is still scored under a whine that's several times as loud" {
+  vowel = speakers.man(each(0..speakers.vowel_count))
+  whine = synth.tones([(14_700.0, 5000.0)], 44_100, 300)
+  var samples = synth.say(Vowel { ..vowel, peak: 1500, noise: 2 }, 44_100, 300)
+  for i, edit sample in samples { sample += whine[i] }
+
+  attempt = Analyzer.new(44_100, :low).assess(samples, Target.new(vowel.f1, vowel.f2))
+  expect attempt.verdict is :scored(_, comparison) and comparison.is_on_target
+}
+
 test "any samples at all get a verdict" (pattern: List<i16>, size: u8, voice: Voice) {
   if pattern.is_empty() { return }
 

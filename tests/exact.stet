@@ -36,15 +36,22 @@ fn low_pass(first: Int, end: Int, center: F64, step_size: F64) -> List<F64> {
 }
 
 // Returns the two formants of a frame, which is three hops long.
-pub fn Model.formants(self, frame: [i16]) -> (Int, Int)? {
-  filter = if levinson(autocorrelation(@resample(frame))) is some((rough, sensitivity))
+pub fn Model.formants(self, frame: [i16]) -> (Int, Int)? { @pick(try factorize(try @fit(frame))) }
+
+fn Model.fit(self, frame: [i16]) -> List<F32>? {
+  (size, step_count) = (F64(frame.size), F64(3 * @weights.size - 12))
+  squares = frame.sum(sample => Int(sample).pow(2))
+  rough = autocorrelation(@resample(frame))
+  if rough[0] > F32(squares) * F32(4e-5 * step_count / size)
+      and levinson(rough) is some((filter, sensitivity))
       and sensitivity < 300.0 {
-    rough
-  } else {
-    try precise_levinson(precise_autocorrelation(@precise_resample(frame)))
+    return filter
   }
 
-  @pick(try factorize(filter))
+  mean = F64(frame.sum(sample => Int(sample))) / size
+  precise = precise_autocorrelation(@precise_resample(frame, mean))
+  if precise[0] < 4e-5 * (F64(squares) / size - mean * mean) * step_count { return none }
+  precise_levinson(precise)
 }
 
 pub fn Model.resample(self, frame: [i16]) -> List<F32> {
@@ -92,7 +99,7 @@ pub fn levinson(correlation: [F32]) -> (List<F32>, F32)? {
 }
 
 // These three repeat the steps above in 64-bit floats.
-pub fn Model.precise_resample(self, frame: [i16]) -> List<F64> {
+pub fn Model.precise_resample(self, frame: [i16], mean: F64) -> List<F64> {
   List.filled_by(3 * @weights.size - 12, i => {
     (first, weights) = @weights[(i + 6) % @weights.size]
     start = (i + 6) / @weights.size * @hop_size + first
@@ -102,7 +109,7 @@ pub fn Model.precise_resample(self, frame: [i16]) -> List<F64> {
     for tap, weight in weights {
       if weight == 0.0 { continue }
       edit share = shares[(start + tap) * @weights.size / @hop_size - i]
-      share = F64(frame[start + tap]).mul_add(F64(weight), share)
+      share = (F64(frame[start + tap]) - mean).mul_add(F64(weight), share)
     }
 
     for share in shares { sum += share }

@@ -51,6 +51,14 @@ test "the frames that are fitted again in 64-bit floats are the model's" {
   expect_same(tones + synth.say(speakers.man(2), rate, 100) + tones, rate, each(Voice.all))
 }
 
+test "the frames that are faint beside an offset or a whine are the model's" {
+  var samples = synth.say(Vowel { ..speakers.man(7), peak: each(150, 600), noise: 1 }, 44_100, 100)
+  whine = synth.tones([(14_700.0, each(0.0, 2000.0, 6000.0))], 44_100, 100)
+  offset = i16(each(0, 25_000))
+  for i, edit sample in samples { sample += whine[i] + offset }
+  expect_same(samples, 44_100, :low, Settings { silence_level: 10 })
+}
+
 // Hiss makes the search for roots slow, and now and then makes it start again.
 test "the frames of a long hiss are the model's" {
   var samples = synth.hiss(3000, 10_000, 4000)

@@ -11,7 +11,11 @@ pub data Resonance { frequency: F64, bandwidth: F64 }
 // many samples a hop is resampled to.
 pub fn formants(frame: [i16], sample_rate: Int, steps_per_hop: Int) -> (F64, F64)? {
   rate = F64(sample_rate * steps_per_hop) / F64(frame.size / 3)
-  predictor = try levinson(autocorrelation(resample(frame, steps_per_hop)))
+  steps = resample(frame, steps_per_hop)
+  correlation = autocorrelation(steps)
+  if correlation[0] / F64(steps.size) < 4e-5 * variance(frame) { return none }
+
+  predictor = try levinson(correlation)
   candidates = (try roots(predictor))
     .filter(root => root.im > 0.0)
     .map(root => Resonance {
@@ -27,6 +31,11 @@ pub fn formants(frame: [i16], sample_rate: Int, steps_per_hop: Int) -> (F64, F64
   if not (500.0 <= second.frequency.round() <= 3400.0) { return none }
   if second.frequency.round() - first.frequency.round() < 100.0 { return none }
   (first.frequency, second.frequency)
+}
+
+fn variance(frame: [i16]) -> F64 {
+  mean = math.sum(frame.map(sample => F64(sample))) / F64(frame.size)
+  math.sum(frame.map(sample => (F64(sample) - mean).powi(2))) / F64(frame.size)
 }
 
 // Returns the slope of the sound at each step, apart from the six at each end.
