@@ -8,7 +8,9 @@ import ./predictor { Filters, order }
 
 pub const factor_count = order / 2
 
-const sweeps_per_guess = 14
+// The usual guesses get a few sweeps each, and the rest get more.
+const few_sweeps = 14
+const many_sweeps = 30
 
 // A lane has settled when one sweep's corrections add up to less than this.
 const tolerance: F32 = 0.001
@@ -18,13 +20,40 @@ pub data Factors { p: [Row; factor_count], q: [Row; factor_count] }
 
 // A lane gets stuck if two real roots that belong together are in different factors. So one that
 // hasn't settled starts again from the next of these guesses.
-const guesses = [
+const usual_guesses = [
   tube(0.5),
   tube_with_real_roots(-0.8, 0.6),
   tube_with_real_roots(0.2, 0.8),
   tube_with_real_roots(-0.8, -0.2),
   tube(0.15),
 ]
+
+// In trials on odd sounds, one frame in 7,000 got stuck on all of those, and none in 20 million on
+// all of these.
+const guess_count = 40
+const guesses: [Guess; guess_count] = all_guesses()
+
+fn all_guesses() -> [Guess; guess_count] {
+  var all = [usual_guesses[0]; guess_count]
+  for n, edit guess in all {
+    guess = if n < usual_guesses.size { usual_guesses[n] } else { scattered(n) }
+  }
+
+  all
+}
+
+// Returns resonances that are unlike those for any other n, and a real root near each end.
+fn scattered(n: Int) -> Guess {
+  var guess = tube_with_real_roots(F32(-0.95 + 1.2 * wander(n, 2)), F32(1.0 - 0.3 * wander(n, 3)))
+  for i in 0..factor_count - 1 {
+    guess[i] = resonance((F64(i) + wander(n, 5 + i * i)) / F64(factor_count - 1))
+  }
+
+  guess
+}
+
+// Covers 0 to 1 evenly as n grows, and differently for each seed.
+fn wander(n: Int, seed: Int) -> F64 { (F64(n) * (F64(seed) + 0.5).sqrt()).floor_mod(1.0) }
 
 // A p and a q for each factor.
 type Guess = [(F32, F32); factor_count]
@@ -57,15 +86,19 @@ pub simd fn factorize(filters: Filters, wanted: u32) -> Factors {
 
   unsolved = [[F32.nan(); lanes.count]; factor_count]
   var factors = Factors { p: unsolved, q: unsolved }
-  for guess in guesses {
+  for n, guess in guesses {
     for i, (p, q) in guess { factors.reset(i, is_moving, p, q) }
-    for _ in 0..sweeps_per_guess {
+    for _ in 0..sweeps_for(n) {
       if not sweep(filters, edit factors, edit is_moving) { return factors }
     }
   }
 
   for i in 0..factor_count { factors.reset(i, is_moving, F32.nan(), F32.nan()) }
   factors
+}
+
+fn sweeps_for(guess: Int) -> Int {
+  if guess < usual_guesses.size { few_sweeps } else { many_sweeps }
 }
 
 inline fn Factors.reset(edit self, i: Size, chosen: Flags, p: F32, q: F32) {

@@ -144,7 +144,7 @@ fn precise_levinson(correlation: [F64]) -> List<F32>? {
 
 // Returns the p and the q of each factor z^2 + p z + q.
 pub fn factorize(filter: [F32]) -> List<(F32, F32)>? {
-  guesses = [
+  usual = [
     tube(6, 0.5),
     with_real_roots(-0.8, 0.6),
     with_real_roots(0.2, 0.8),
@@ -152,9 +152,9 @@ pub fn factorize(filter: [F32]) -> List<(F32, F32)>? {
     tube(6, 0.15),
   ]
 
-  for guess in guesses {
-    var factors = copy guess
-    for _ in 0..14 {
+  for n in 0..40 {
+    var factors = if n < 5 { copy usual[n] } else { scattered(n) }
+    for _ in 0..if n < 5 { 14 } else { 30 } {
       var moved = F32(0)
       for i in 0..6 { correct(filter, i, edit factors, edit moved) }
       if moved < 0.001 { return factors }
@@ -170,6 +170,12 @@ fn tube(count: Size, offset: F64) -> List<(F32, F32)> {
 
 fn with_real_roots(low: F32, high: F32) -> List<(F32, F32)> {
   tube(5, 0.5) + [(-(low + high), low * high)]
+}
+
+fn scattered(n: Int) -> List<(F32, F32)> {
+  spots = [2.5, 3.5, 5.5, 6.5, 9.5, 14.5, 21.5].map(x => (F64(n) * x.sqrt()).floor_mod(1.0))
+  (low, high) = (F32(-0.95 + 1.2 * spots[0]), F32(1.0 - 0.3 * spots[1]))
+  List.filled_by(5, i => tube(5, spots[i + 2])[i]) + [(-(low + high), low * high)]
 }
 
 fn correct(filter: [F32], i: Size, edit factors: [(F32, F32)], edit moved: F32) {
