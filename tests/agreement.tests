@@ -1,56 +1,38 @@
 // Compares the fast code with the plain version, frame by frame.
-import math { tau }
 import random
-import vowels { Analyzer, Frame, Voice }
+import vowels { Formants }
 import ../demo/synth { Vowel }
-import ./plain
+import ./plain { Resonance }
+import ./sounds { Kind }
 import ./speakers
-
-const tolerance = 2.0
-
-// Expects that the resonances agree wherever both versions find them. Returns how many frames that
-// was, and how many only one of them solved, which can happen to a root that's right at a limit.
-fn compare(samples: [i16], sample_rate: Int, voice: Voice) -> (Int, Int) {
-  analyzer = Analyzer.new(sample_rate, voice) catch _ { panic("the rate is supported") }
-  var both = 0, only_one = 0
-  for i, frame in analyzer.frames(samples) {
-    if frame is :silent | :clipped { continue }
-
-    start = i * analyzer.hop_size
-    expected =
-      plain.formants(samples[start..start + analyzer.frame_size()], sample_rate, voice.band / 50)
-    if frame is :good(found) and expected is some((f1, f2)) {
-      expect F64(found.f1).is_near(f1, tolerance) and F64(found.f2).is_near(f2, tolerance)
-      both += 1
-    } else if frame is :good(_) or expected is not none {
-      only_one += 1
-    }
-  }
-
-  (both, only_one)
-}
 
 test "every frame of every vowel agrees" {
   index = each(0..speakers.vowel_count)
   (vowel, voice) = each((speakers.man(index), Voice.low), (speakers.woman(index), Voice.high))
-  expect compare(synth.say(vowel, 16_000, 400), 16_000, voice) == (38, 0)
+  expect compare(synth.say(vowel, 16_000, 400), 16_000, voice) == Tally { both: 38 }
 }
 
 test "every frame agrees at every sample rate" {
   rate = each(11_000, 11_025, 12_345, 22_050, 44_100, 48_000, 96_000, 384_000)
-  expect compare(synth.say(speakers.woman(4), rate, 60), rate, each(Voice.all)) == (4, 0)
+  expect compare(synth.say(speakers.woman(4), rate, 60), rate, each(Voice.all)) == Tally { both: 4 }
 }
 
 test "frames agree around pauses, in whichever lane they fall" {
   pause = synth.hiss(0, 16_000, each(10, 290, 300, 310, 700))
   first = synth.say(speakers.man(0), 16_000, 100)
   second = synth.say(speakers.man(4), 16_000, 350)
-  (both, only_one) = compare(pause + first + pause + second, 16_000, :low)
-  expect both >= 8 + 33 and only_one == 0
+  tally = compare(pause + first + pause + second, 16_000, :low)
+  expect tally.both >= 8 + 33 and tally == Tally { both: tally.both }
 }
 
-test "generated voices agree, however noisy or muffled" (seed: u32) {
+fn expect_agreement(samples: [i16], sample_rate: Int, voice: Voice) {
+  tally = compare(samples, sample_rate, voice)
+  expect tally.wrong == [] and tally.at_a_limit <= 1
+}
+
+test "generated voices agree, however noisy or muffled" (seed: u32, voice: Voice) {
   var rng = random.new(seed)
+  rate = sounds.any_rate(voice, edit rng)
   vowel = Vowel {
     f1: rng.between(200, 1000),
     f2: rng.between(600, 2800),
@@ -60,26 +42,30 @@ test "generated voices agree, however noisy or muffled" (seed: u32) {
     noise: rng.below(30).pow(2),
   }
 
-  var samples = synth.say(vowel, 16_000, 80, seed)
+  var samples = synth.say(vowel, rate, 80, seed)
   drag = rng.below(10)
   for i in 1..samples.size {
     samples[i] = i16((samples[i] + drag * samples[i - 1]) / (drag + 1))
   }
 
-  expect compare(samples, 16_000, :high).1 <= 1
+  expect_agreement(samples, rate, voice)
 }
 
 // Pure tones give the worst conditioned equations, where 32-bit floats are likeliest to drift.
-test "generated pairs of tones agree" (seed: u32) {
+test "generated pairs of tones agree" (seed: u32, voice: Voice) {
   var rng = random.new(seed)
+  rate = sounds.any_rate(voice, edit rng)
   (low, high, share) =
     (100.0 + 1200.0 * rng.float(), 400.0 + 4000.0 * rng.float(), rng.float().powi(4))
-  samples = List.filled_by(1280, i => {
-    turn = tau * F64(i) / 16_000.0
-    synth.record(30_000.0 * ((1.0 - share) * (low * turn).sin() + share * (high * turn).sin()))
-  })
+  samples = synth.tones([(low, 30_000.0 * (1.0 - share)), (high, 30_000.0 * share)], rate, 80)
+  expect_agreement(samples, rate, voice)
+}
 
-  expect compare(samples, 16_000, :low).1 <= 1
+test "generated odd sounds agree" (seed: u32, kind: Kind, voice: Voice) {
+  var rng = random.new(seed)
+  rate = sounds.any_rate(voice, edit rng)
+  tally = compare(sounds.make(kind, rate, 60, edit rng), rate, voice)
+  expect tally.wrong == []
 }
 
 // In 32-bit floats alone, a frame of each of these was 4 to 5 Hz off.
@@ -89,13 +75,38 @@ test "tones that magnify rounding agree" {
     [(1990.0, 2000.0), (2400.0, 7000.0), (2490.0, 2000.0), (4730.0, 2000.0)],
     [(3000.0, 3000.0), (3210.0, 8000.0), (3870.0, 2000.0), (4630.0, 8000.0)],
   )
-  (both, only_one) = compare(synth.tones(parts, 16_000, 100), 16_000, :low)
-  expect both > 0 and only_one == 0
+  tally = compare(synth.tones(parts, 16_000, 100), 16_000, :low)
+  expect tally.both > 0 and tally == Tally { both: tally.both }
 }
 
 // Rounding was all that the fast code found in these, which are far above the voice's band.
 test "a short pattern that's repeated agrees" {
   pattern: List<i16> = each([4702, 1876, 5026], [5105, 4455, 4903])
   samples = List.filled_by(22_050, i => pattern[i % pattern.size])
-  expect compare(samples, 44_100, :low) == (0, 0)
+  expect compare(samples, 44_100, :low) == Tally {}
+}
+
+// Says which of a good frame and an unsolved one would agree with these roots, beside one at 1500
+// Hz.
+fn allowed(f1: Int, others: [(F64, F64)]) -> (Bool, Bool) {
+  resonances =
+    ([(1500.0, 90.0)] + others).map(((frequency, bandwidth)) => Resonance { frequency, bandwidth })
+  analysis = Analysis { share: 1.0, resonances }
+  (agrees(:good(Formants { f1, f2: 1500 }), analysis), agrees(:unsolved, analysis))
+}
+
+test "the versions may differ only over a root that's at a limit" {
+  expect allowed(500, [(501.9, 70.0)]) == (true, false)
+  expect allowed(500, [(502.1, 70.0)]) == (false, false)
+
+  expect allowed(500, [(500.0, 395.0)]) == (true, false)
+  expect allowed(500, [(500.0, 401.0)]) == (true, true)
+  expect allowed(500, [(500.0, 405.0)]) == (false, true)
+
+  expect allowed(1197, [(1197.0, 70.0)]) == (true, false)
+  expect allowed(1200, [(1201.0, 70.0)]) == (true, true)
+
+  expect allowed(500, [(500.0, 70.0), (1497.0, 500.0)]) == (false, true)
+  expect allowed(500, [(500.0, 70.0), (1500.5, 500.0)]) == (true, true)
+  expect allowed(500, [(500.0, 70.0), (1503.0, 500.0)]) == (true, false)
 }

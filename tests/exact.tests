@@ -2,6 +2,7 @@
 import random
 import vowels { Analyzer, Formants, Frame, Settings, Voice }
 import ../demo/synth { Vowel }
+import ./sounds { Kind }
 import ./speakers
 
 fn expected_frame(model: Model, samples: [i16], settings: Settings) -> Frame {
@@ -90,4 +91,10 @@ test "generated recordings' frames are the model's" (seed: u32, voice: Voice) {
   }
 
   expect_same(samples, rate, voice, settings)
+}
+
+test "generated odd sounds' frames are the model's" (seed: u32, kind: Kind, voice: Voice) {
+  var rng = random.new(seed)
+  rate = sounds.any_rate(voice, edit rng)
+  expect_same(sounds.make(kind, rate, 60, edit rng), rate, voice, Settings { silence_level: 1 })
 }

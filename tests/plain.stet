@@ -7,29 +7,47 @@ const order = 12
 
 pub data Resonance { frequency: F64, bandwidth: F64 }
 
+// `share` says how much of a frame's sound is in the voice's band.
+pub data Analysis { share: F64, resonances: List<Resonance> }
+
 // Returns the lowest two resonances of a frame, which is three hops long. `steps_per_hop` is how
 // many samples a hop is resampled to.
 pub fn formants(frame: [i16], sample_rate: Int, steps_per_hop: Int) -> (F64, F64)? {
+  analyze(frame, sample_rate, steps_per_hop).formants()
+}
+
+pub fn analyze(frame: [i16], sample_rate: Int, steps_per_hop: Int) -> Analysis {
   rate = F64(sample_rate * steps_per_hop) / F64(frame.size / 3)
   steps = resample(frame, steps_per_hop)
   correlation = autocorrelation(steps)
-  if correlation[0] / F64(steps.size) < 4e-5 * variance(frame) { return none }
-
-  predictor = try levinson(correlation)
-  candidates = (try roots(predictor))
-    .filter(root => root.im > 0.0)
-    .map(root => Resonance {
+  poles = if levinson(correlation) is some(predictor) { roots(predictor) else [] } else { [] }
+  Analysis {
+    share: correlation[0] / F64(steps.size) / variance(frame),
+    resonances: poles.filter(root => root.im > 0.0).map(root => Resonance {
       frequency: root.im.atan2(root.re) * rate / tau,
       bandwidth: -root.size().ln() * rate / pi,
-    })
-    .filter(each => each.frequency > 150.0 and each.bandwidth < 700.0)
-    .sorted_by(each => each.frequency)
+    }),
+  }
+}
+
+// Picks the formants. A leeway eases each limit by as much as moving a root that many Hz could,
+// which changes its bandwidth by twice as many. A negative one tightens them.
+pub fn Analysis.formants(self, leeway: F64 = 0.0) -> (F64, F64)? {
+  if @share < 4e-5 * (1.0 - leeway / 10_000.0) { return none }
+
+  // It also matters whether a root that's too broad comes just before a sharp one or just after.
+  broadest = 400.0 + 2.0 * leeway
+  candidates = @resonances
+    .filter(each => each.frequency > 150.0 + leeway and each.bandwidth < 700.0 - 2.0 * leeway)
+    .sorted_by(each => each.frequency + if each.bandwidth >= broadest { leeway } else { 0.0 })
 
   [first, second, ..] = candidates else return none
-  if first.bandwidth >= 400.0 or second.bandwidth >= 400.0 { return none }
-  if not (180.0 <= first.frequency.round() <= 1200.0) { return none }
-  if not (500.0 <= second.frequency.round() <= 3400.0) { return none }
-  if second.frequency.round() - first.frequency.round() < 100.0 { return none }
+  if first.bandwidth >= broadest or second.bandwidth >= broadest { return none }
+
+  (f1, f2) = (first.frequency.round(), second.frequency.round())
+  if not (180.0 - leeway <= f1 <= 1200.0 + leeway) { return none }
+  if not (500.0 - leeway <= f2 <= 3400.0 + leeway) { return none }
+  if f2 - f1 < 100.0 - leeway { return none }
   (first.frequency, second.frequency)
 }
 

@@ -1,0 +1,47 @@
+// Says what it means for the fast code to agree with the plain version.
+import vowels { Analyzer, Frame, Settings, Voice }
+import ./plain { Analysis }
+
+// In Hz.
+const tolerance = 2.0
+
+pub data Tally {
+  // Both versions solved these frames, and found the same resonances.
+  both: Size = 0,
+  // Just one version solved these, and each has a root within the tolerance of a limit.
+  at_a_limit: Size = 0,
+  // These are the frames that break the rule.
+  wrong: List<Int> = [],
+}
+
+// Compares each frame, however quiet it is.
+pub fn compare(samples: [i16], sample_rate: Int, voice: Voice) -> Tally {
+  settings = Settings { silence_level: 1, clipping_level: 32_767 }
+  analyzer = Analyzer.new(sample_rate, voice, settings) catch _ { panic("the rate is supported") }
+  var tally = Tally {}
+  for i, frame in analyzer.frames(samples) {
+    if frame is :silent | :clipped { continue }
+
+    start = i * analyzer.hop_size
+    analysis =
+      plain.analyze(samples[start..start + analyzer.frame_size()], sample_rate, voice.band / 50)
+    if not agrees(frame, analysis) {
+      tally.wrong.push(i)
+    } else if (frame is :good(_)) != (analysis.formants() is not none) {
+      tally.at_a_limit += 1
+    } else if frame is :good(_) {
+      tally.both += 1
+    }
+  }
+
+  tally
+}
+
+// A good frame has to be one that the plain version solves if its limits are eased by the
+// tolerance, and an unsolved frame one that it doesn't solve if they're tightened.
+pub fn agrees(frame: Frame, analysis: Analysis) -> Bool {
+  :good(found) = frame else return analysis.formants(-tolerance) is none
+  analysis.formants(tolerance) is some((f1, f2))
+    and F64(found.f1).is_near(f1, tolerance)
+    and F64(found.f2).is_near(f2, tolerance)
+}
