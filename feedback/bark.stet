@@ -8,7 +8,17 @@ pub const unit = 1000
 pub type Hertz = Int where 0 <= it <= 4000
 pub type Millibarks = Int where 0 <= it <= 18_000
 
-pub fn of(hertz: Hertz) -> Millibarks { 26_810 * hertz / (1960 + hertz) }
+pub fn of(hertz: Hertz) -> Millibarks {
+  // The published formula is 26.81 / (1 + 1960 / f) Bark, and this rounds it down.
+  claim result * (hertz + 1960) <= 26_810 * hertz < (result + 1) * (hertz + 1960)
+
+  26_810 * hertz / (1960 + hertz)
+}
+
+// So no two frequencies are at the same place on the chart, or in the wrong order.
+pub proof fn rises_with_frequency(low: Hertz, high: Hertz) {
+  claim (low < high) == (of(low) < of(high))
+}
 
 const millibarks: [u16; 4001] = tabulate()
 

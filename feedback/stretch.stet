@@ -141,3 +141,36 @@ spec fn is_best_before(frames: [Frame], size: Int, best: Steadiest?, limit: Int)
       }
     }
 }
+
+// A variance is never negative, and the chart has a limited size.
+pub proof fn spread_is_bounded(frames: [Frame]) {
+  claim 0 <= spread(frames) <= frames.size * frames.size * 650_000_000
+
+  if frames.last() is some(last) {
+    spec rest = frames[..frames.size - 1]
+    spread_is_bounded(rest)
+    gaps_are_squares(rest, x_of(last), y_of(last))
+    prove spread(frames) == spread(rest) + squared_gaps(rest, x_of(last), y_of(last))
+    prove frames.sum(frame => square_of(frame)) <= frames.size * 650_000_000
+  }
+}
+
+// The sum of the squares of the frames' distances from a point.
+spec fn squared_gaps(frames: [Frame], x: Int, y: Int) -> Int {
+  frames.sum(frame => square_of(frame))
+    - 2 * x * frames.sum(frame => x_of(frame))
+    - 2 * y * frames.sum(frame => y_of(frame))
+    + frames.size * (x * x + y * y)
+}
+
+proof fn gaps_are_squares(frames: [Frame], x: Int, y: Int) {
+  claim squared_gaps(frames, x, y) >= 0
+
+  if frames.last() is some(last) {
+    spec rest = frames[..frames.size - 1]
+    spec across = x_of(last) - x
+    spec up = y_of(last) - y
+    gaps_are_squares(rest, x, y)
+    prove squared_gaps(frames, x, y) == squared_gaps(rest, x, y) + across * across + up * up
+  }
+}

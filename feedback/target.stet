@@ -22,6 +22,17 @@ InvalidTarget is Shown {
 // Takes the formants in Hz and the tolerance in Bark. It refuses formants that the analysis never
 // reports, since nobody could reach them.
 pub fn Target.new(f1: Int, f2: Int, tolerance: F64 = 1.0) -> Target fails InvalidTarget {
+  spec is_vowel = 180 <= f1 <= 1200 and 500 <= f2 <= 3400 and f2 - f1 >= 100
+  claim succeeds == (is_vowel and 0.001 <= tolerance <= 24.0)
+  claim fails :formants == not is_vowel
+
+  // The radius is the tolerance, to the nearest thousandth of a Bark.
+  claim if succeeds {
+    result.formants.f1 == f1
+      and result.formants.f2 == f2
+      and (F64(result.radius) - 1000.0 * tolerance).abs() <= 0.500_001
+  }
+
   formants = formants_of(f1, f2) else fail InvalidTarget.formants
   if not (0.001 <= tolerance <= 24.0) { fail InvalidTarget.tolerance }
 
@@ -69,11 +80,29 @@ pub spec fn squared_gap(spoken: bark.Hertz, wanted: bark.Hertz) -> Int {
   (bark.of(wanted) - bark.of(spoken)) * (bark.of(wanted) - bark.of(spoken))
 }
 
+// The square of the distance from the target's center, in thousandths of a Bark.
+pub spec fn Target.squared_distance(self, spoken: Formants) -> Int {
+  squared_gap(spoken.f1, @formants.f1) + squared_gap(spoken.f2, @formants.f2)
+}
+
 pub fn Target.compare(self, spoken: Formants) -> Comparison {
   spec f1_error = squared_gap(spoken.f1, @formants.f1)
   spec f2_error = squared_gap(spoken.f2, @formants.f2)
 
   claim result.is_on_target == (f1_error + f2_error <= @radius * @radius)
+
+  // The distance is the one on the chart, apart from rounding.
+  spec millibarks = 1000.0 * result.distance
+  claim 0.0 <= result.distance <= 26.0
+  claim (millibarks * millibarks - F64(f1_error + f2_error)).abs() <= 1e-5
+
+  // The speaker never sees a hit that's beyond the tolerance, or a miss that's within it.
+  spec tolerance = F64(@radius) / 1000.0
+  claim if result.is_on_target {
+    result.distance <= tolerance + 1e-9
+  } else {
+    result.distance > tolerance
+  }
 
   // The advice never leads away from the target.
   claim leads_toward(result.direction.f1, spoken.f1, @formants.f1)
@@ -92,7 +121,8 @@ pub fn Target.compare(self, spoken: Formants) -> Comparison {
     Direction { f1: @move_across(f1_rise), f2: @move_across(f2_rise) }
   }
 
-  Comparison { distance: @distance(spoken), is_on_target, direction }
+  proof root_beside_radius(@millibarks_to(spoken), f1_error + f2_error, @radius)
+  Comparison { distance: @millibarks_to(spoken) / F64(bark.unit), is_on_target, direction }
 }
 
 // A formant is left alone if it's within the square that fits inside the target's circle, so that
@@ -106,22 +136,68 @@ fn Target.gaps(self, spoken: Formants) -> (Int, Int) {
   (bark.of(@formants.f1) - bark.of(spoken.f1), bark.of(@formants.f2) - bark.of(spoken.f2))
 }
 
-fn Target.distance(self, spoken: Formants) -> F64 {
+fn Target.millibarks_to(self, spoken: Formants) -> F64 {
+  claim is_root(result, @squared_distance(spoken))
+
   (f1_gap, f2_gap) = @gaps(spoken)
-  F64(f1_gap * f1_gap + f2_gap * f2_gap).sqrt() / F64(bark.unit)
+  F64(f1_gap * f1_gap + f2_gap * f2_gap).sqrt()
+}
+
+spec fn is_root(root: F64, square: Int) -> Bool {
+  0 <= square <= 650_000_000
+    and 0.0 <= root <= 26_000.0
+    and (root * root - F64(square)).abs() <= 1e-6
+}
+
+proof fn root_is_larger(root: F64, square: Int, other: F64, other_square: Int) {
+  require is_root(root, square), is_root(other, other_square), root - other >= 1.0
+  claim square > other_square
+
+  prove root * root - other * other >= 0.5
+  prove F64(square) > F64(other_square)
+}
+
+proof fn root_beside_radius(root: F64, square: Int, radius: Radius) {
+  require is_root(root, square)
+  claim if square <= radius * radius { root <= F64(radius) + 6e-7 }
+  claim if square > radius * radius { root >= F64(radius) + 1e-5 }
+
+  spec edge = F64(radius)
+  prove if square <= radius * radius { F64(square) <= F64(radius * radius) }
+  prove if square > radius * radius { F64(square) >= F64(radius * radius) + 0.9 }
+  prove if root > edge + 6e-7 { root * root - F64(radius * radius) > 1.1e-6 }
+  prove if root < edge + 1e-5 { root * root - edge * edge < 0.6 }
 }
 
 pub type Progress = closer | about_the_same | farther
 
-// This is about the least change in a vowel that a listener notices, in Bark.
-const noticeable = 0.25
+// This is about the least change in a vowel that a listener notices, in millibarks. In Bark, a
+// change of exactly this much could be rounded to less.
+const noticeable = 250.0
 
 // Says whether a later attempt came nearer to this target than an earlier one.
 pub fn Target.progress(self, earlier: Formants, later: Formants) -> Progress {
-  gain = @distance(earlier) - @distance(later)
+  // It goes by the two distances that the speaker saw, apart from rounding.
+  spec change = @compare(later).distance - @compare(earlier).distance
+  claim match result {
+    :closer => change <= -0.25 + 1e-9
+    :about_the_same => change.abs() <= 0.25 + 1e-9
+    :farther => change >= 0.25 - 1e-9
+  }
+
+  // Nobody is praised for moving away, or told that they slipped when they came nearer.
+  claim if result is :closer { @squared_distance(later) < @squared_distance(earlier) }
+  claim if result is :farther { @squared_distance(later) > @squared_distance(earlier) }
+
+  (before, after) = (@millibarks_to(earlier), @millibarks_to(later))
+  gain = before - after
+  prove @compare(earlier).distance == before / 1000.0 and @compare(later).distance == after / 1000.0
+  prove (change + gain / 1000.0).abs() <= 1e-12
   if gain >= noticeable {
+    proof root_is_larger(before, @squared_distance(earlier), after, @squared_distance(later))
     :closer
   } else if gain <= -noticeable {
+    proof root_is_larger(after, @squared_distance(later), before, @squared_distance(earlier))
     :farther
   } else {
     :about_the_same

@@ -48,3 +48,10 @@ test "progress is a change in distance that a listener would notice" {
   // Overshooting isn't progress.
   expect target.progress(earlier, Formants { f1: 250, f2: 1500 }) == :farther
 }
+
+// These two are 0.316 and 0.566 Bark away, and in floats those differ by just under 0.25.
+test "a change of exactly a quarter of a Bark is noticed" {
+  (near, far) = (Formants { f1: 537, f2: 1500 }, Formants { f1: 567, f2: 1500 })
+  expect Target.new(500, 1500).progress(far, near) == :closer
+  expect Target.new(500, 1500).progress(near, far) == :farther
+}

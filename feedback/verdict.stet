@@ -49,14 +49,25 @@ spec fn f2_of(frame: Frame) -> Int {
   if frame is :good(pair) { pair.f2 } else { 0 }
 }
 
+// Says whether this is the standard deviation of the frames' places on the chart, in Bark, apart
+// from rounding.
+pub spec fn is_wobble(wobble: F64, spread: Int, size: Int) -> Bool {
+  opaque
+  0 <= spread <= size * size * 650_000_000
+    and 2 <= size <= 10_000
+    and 0.0 <= wobble <= 26.0
+    and (wobble * wobble - F64(spread) / (F64(size) * F64(size)) / 1e6).abs() <= 1e-11
+}
+
 // Says whether the stretch runs from the first sample of the steadiest `size` frames to their last,
-// and has their formants.
+// and has their formants and their wobble.
 pub spec fn is_exact(found: Stretch, frames: [Frame], hop_size: HopSize, size: Int) -> Bool {
   first = found.start / hop_size
   found.start == first * hop_size
     and found.end == (first + size - 1 + hops_per_frame) * hop_size
     and is_steadiest(frames, first, size)
     and is_mean(found.formants, frames[first..first + size])
+    and is_wobble(found.wobble, stretch.spread(frames[first..first + size]), size)
 }
 
 // Says whether this is the verdict that the frames call for.
@@ -83,14 +94,22 @@ pub fn judge(frames: [Frame], hop_size: HopSize, size: StretchFrames, target: Ta
     return :unclear(if has_enough { :not_held } else { :too_few_good_frames })
   }
 
+  proof stretch.spread_is_bounded(frames[best.first..best.first + size])
   found = Stretch {
     start: best.first * hop_size,
     end: (best.first + size - 1 + hops_per_frame) * hop_size,
     formants: mean_formants(frames[best.first..best.first + size]),
-    wobble: F64(best.spread).sqrt() / F64(size * bark.unit),
+    wobble: wobble_of(best.spread, size),
   }
 
   :scored(found, target.compare(found.formants))
+}
+
+fn wobble_of(spread: Int, size: StretchFrames) -> F64 {
+  proved require 0 <= spread <= size * size * 650_000_000
+  claim is_wobble(result, spread, size)
+
+  F64(spread).sqrt() / F64(size * bark.unit)
 }
 
 fn mean_formants(frames: [Frame]) -> Formants {
