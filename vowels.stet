@@ -2,6 +2,9 @@
 
 pub module
 
+// No recording, target or setting can crash the app that calls this.
+must not panic
+
 import ./feedback/stretch
 import ./feedback/target as targets
 import ./feedback/verdict as verdicts
@@ -68,6 +71,7 @@ pub type Analyzer {
   pub readonly settings: Settings,
   solver: Solver,
 }
+  claim @hop_size == @solver.hop_size()
 
 pub fn Analyzer.new(sample_rate: Int, voice: Voice, settings: Settings = Settings {}) -> Analyzer
     fails UnsupportedSampleRate {
@@ -102,6 +106,7 @@ pub data Attempt { frames: List<Frame>, verdict: Verdict }
 
 // Analyzes a mono recording of one attempt at a vowel, and scores it against the target.
 pub fn Analyzer.assess(self, samples: [i16], target: Target) -> Attempt {
+  claim terminates
   claim @is_screened(result.frames, samples)
   claim verdicts.is_fair(result.verdict, result.frames, @hop_size, @settings.stretch_frames, target)
 

@@ -85,11 +85,13 @@ pub fn steadiest(frames: [Frame], size: StretchFrames) -> Steadiest? {
     if not point.is_near(last) { (first, totals) = (i, Totals {}) }
     last = point
     prove is_best_before(frames, size, best, first)
+    proof totals_fit(totals, frames[first..i])
     totals.add(point, 1)
     prove totals.adds_up(frames[first..i + 1])
     prove is_held(frames, first, i + 1 - first)
     if i + 1 - first < size { continue }
 
+    proof totals_fit(totals, frames[first..i + 1])
     candidate = Steadiest { first, spread: totals.spread(size) }
     prove candidate.spread == spread(frames[first..first + size])
     if best is not some(other) or candidate.spread < other.spread { best = candidate }
@@ -121,7 +123,16 @@ inline fn Totals.add(edit self, point: Point, sign: Int) {
   @squares += sign * (x * x + y * y)
 }
 
-fn Totals.spread(self, size: Int) -> Int { size * @squares - @x * @x - @y * @y }
+fn Totals.spread(self, size: StretchFrames) -> Int {
+  proved require @fits()
+
+  size * @squares - @x * @x - @y * @y
+}
+
+// Says whether these could be the totals of the longest stretch.
+spec fn Totals.fits(self) -> Bool {
+  0 <= @x <= 180_000_000 and 0 <= @y <= 180_000_000 and 0 <= @squares <= 6_500_000_000_000
+}
 
 spec fn Totals.adds_up(self, frames: [Frame]) -> Bool {
   @x == frames.sum(frame => x_of(frame))
@@ -140,6 +151,11 @@ spec fn is_best_before(frames: [Frame], size: Int, best: Steadiest?, limit: Int)
         found.spread + Int(other < found.first) <= spread(frames[other..other + size])
       }
     }
+}
+
+proof fn totals_fit(totals: Totals, frames: [Frame]) {
+  require totals.adds_up(frames), frames.size <= 10_000
+  claim totals.fits()
 }
 
 // A variance is never negative, and the chart has a limited size.

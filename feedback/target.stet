@@ -127,7 +127,7 @@ pub fn Target.compare(self, spoken: Formants) -> Comparison {
 
 // A formant is left alone if it's within the square that fits inside the target's circle, so that
 // the speaker only has to think about what matters.
-fn Target.move_across(self, gap: Int) -> Move {
+inline fn Target.move_across(self, gap: Int) -> Move {
   if 2 * gap * gap <= @radius * @radius { :keep } else if gap > 0 { :raise } else { :lower }
 }
 

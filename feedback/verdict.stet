@@ -87,6 +87,7 @@ pub spec fn is_fair(
 }
 
 pub fn judge(frames: [Frame], hop_size: HopSize, size: StretchFrames, target: Target) -> Verdict {
+  proved require frames.size * hop_size <= 1 << 55
   claim is_fair(result, frames, hop_size, size, target)
 
   best = stretch.steadiest(frames, size) else {
@@ -114,6 +115,7 @@ fn wobble_of(spread: Int, size: StretchFrames) -> F64 {
 
 fn mean_formants(frames: [Frame]) -> Formants {
   require frames.size > 0
+  proved require frames.size <= 10_000, every frame in frames { frame is :good(_) }
   claim is_mean(result, frames)
 
   var f1 = 0, f2 = 0

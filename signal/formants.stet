@@ -69,7 +69,10 @@ pub fn formants_of(f1: Int, f2: Int) -> Formants? {
   if pair.f2 - pair.f1 >= min_separation { pair } else { none }
 }
 
-inline fn Picker.hertz(self, cosine: F32) -> u16 { u16(cosine.acos() * @hertz_per_radian + 0.5) }
+// No root is clamped, but the prover can't bound an arccosine. Neither end could be a formant.
+inline fn Picker.hertz(self, cosine: F32) -> u16 {
+  u16((cosine.acos() * @hertz_per_radian + 0.5).to_int_clamped(0, 65_535))
+}
 
 // One root in each lane. A lane that has none has a q of 0.
 type Candidates { cosine: Row, q: Row }

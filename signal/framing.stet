@@ -94,6 +94,11 @@ spec fn Level.describes(self, samples: [i16], clipping: Int) -> Bool {
     and @is_clipped == is_clipped(samples, clipping)
 }
 
+// Says whether these could be the totals of that many samples, which are no more than a frame.
+spec fn Level.fits(self, size: Int) -> Bool {
+  0 <= size <= 11_520 and @sum.abs() <= size << 15 and 0 <= @squares <= size << 30
+}
+
 spec fn hop_samples(samples: [i16], hop_size: Int, hop: Int) -> [i16] {
   samples[hop * hop_size..(hop + 1) * hop_size]
 }
@@ -101,7 +106,7 @@ spec fn hop_samples(samples: [i16], hop_size: Int, hop: Int) -> [i16] {
 fn measure_hops(samples: [i16], hop_size: HopSize, clipping: Amplitude) -> List<Level> {
   claim result.size == samples.size / hop_size
   claim every hop, level in result {
-    level.describes(hop_samples(samples, hop_size, hop), clipping)
+    level.describes(hop_samples(samples, hop_size, hop), clipping) and level.fits(hop_size)
   }
 
   List.filled_by(samples.size / hop_size, hop => {
@@ -129,7 +134,7 @@ type Tally {
 
 simd fn measure(hop: [i16], clipping: Amplitude) -> Level {
   require block_size <= hop.size <= 3840
-  claim result.describes(hop, clipping)
+  claim result.describes(hop, clipping) and result.fits(hop.size)
 
   var tally = Tally {}, block: Block = [0; block_size]
   whole = (hop.size - 1) / block_size
@@ -154,6 +159,7 @@ simd fn measure(hop: [i16], clipping: Amplitude) -> Level {
   spec before = tally
   tally.add(block)
   proof add_block(before, tally, block, hop, whole * block_size, hop.size, clipping)
+  proof totals_are_bounded(hop)
   tally.level(i16(clipping))
 }
 
@@ -212,7 +218,7 @@ inline fn Tally.level(self, limit: i16) -> Level {
   Level { sum, squares, is_clipped: clipped != 0 }
 }
 
-fn Level.plus(self, other: Level) -> Level {
+inline fn Level.plus(self, other: Level) -> Level {
   Level {
     sum: @sum + other.sum,
     squares: @squares + other.squares,
@@ -221,6 +227,12 @@ fn Level.plus(self, other: Level) -> Level {
 }
 
 fn Level.quality(self, size: Int, silence: Amplitude) -> Quality {
+  proved require @fits(size)
+  claim (result is :clipped) == @is_clipped
+
+  // These show that the products below fit.
+  prove -400_000_000 <= @sum <= 400_000_000 and @squares <= 1 << 44
+  prove @sum * @sum <= 1 << 58 and 0 <= size * @squares <= 1 << 58
   if @is_clipped { return :clipped }
   if size * @squares - @sum * @sum < size * size * silence * silence { :silent } else { :audible }
 }

@@ -41,6 +41,11 @@ proof fn add_pairs(before: Tally, after: Tally, block: Block, count: Size) {
   if count > 0 { add_pairs(before, after, block, count - 1) }
 }
 
+proof fn totals_are_bounded(samples: [i16]) {
+  claim samples.sum().abs() <= samples.size << 15
+  claim 0 <= sum_of_squares(samples) <= samples.size << 30
+}
+
 proof fn join_hops(samples: [i16], hop_size: HopSize, frame: Size, clipping: Int) {
   require (frame + hops_per_frame) * hop_size <= samples.size
 
@@ -55,7 +60,7 @@ proof fn join_hops(samples: [i16], hop_size: HopSize, frame: Size, clipping: Int
 }
 
 proof fn quality_follows_level(level: Level, samples: [i16], size: Int, limits: Limits) {
-  require level.describes(samples, limits.clipping), size == samples.size
+  require level.describes(samples, limits.clipping), size == samples.size, level.fits(size)
   claim level.quality(size, limits.silence) == quality_of(samples, limits)
 }
 

@@ -30,13 +30,15 @@ pub data Fit {
 
 // Returns a Hamming window. It leaves out the steps that depend on samples outside the frame.
 pub fn new_window(steps_per_hop: StepCount) -> List<F32> {
+  claim result.size == hops_per_frame * steps_per_hop - 2 * reach
+
   size = hops_per_frame * steps_per_hop - 2 * reach
   List.filled_by(size, i => F32(0.54 - 0.46 * (tau * F64(i) / F64(size - 1)).cos()))
 }
 
 // Takes the resampler's steps for each lane, and fits a filter to the frame that starts there.
 pub fn fit(steps: [Row], window: [F32]) -> Fit {
-  require window.size == hops_per_frame * steps.size - 2 * reach
+  require steps.size >= 2 * reach, window.size == hops_per_frame * steps.size - 2 * reach
 
   levinson(autocorrelate(steps, window))
 }
@@ -53,6 +55,8 @@ const pass_size = 6
 type Correlator { sums: [HalfRow; order + 1], recent: [HalfRow; order] }
 
 simd fn autocorrelate(steps: [Row], window: [F32]) -> [Row; order + 1] {
+  require steps.size >= 2 * reach, window.size == hops_per_frame * steps.size - 2 * reach
+
   size = steps.size
   var correlation = [lanes.zeros; order + 1]
   for half in 0..2 {

@@ -1,7 +1,7 @@
 // Fits a filter to one frame in 64-bit floats, for the few frames that 32 bits could get wrong. It
 // takes over ten times as long as a lane does.
 import arrays
-import ./framing { Screening }
+import ./framing { Screening, hops_per_frame }
 import ./predictor { noise_floor, order }
 import ./resampler { Resampler }
 
@@ -33,6 +33,9 @@ pub fn fit(
   resampler: Resampler,
   window: [F32],
 ) -> [F32; order]? {
+  require frame.size == hops_per_frame * resampler.hop_size
+  require window.size == resampler.steps_per_frame()
+
   mean = F64(screening.sum) / F64(frame.size)
   variance = F64(screening.squares) / F64(frame.size) - mean * mean
   correlation = autocorrelate(resampler.run_precisely(frame, mean), window)

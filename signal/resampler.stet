@@ -19,9 +19,11 @@ pub type Resampler {
   // For each step of a hop, the first sample that's at or after the next step.
   ends: [u16; max_steps],
 } where weights.size == hop_size
+  claim weights.are_ends(@ends[..@steps_per_hop], @hop_size)
 
 pub fn Resampler.new(hop_size: HopSize, steps_per_hop: StepCount) -> Resampler {
   require steps_per_hop <= hop_size
+  claim result.hop_size == hop_size and result.steps_per_hop == steps_per_hop
 
   var ends = [u16(0); max_steps]
   for step in 0..steps_per_hop {
@@ -35,6 +37,9 @@ pub fn Resampler.new(hop_size: HopSize, steps_per_hop: StepCount) -> Resampler {
     ends,
   }
 }
+
+// That leaves out the steps at each end, which depend on samples outside the frame.
+pub fn Resampler.steps_per_frame(self) -> Size { hops_per_frame * @steps_per_hop - span }
 
 // Resamples as many hops as there are lanes, from the start of the samples. Row i of `steps` gets
 // step i + 6 of each, so its last rows reach into the next hop. The sound after the samples is
@@ -56,6 +61,7 @@ pub fn Resampler.run(self, samples: [i16], edit steps: [Row]) {
 // off first, since the rounding of the weights would let a little of it through.
 pub simd fn Resampler.run_precisely(self, frame: [i16], mean: F64) -> List<F64> {
   require frame.size == hops_per_frame * @hop_size
+  claim result.size == @steps_per_frame()
 
   // For each step, what the samples between it and the next add to the steps that they reach.
   var shares = [[0.0; span]; hops_per_frame * max_steps]
@@ -75,7 +81,7 @@ pub simd fn Resampler.run_precisely(self, frame: [i16], mean: F64) -> List<F64> 
     }
   }
 
-  List.filled_by(hops_per_frame * @steps_per_hop - span, i => {
+  List.filled_by(@steps_per_frame(), i => {
     var sum = 0.0
     for t in 0..span { sum += shares[i + t][span - 1 - t] }
     sum

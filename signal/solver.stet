@@ -12,8 +12,14 @@ import ./roots
 pub type Frame = silent | clipped | unsolved | good(Formants)
 
 pub type Solver { resampler: Resampler, window: List<F32>, picker: Picker }
+  claim @window.size == @resampler.steps_per_frame()
+
+pub fn Solver.hop_size(self) -> HopSize { @resampler.hop_size }
 
 pub fn Solver.new(sample_rate: Int, hop_size: HopSize, steps_per_hop: StepCount) -> Solver {
+  require 0 < sample_rate < 100 * (hop_size + 1), steps_per_hop <= hop_size
+  claim result.hop_size() == hop_size
+
   Solver {
     resampler: Resampler.new(hop_size, steps_per_hop),
     window: predictor.new_window(steps_per_hop),
@@ -42,7 +48,7 @@ pub spec fn is_screened(
 }
 
 pub fn Solver.solve(self, samples: [i16], hop_size: HopSize, limits: Limits) -> List<Frame> {
-  require hop_size == @resampler.hop_size
+  require hop_size == @hop_size()
   claim is_screened(result, samples, hop_size, limits)
 
   var frames = List<Frame>.filled(frame_count(samples.size, hop_size), :silent)
@@ -64,6 +70,7 @@ pub fn Solver.solve(self, samples: [i16], hop_size: HopSize, limits: Limits) -> 
 // Solves the audible frames at the start of the sound.
 fn Solver.find_peaks(self, sound: [i16], screenings: [Screening]) -> Peaks {
   require screenings.size <= frames_per_batch
+  require (screenings.size + hops_per_frame - 1) * @hop_size() <= sound.size
 
   var wanted = audible_lanes(screenings)
   if wanted == 0 { return Peaks {} }
@@ -73,7 +80,7 @@ fn Solver.find_peaks(self, sound: [i16], screenings: [Screening]) -> Peaks {
   @resampler.run(sound, edit steps)
   var fit = predictor.fit(steps, @window)
 
-  hop_size = @resampler.hop_size
+  hop_size = @hop_size()
   for lane, screening in screenings {
     floor = refit.doubtful_energy(screening.squares, hops_per_frame * hop_size, @window.size)
     if screening.quality is not :audible { continue }
