@@ -99,7 +99,7 @@ spec fn Level.fits(self, size: Int) -> Bool {
   0 <= size <= 11_520 and @sum.abs() <= size << 15 and 0 <= @squares <= size << 30
 }
 
-spec fn hop_samples(samples: [i16], hop_size: Int, hop: Int) -> [i16] {
+pub spec fn hop_samples(samples: [i16], hop_size: Int, hop: Int) -> [i16] {
   samples[hop * hop_size..(hop + 1) * hop_size]
 }
 
