@@ -7,3 +7,8 @@ pub type Row = [F32; count]
 
 pub const zeros: Row = [0.0; count]
 pub const ones: Row = [1.0; count]
+
+pub type Lane = Int where 0 <= it < count
+
+// The numbers that one lane has in these rows.
+pub spec fn column(rows: [Row], k: Lane) -> [F32] { rows.map(row => row[k]) }

@@ -1,8 +1,11 @@
 // Fits a linear predictive filter to the frame in each lane.
+
+part predictor_model
+
 import math { tau }
 import ./framing { hops_per_frame }
-import ./lanes { Row }
-import ./resampler { StepCount }
+import ./lanes { Lane, Row, column }
+import ./resampler { StepCount, step_from, steps_from }
 import ./weights { reach }
 
 // That's two poles for each of the five resonances in the band, and two for the voice itself.
@@ -39,6 +42,9 @@ pub fn new_window(steps_per_hop: StepCount) -> List<F32> {
 // Takes the resampler's steps for each lane, and fits a filter to the frame that starts there.
 pub fn fit(steps: [Row], window: [F32]) -> Fit {
   require steps.size >= 2 * reach, window.size == hops_per_frame * steps.size - 2 * reach
+  claim every k in 0..frames_per_batch {
+    identical(result.in_lane(k), fit_of(steps_from(steps, k), window))
+  }
 
   levinson(autocorrelate(steps, window))
 }
@@ -46,6 +52,7 @@ pub fn fit(steps: [Row], window: [F32]) -> Fit {
 // The sums and the recent steps of this many lanes just fit in AVX-512's registers.
 const half_count = lanes.count / 2
 
+type HalfLane = Int where 0 <= it < half_count
 type HalfRow = [F32; half_count]
 
 // With several steps in a pass, the recent ones are moved along less often.
@@ -56,45 +63,87 @@ type Correlator { sums: [HalfRow; order + 1], recent: [HalfRow; order] }
 
 simd fn autocorrelate(steps: [Row], window: [F32]) -> [Row; order + 1] {
   require steps.size >= 2 * reach, window.size == hops_per_frame * steps.size - 2 * reach
+  claim every k in 0..frames_per_batch {
+    identical(column(result, k), correlation_of(steps_from(steps, k), window))
+  }
 
-  size = steps.size
   var correlation = [lanes.zeros; order + 1]
   for half in 0..2 {
+    invariant every k in 0..min(half * half_count, frames_per_batch) {
+      every lag in 0..order + 1 {
+        identical(correlation[lag][k], lagged_sum(steps_from(steps, k), window, lag, window.size))
+      }
+    }
+
     var correlator = Correlator {
       sums: [[0.0; half_count]; order + 1],
       recent: [[0.0; half_count]; order],
     }
 
-    correlator.add(steps, half * half_count, window[..size])
-    correlator.add(steps, half * half_count + 1, window[size..2 * size])
-    correlator.add(steps[..size - 2 * reach], half * half_count + 2, window[2 * size..])
-    for lag in 0..order + 1 {
-      for k in 0..half_count {
-        correlation[lag][half * half_count + k] = correlator.sums[lag][k]
-      }
-    }
+    correlator.add<0>(steps, window, half * half_count)
+    correlator.add<1>(steps, window, half * half_count)
+    correlator.add<2>(steps, window, half * half_count)
+    correlator.store(half * half_count, edit correlation)
   }
 
   correlation
 }
 
-// Adds the steps of one hop to each frame, from the lanes that start at `first_lane`.
-inline fn Correlator.add(edit self, steps: [Row], first_lane: Size, window: [F32]) {
-  require window.size == steps.size
+inline fn Correlator.store(self, first: Size, edit correlation: [Row; order + 1]) {
+  require first + half_count <= lanes.count
+  claim every lag in 0..order + 1 {
+    every k in 0..first + half_count {
+      identical(
+        correlation[lag][k],
+        if k < first { (old correlation)[lag][k] } else { @sums[lag][k - first] },
+      )
+    }
+  }
 
-  whole = window.size - window.size % pass_size
-  for at in 0..whole by pass_size { @add_pass<pass_size>(steps, first_lane, window, at) }
-  for at in whole..window.size { @add_pass<1>(steps, first_lane, window, at) }
+  for lag in 0..order + 1 {
+    for k in 0..half_count { correlation[lag][first + k] = @sums[lag][k] }
+  }
 }
 
-inline fn Correlator.add_pass<n>(
-  edit self,
-  steps: [Row],
-  first_lane: Size,
-  window: [F32],
-  at: Size,
-) {
+// Adds the steps of one of their hops to the frames from `first` on.
+inline fn Correlator.add<hop>(edit self, steps: [Row], window: [F32], first: Size) {
+  require steps.size >= 2 * reach,
+    window.size == hops_per_frame * steps.size - 2 * reach,
+    first <= half_count
+  proved require @is_at(steps, window, first, hop * steps.size)
+  claim @is_at(steps, window, first, min((hop + 1) * steps.size, window.size))
+
+  start = hop * steps.size
+  rows = if hop < 2 { steps } else { steps[..steps.size - 2 * reach] }
+  weights = window[start..start + rows.size]
+  whole = rows.size - rows.size % pass_size
+  for pass in 0..rows.size / pass_size {
+    invariant @is_at(steps, window, first, start + pass * pass_size)
+
+    spec before = self
+    newest = apply_window<pass_size>(rows, first + hop, weights, pass * pass_size)
+    @add_pass(newest)
+    proof pass_is_added(before, self, newest, steps, window, first, start + pass * pass_size)
+  }
+
+  for at in whole..rows.size {
+    invariant @is_at(steps, window, first, start + at)
+
+    spec before = self
+    newest = apply_window<1>(rows, first + hop, weights, at)
+    @add_pass(newest)
+    proof pass_is_added(before, self, newest, steps, window, first, start + at)
+  }
+}
+
+// Returns n steps from `at` on, of the lanes that start at `first_lane`.
+inline fn apply_window<n>(steps: [Row], first_lane: Size, window: [F32], at: Size) -> [HalfRow; n] {
   require window.size == steps.size, at + n <= steps.size
+  claim every i in 0..n {
+    every k in 0..min(half_count, lanes.count - first_lane) {
+      identical(result[i][k], steps[at + i][first_lane + k] * window[at + i])
+    }
+  }
 
   var newest = [[F32(0); half_count]; n]
   for i in 0..n {
@@ -103,8 +152,38 @@ inline fn Correlator.add_pass<n>(
     }
   }
 
+  newest
+}
+
+inline fn Correlator.add_pass<n>(edit self, newest: [HalfRow; n]) {
+  claim (old self).leads_to(self, newest)
+
   for lag in 0..order + 1 {
+    invariant identical(@recent, old @recent)
+    invariant every other in 0..order + 1 {
+      every k in 0..half_count {
+        identical(
+          @sums[other][k],
+          (old self).sum_with(newest, k, other, if other < lag { n } else { 0 }),
+        )
+      }
+    }
+
     for i in 0..n {
+      invariant every other in 0..order + 1 {
+        every k in 0..half_count {
+          identical(
+            @sums[other][k],
+            (old self).sum_with(
+              newest,
+              k,
+              other,
+              if other < lag { n } else if other == lag { i } else { 0 },
+            ),
+          )
+        }
+      }
+
       earlier = if lag <= i { newest[i - lag] } else { @recent[lag - i - 1] }
       for k in 0..half_count {
         @sums[lag][k] = newest[i][k].mul_add(earlier[k], @sums[lag][k])
@@ -113,6 +192,19 @@ inline fn Correlator.add_pass<n>(
   }
 
   for back in 0..order {
+    invariant every i in 0..order {
+      identical(
+        @recent[i],
+        if i < order - back {
+          (old @recent)[i]
+        } else if i < n {
+          newest[n - 1 - i]
+        } else {
+          (old @recent)[i - n]
+        },
+      )
+    }
+
     i = order - 1 - back
     @recent[i] = if i < n { newest[n - 1 - i] } else { @recent[i - n] }
   }
@@ -121,40 +213,104 @@ inline fn Correlator.add_pass<n>(
 // The Levinson-Durbin recursion. Each pass turns the best filter of one order into that of the
 // next.
 simd fn levinson(correlation: [Row; order + 1]) -> Fit {
+  claim every k in 0..lanes.count {
+    identical(result.in_lane(k), levinson_of(column(correlation, k)))
+  }
+
   var filter = [lanes.zeros; order], error = lanes.zeros
   for k in 0..lanes.count { error[k] = correlation[0][k] * F32(noise_floor) }
 
   for m in 0..order {
-    var sum = correlation[m + 1], reflection = lanes.zeros
-    for i in 0..m {
-      for k in 0..lanes.count { sum[k] = filter[i][k].mul_add(correlation[m - i][k], sum[k]) }
+    invariant every k in 0..lanes.count {
+      identical(column(filter, k), best_filter(column(correlation, k), m).filter)
+        and identical(error[k], best_filter(column(correlation, k), m).error)
     }
 
-    for k in 0..lanes.count {
-      ratio = -sum[k] / error[k]
-      reflection[k] = if ratio.abs() < 1.0 { ratio } else { F32.nan() }
-      error[k] *= 1.0 - reflection[k] * reflection[k]
+    reflection = next_reflection(filter, correlation, m, edit error)
+    reflect(reflection, m, edit filter)
+  }
+
+  var sensitivity = sum_squares(filter)
+  for k in 0..lanes.count { sensitivity[k] *= correlation[0][k] / error[k] }
+  Fit { filters: filter, energy: correlation[0], sensitivity }
+}
+
+inline fn next_reflection(
+  filter: Filters,
+  correlation: [Row; order + 1],
+  m: Size,
+  edit error: Row,
+) -> Row {
+  require m < order
+  claim every k in 0..lanes.count {
+    identical(
+      result[k],
+      if_stable(-unexplained(column(filter, k), column(correlation, k), m, m) / (old error)[k]),
+    ) and identical(error[k], (old error)[k] * (1.0 - result[k] * result[k]))
+  }
+
+  var sum = correlation[m + 1], reflection = lanes.zeros
+  for i in 0..m {
+    invariant every k in 0..lanes.count {
+      identical(sum[k], unexplained(column(filter, k), column(correlation, k), m, i))
     }
 
-    for i in 0..(m + 1) / 2 {
-      front = filter[i]
-      back = filter[m - 1 - i]
-      for k in 0..lanes.count { filter[i][k] = reflection[k].mul_add(back[k], front[k]) }
-      for k in 0..lanes.count {
-        filter[m - 1 - i][k] = reflection[k].mul_add(front[k], back[k])
+    for k in 0..lanes.count { sum[k] = filter[i][k].mul_add(correlation[m - i][k], sum[k]) }
+  }
+
+  for k in 0..lanes.count {
+    ratio = -sum[k] / error[k]
+    reflection[k] = if ratio.abs() < 1.0 { ratio } else { F32.nan() }
+    error[k] *= 1.0 - reflection[k] * reflection[k]
+  }
+
+  reflection
+}
+
+inline fn reflect(reflection: Row, m: Size, edit filter: Filters) {
+  require m < order
+  claim every k in 0..lanes.count {
+    identical(
+      column(filter, k),
+      range_list(0, order).map(i => reflected(column(old filter, k), reflection[k], m, i)),
+    )
+  }
+
+  for i in 0..(m + 1) / 2 {
+    invariant every row in 0..order {
+      every k in 0..lanes.count {
+        identical(
+          filter[row][k],
+          if row < i or m - i <= row < m {
+            reflected(column(old filter, k), reflection[k], m, row)
+          } else {
+            (old filter)[row][k]
+          },
+        )
       }
     }
 
-    filter[m] = reflection
-  }
-
-  var sensitivity = lanes.ones
-  for i in 0..order {
+    front = filter[i]
+    back = filter[m - 1 - i]
+    for k in 0..lanes.count { filter[i][k] = reflection[k].mul_add(back[k], front[k]) }
     for k in 0..lanes.count {
-      sensitivity[k] = filter[i][k].mul_add(filter[i][k], sensitivity[k])
+      filter[m - 1 - i][k] = reflection[k].mul_add(front[k], back[k])
     }
   }
 
-  for k in 0..lanes.count { sensitivity[k] *= correlation[0][k] / error[k] }
-  Fit { filters: filter, energy: correlation[0], sensitivity }
+  filter[m] = reflection
+}
+
+// Counts the leading 1 too.
+inline fn sum_squares(filter: Filters) -> Row {
+  claim every k in 0..lanes.count { identical(result[k], squares(column(filter, k), order)) }
+
+  var sum = lanes.ones
+  for i in 0..order {
+    invariant every k in 0..lanes.count { identical(sum[k], squares(column(filter, k), i)) }
+
+    for k in 0..lanes.count { sum[k] = filter[i][k].mul_add(filter[i][k], sum[k]) }
+  }
+
+  sum
 }
