@@ -2,8 +2,11 @@
 //
 // This is the Durand-Kerner method, applied to factors in place of roots. A factor holds a pair of
 // complex roots or of real ones, so it takes only real arithmetic, and half as many corrections.
+
+part roots_model
+
 import math { pi }
-import ./lanes { Row }
+import ./lanes { Lane, Row, column }
 import ./predictor { Filters, order }
 
 pub const factor_count = order / 2
@@ -81,19 +84,37 @@ type Flags = [u32; lanes.count]
 // Solves the lanes whose bit is set in `wanted`, and leaves the others unsolved. A lane stops
 // changing once it has settled, so its answer doesn't depend on the other lanes.
 pub simd fn factorize(filters: Filters, wanted: u32) -> Factors {
+  claim every k in 0..lanes.count { identical(result.in_lane(k), answer(filters, wanted, k)) }
+
   var is_moving: Flags = [0; lanes.count]
   for k in 0..lanes.count { is_moving[k] = (wanted >> k) & 1 }
 
   unsolved = [[F32.nan(); lanes.count]; factor_count]
   var factors = Factors { p: unsolved, q: unsolved }
+  prove every k in 0..lanes.count { identical(factors.in_lane(k), no_factors()) }
   for n, guess in guesses {
-    for i, (p, q) in guess { factors.reset(i, is_moving, p, q) }
-    for _ in 0..sweeps_for(n) {
+    invariant every k in 0..lanes.count {
+      identical(
+        answer(filters, wanted, k),
+        if is_moving[k] == 0 {
+          factors.in_lane(k)
+        } else {
+          search(column(filters, k), n, 0, guess_at(n))
+        },
+      )
+    }
+
+    factors.reset(is_moving, guess)
+    for sweeps in 0..sweeps_for(n) {
+      invariant is_searching(filters, wanted, factors, is_moving, n, sweeps)
+
       if not sweep(filters, edit factors, edit is_moving) { return factors }
     }
   }
 
-  for i in 0..factor_count { factors.reset(i, is_moving, F32.nan(), F32.nan()) }
+  give_up = [(F32.nan(), F32.nan()); factor_count]
+  prove identical(quadratics_of(give_up), no_factors())
+  factors.reset(is_moving, give_up)
   factors
 }
 
@@ -101,24 +122,69 @@ fn sweeps_for(guess: Int) -> Int {
   if guess < usual_guesses.size { few_sweeps } else { many_sweeps }
 }
 
-inline fn Factors.reset(edit self, i: Size, chosen: Flags, p: F32, q: F32) {
-  for k in 0..lanes.count {
-    @p[i][k] = if chosen[k] != 0 { p } else { @p[i][k] }
-    @q[i][k] = if chosen[k] != 0 { q } else { @q[i][k] }
+inline fn Factors.reset(edit self, chosen: Flags, guess: Guess) {
+  claim every k in 0..lanes.count {
+    identical(
+      @in_lane(k),
+      if chosen[k] != 0 { quadratics_of(guess) } else { (old self).in_lane(k) },
+    )
+  }
+
+  for i, (p, q) in guess {
+    for k in 0..lanes.count {
+      @p[i][k] = if chosen[k] != 0 { p } else { @p[i][k] }
+      @q[i][k] = if chosen[k] != 0 { q } else { @q[i][k] }
+    }
   }
 }
 
 // Corrects every factor once, and returns whether any lane is still moving.
 inline fn sweep(filters: Filters, edit factors: Factors, edit is_moving: Flags) -> Bool {
+  claim result or every k in 0..lanes.count { is_moving[k] == 0 }
+  claim every k in 0..lanes.count {
+    if (old is_moving)[k] == 0 {
+      is_moving[k] == 0 and identical(factors.in_lane(k), (old factors).in_lane(k))
+    } else {
+      next = swept(column(filters, k), (old factors).in_lane(k), factor_count)
+      identical(factors.in_lane(k), next.factors)
+        and (is_moving[k] == 0) == (next.moved < tolerance)
+    }
+  }
+
   // Each correction has to wait for the last, but the remainders don't, so they're found first.
   var remainders = [([F32(0); lanes.count], [F32(0); lanes.count]); factor_count]
   for i in 0..factor_count {
+    invariant every j in 0..i {
+      is_remainder(remainders[j], filters, factors.p[j], factors.q[j], order)
+    }
+
     remainders[i] = remainder_of(filters, factors.p[i], factors.q[i])
   }
 
   var moved = lanes.zeros
   for i in 0..factor_count {
+    invariant every k in 0..lanes.count {
+      if is_moving[k] == 0 {
+        identical(factors.in_lane(k), (old factors).in_lane(k))
+      } else {
+        identical(
+          Sweep { factors: factors.in_lane(k), moved: moved[k] },
+          swept(column(filters, k), (old factors).in_lane(k), i),
+        )
+      }
+    }
+
     correct(remainders[i], i, is_moving, edit factors, edit moved)
+  }
+
+  stop_settled(moved, edit is_moving)
+}
+
+// Returns whether any lane is still moving.
+inline fn stop_settled(moved: Row, edit is_moving: Flags) -> Bool {
+  claim result or every k in 0..lanes.count { is_moving[k] == 0 }
+  claim every k in 0..lanes.count {
+    (is_moving[k] == 0) == ((old is_moving)[k] == 0 or moved[k] < tolerance)
   }
 
   var any_moving: u32 = 0
@@ -132,9 +198,13 @@ inline fn sweep(filters: Filters, edit factors: Factors, edit is_moving: Flags) 
 
 // Returns a and b, where the polynomial is a z + b modulo z^2 + p z + q, by Horner's rule.
 inline fn remainder_of(filters: Filters, p: Row, q: Row) -> (Row, Row) {
+  claim is_remainder(result, filters, p, q, order)
+
   var a = lanes.zeros, b = lanes.zeros
   for k in 0..lanes.count { (a[k], b[k]) = (filters[0][k] - p[k], filters[1][k] - q[k]) }
   for n in 2..order {
+    invariant is_remainder((a, b), filters, p, q, n)
+
     for k in 0..lanes.count {
       (a[k], b[k]) = ((-a[k]).mul_add(p[k], b[k]), (-a[k]).mul_add(q[k], filters[n][k]))
     }
@@ -152,27 +222,25 @@ inline fn correct(
   edit moved: Row,
 ) {
   require i < factor_count
+  claim every k in 0..lanes.count {
+    if is_moving[k] == 0 {
+      identical(factors.in_lane(k), (old factors).in_lane(k))
+    } else {
+      identical(
+        Sweep { factors: factors.in_lane(k), moved: moved[k] },
+        corrected(
+          Sweep { factors: (old factors).in_lane(k), moved: (old moved)[k] },
+          (remainder.0[k], remainder.1[k]),
+          i,
+        ),
+      )
+    }
+  }
 
   p = factors.p[i]
   q = factors.q[i]
-
   (a, b) = remainder
-
-  // The product of the other factors is c z + d.
-  var c = lanes.zeros, d = lanes.zeros
-  next = (i + 1) % factor_count
-  for k in 0..lanes.count {
-    (c[k], d[k]) = (factors.p[next][k] - p[k], factors.q[next][k] - q[k])
-  }
-
-  for offset in 2..factor_count {
-    j = (i + offset) % factor_count
-    for k in 0..lanes.count {
-      (e, f) = (factors.p[j][k] - p[k], factors.q[j][k] - q[k])
-      (c[k], d[k]) =
-        (c[k].mul_add((-e).mul_add(p[k], f), d[k] * e), (-c[k]).mul_add(e * q[k], d[k] * f))
-    }
-  }
+  (c, d) = product_of_others(factors, i)
 
   // Solve (x z + y)(c z + d) = a z + b. The correction is x and y, once they've been scaled.
   for k in 0..lanes.count {
@@ -189,4 +257,35 @@ inline fn correct(
     factors.q[i][k] = if is_moving[k] != 0 { signed_y.mul_add(scale, q[k]) } else { q[k] }
     moved[k] = size.mul_add(scale, moved[k])
   }
+}
+
+// Returns c and d, where the product of the other factors is c z + d modulo factor i.
+inline fn product_of_others(factors: Factors, i: Size) -> (Row, Row) {
+  require i < factor_count
+  claim every k in 0..lanes.count {
+    identical((result.0[k], result.1[k]), others(factors.in_lane(k), i, factor_count - 1))
+  }
+
+  p = factors.p[i]
+  q = factors.q[i]
+  var c = lanes.zeros, d = lanes.zeros
+  next = (i + 1) % factor_count
+  for k in 0..lanes.count {
+    (c[k], d[k]) = (factors.p[next][k] - p[k], factors.q[next][k] - q[k])
+  }
+
+  for offset in 2..factor_count {
+    invariant every k in 0..lanes.count {
+      identical((c[k], d[k]), others(factors.in_lane(k), i, offset - 1))
+    }
+
+    j = (i + offset) % factor_count
+    for k in 0..lanes.count {
+      (e, f) = (factors.p[j][k] - p[k], factors.q[j][k] - q[k])
+      (c[k], d[k]) =
+        (c[k].mul_add((-e).mul_add(p[k], f), d[k] * e), (-c[k]).mul_add(e * q[k], d[k] * f))
+    }
+  }
+
+  (c, d)
 }
