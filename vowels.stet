@@ -2,7 +2,7 @@
 
 pub module
 
-// No recording, target or setting can crash the app that calls this.
+// No call of this package can crash the app, whatever the recording or the target.
 must not panic
 
 import ./feedback/stretch
@@ -96,10 +96,32 @@ pub fn Analyzer.frame_size(self) -> Size { hops_per_frame * @hop_size }
 
 // Analyzes a mono recording. Frame i is the `frame_size()` samples from `i * hop_size` on.
 pub fn Analyzer.frames(self, samples: [i16]) -> List<Frame> {
+  claim never panics
+  claim terminates
   claim @is_screened(result, samples)
+  claim @solver.has_solved(result, samples, @limits())
 
-  limits = Limits { silence: @settings.silence_level, clipping: @settings.clipping_level }
-  @solver.solve(samples, @hop_size, limits)
+  @solver.solve(samples, @hop_size, @limits())
+}
+
+fn Analyzer.limits(self) -> Limits {
+  Limits { silence: @settings.silence_level, clipping: @settings.clipping_level }
+}
+
+// The same samples make the same frame, wherever they are in whichever recording.
+pub proof fn frame_depends_on_its_samples_alone(
+  analyzer: Analyzer,
+  first: [i16],
+  i: Size,
+  second: [i16],
+  j: Size,
+) {
+  spec hop_size = analyzer.hop_size
+
+  require (i + 3) * hop_size <= first.size, (j + 3) * hop_size <= second.size
+  require first[i * hop_size..(i + 3) * hop_size] == second[j * hop_size..(j + 3) * hop_size]
+
+  claim analyzer.frames(first)[i] == analyzer.frames(second)[j]
 }
 
 pub data Attempt { frames: List<Frame>, verdict: Verdict }
@@ -108,6 +130,7 @@ pub data Attempt { frames: List<Frame>, verdict: Verdict }
 pub fn Analyzer.assess(self, samples: [i16], target: Target) -> Attempt {
   claim terminates
   claim @is_screened(result.frames, samples)
+  claim result.frames == @frames(samples)
   claim verdicts.is_fair(result.verdict, result.frames, @hop_size, @settings.stretch_frames, target)
 
   // Whatever is scored can be played back, and not one sample of it is clipped.

@@ -1,7 +1,10 @@
 // Picks a vowel's two lowest resonances, its formants, from the roots of a frame's filter.
+
+part formants_model
+
 import math { pi, tau }
-import ./lanes { Row }
-import ./roots { Factors, factor_count }
+import ./lanes { Lane, Row }
+import ./roots { Factors, Quadratics, factor_count }
 
 // These cover the vowels of adult voices, in Hz.
 pub type FirstFormant = Int where 180 <= it <= 1200
@@ -51,6 +54,8 @@ pub fn Peaks.formants(self, lane: Size) -> Formants? {
 }
 
 pub simd fn Picker.pick(self, factors: Factors) -> Peaks {
+  claim every k in 0..lanes.count { result.formants(k) == @formants_in(factors.in_lane(k)) }
+
   (first, second) = @lowest_two(factors)
   var peaks = Peaks {}
   for k in 0..lanes.count {
@@ -78,11 +83,22 @@ inline fn Picker.hertz(self, cosine: F32) -> u16 {
 type Candidates { cosine: Row, q: Row }
 
 inline fn Picker.lowest_two(self, factors: Factors) -> (Candidates, Candidates) {
+  claim every k in 0..lanes.count {
+    identical(
+      (result.0.in_lane(k), result.1.in_lane(k)),
+      @lowest_of(factors.in_lane(k), factor_count),
+    )
+  }
+
   // The lower a root is, the larger its cosine. A NaN fails every comparison, and so do real roots,
   // whose "cosine" is beyond 1 or -1.
   var first = Candidates { cosine: [-1.0; lanes.count], q: lanes.zeros }
   var second = first
   for i in 0..factor_count {
+    invariant every k in 0..lanes.count {
+      identical((first.in_lane(k), second.in_lane(k)), @lowest_of(factors.in_lane(k), i))
+    }
+
     for k in 0..lanes.count {
       q = factors.q[i][k]
       cosine = -0.5 * factors.p[i][k] / q.sqrt()

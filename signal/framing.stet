@@ -41,7 +41,9 @@ pub spec fn is_silent(samples: [i16], limit: Int) -> Bool {
   size * sum_of_squares(samples) - samples.sum() * samples.sum() < size * size * limit * limit
 }
 
-spec fn sum_of_squares(samples: [i16]) -> Int { samples.sum(sample => Int(sample) * Int(sample)) }
+pub spec fn sum_of_squares(samples: [i16]) -> Int {
+  samples.sum(sample => Int(sample) * Int(sample))
+}
 
 pub spec fn quality_of(samples: [i16], limits: Limits) -> Quality {
   if is_clipped(samples, limits.clipping) { return :clipped }
@@ -51,17 +53,16 @@ pub spec fn quality_of(samples: [i16], limits: Limits) -> Quality {
 // A frame's quality, and the sums of its samples and of their squares.
 pub data Screening { quality: Quality, sum: Int, squares: Int }
 
-pub spec fn Screening.describes(self, samples: [i16], limits: Limits) -> Bool {
-  @quality == quality_of(samples, limits)
-    and @sum == samples.sum()
-    and @squares == sum_of_squares(samples)
+pub spec fn Screening.adds_up(self, samples: [i16]) -> Bool {
+  @sum == samples.sum() and @squares == sum_of_squares(samples)
 }
 
 // Screens each frame. It reads a sample once, though three frames share it.
 pub fn screen(samples: [i16], hop_size: HopSize, limits: Limits) -> List<Screening> {
   claim result.size == frame_count(samples.size, hop_size)
   claim every frame, screening in result {
-    screening.describes(frame_samples(samples, hop_size, frame), limits)
+    screening.quality == quality_of(frame_samples(samples, hop_size, frame), limits)
+      and screening.adds_up(frame_samples(samples, hop_size, frame))
   }
 
   count = frame_count(samples.size, hop_size)

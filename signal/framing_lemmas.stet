@@ -41,7 +41,7 @@ proof fn add_pairs(before: Tally, after: Tally, block: Block, count: Size) {
   if count > 0 { add_pairs(before, after, block, count - 1) }
 }
 
-proof fn totals_are_bounded(samples: [i16]) {
+pub proof fn totals_are_bounded(samples: [i16]) {
   claim samples.sum().abs() <= samples.size << 15
   claim 0 <= sum_of_squares(samples) <= samples.size << 30
 }

@@ -35,6 +35,8 @@ pub fn fit(
 ) -> [F32; order]? {
   require frame.size == hops_per_frame * resampler.hop_size
   require window.size == resampler.steps_per_frame()
+  claim never panics
+  claim terminates
 
   mean = F64(screening.sum) / F64(frame.size)
   variance = F64(screening.squares) / F64(frame.size) - mean * mean

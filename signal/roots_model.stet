@@ -61,7 +61,7 @@ spec fn is_searching(
 }
 
 pub spec fn answer(filters: Filters, wanted: u32, k: Lane) -> Quadratics {
-  if (wanted >> k) & 1 == 1 { factors_of(column(filters, k)) } else { no_factors() }
+  if lanes.has_lane(wanted, k) { factors_of(column(filters, k)) } else { no_factors() }
 }
 
 spec data Sweep { factors: Quadratics, moved: F32 }

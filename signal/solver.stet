@@ -2,8 +2,8 @@
 // time. The batches share nothing, so idle cores take some of them.
 import ./formants { Formants, Peaks, Picker }
 import ./framing { HopSize, Limits, Quality, Screening, frame_count, frame_samples, hops_per_frame }
-import ./lanes
-import ./predictor { frames_per_batch }
+import ./lanes { Lane, column, has_lane, without_lane }
+import ./predictor { Fit, frames_per_batch }
 import ./refit
 import ./resampler { Resampler, StepCount }
 import ./roots
@@ -47,18 +47,64 @@ pub spec fn is_screened(
   }
 }
 
+// Says whether each frame is what its own samples give, when they're analyzed by themselves.
+pub spec fn Solver.has_solved(self, frames: [Frame], samples: [i16], limits: Limits) -> Bool {
+  frames.size == frame_count(samples.size, @hop_size()) and every i, frame in frames {
+    frame == @frame_of(frame_samples(samples, @hop_size(), i), limits)
+  }
+}
+
+// This has no lanes, batches or cores, and sees no other samples.
+pub spec fn Solver.frame_of(self, frame: [i16], limits: Limits) -> Frame {
+  require frame.size == hops_per_frame * @hop_size()
+
+  match framing.quality_of(frame, limits) {
+    :silent => :silent
+    :clipped => :clipped
+    :audible => if @filter_of(frame) is some(filter)
+        and @picker.formants_in(roots.factors_of(filter)) is some(pair) {
+      :good(pair)
+    } else {
+      :unsolved
+    }
+  }
+}
+
+spec fn Solver.filter_of(self, frame: [i16]) -> [F32]? {
+  require frame.size == hops_per_frame * @hop_size()
+
+  proof framing.totals_are_bounded(frame)
+
+  screening = Screening {
+    quality: :audible,
+    sum: frame.sum(),
+    squares: framing.sum_of_squares(frame),
+  }
+
+  rough = predictor.fit_of(@resampler.steps_of(frame), @window)
+  floor = refit.doubtful_energy(screening.squares, frame.size, @window.size)
+  if not refit.is_needed(rough.sensitivity, rough.energy, floor) { return rough.filter }
+  if refit.fit(frame, screening, @resampler, @window) is some(filter) { filter[..] } else { none }
+}
+
 pub fn Solver.solve(self, samples: [i16], hop_size: HopSize, limits: Limits) -> List<Frame> {
   require hop_size == @hop_size()
   claim is_screened(result, samples, hop_size, limits)
+  claim @has_solved(result, samples, limits)
 
   var frames = List<Frame>.filled(frame_count(samples.size, hop_size), :silent)
   frames.parallel_chunks(frames_per_batch, (first, edit batch) => {
+    invariant every i in 0..min(first, frames.size) {
+      frames[i] == @frame_of(frame_samples(samples, hop_size, i), limits)
+    }
+
     sound = samples[first * hop_size..]
-    screenings =
-      framing.screen(sound[..(batch.size + hops_per_frame - 1) * hop_size], hop_size, limits)
-    peaks = @find_peaks(sound, screenings)
-    for lane, edit frame in batch {
-      frame = label(screenings[lane].quality, peaks.formants(lane))
+    @solve_batch(sound, limits, edit batch)
+    prove every lane in 0..batch.size {
+      identical(
+        frame_samples(sound, hop_size, lane),
+        frame_samples(samples, hop_size, first + lane),
+      )
     }
   })
 
@@ -67,10 +113,45 @@ pub fn Solver.solve(self, samples: [i16], hop_size: HopSize, limits: Limits) -> 
   frames
 }
 
+// Solves the frames at the start of the sound.
+fn Solver.solve_batch(self, sound: [i16], limits: Limits, edit batch: [Frame]) {
+  require batch.size <= frames_per_batch,
+    (batch.size + hops_per_frame - 1) * @hop_size() <= sound.size
+  claim every lane, frame in batch {
+    frame == @frame_of(frame_samples(sound, @hop_size(), lane), limits)
+  }
+
+  screened = sound[..(batch.size + hops_per_frame - 1) * @hop_size()]
+  screenings = framing.screen(screened, @hop_size(), limits)
+  prove screenings.size == batch.size
+  prove every lane in 0..batch.size {
+    identical(frame_samples(screened, @hop_size(), lane), frame_samples(sound, @hop_size(), lane))
+  }
+
+  peaks = @find_peaks(sound, screenings)
+  for lane, edit frame in batch {
+    frame = label(screenings[lane].quality, peaks.formants(lane))
+  }
+}
+
 // Solves the audible frames at the start of the sound.
 fn Solver.find_peaks(self, sound: [i16], screenings: [Screening]) -> Peaks {
   require screenings.size <= frames_per_batch
   require (screenings.size + hops_per_frame - 1) * @hop_size() <= sound.size
+  proved require every lane, screening in screenings {
+    screening.adds_up(frame_samples(sound, @hop_size(), lane))
+  }
+
+  claim every lane, screening in screenings {
+    if screening.quality is :audible {
+      result.formants(lane)
+        == if @filter_of(frame_samples(sound, @hop_size(), lane)) is some(filter) {
+          @picker.formants_in(roots.factors_of(filter))
+        } else {
+          none
+        }
+    }
+  }
 
   var wanted = audible_lanes(screenings)
   if wanted == 0 { return Peaks {} }
@@ -79,22 +160,59 @@ fn Solver.find_peaks(self, sound: [i16], screenings: [Screening]) -> Peaks {
   edit steps = rows[..@resampler.steps_per_hop]
   @resampler.run(sound, edit steps)
   var fit = predictor.fit(steps, @window)
-
-  hop_size = @hop_size()
-  for lane, screening in screenings {
-    floor = refit.doubtful_energy(screening.squares, hops_per_frame * hop_size, @window.size)
-    if screening.quality is not :audible { continue }
-    if not refit.is_needed(fit.sensitivity[lane], fit.energy[lane], floor) { continue }
-
-    frame = sound[lane * hop_size..(lane + hops_per_frame) * hop_size]
-    if refit.fit(frame, screening, @resampler, @window) is some(filter) {
-      for i, coefficient in filter { fit.filters[i][lane] = coefficient }
-    } else {
-      wanted &= ~(u32(1) << lane)
-    }
+  spec rough = fit
+  prove every lane in 0..screenings.size {
+    identical(
+      rough.in_lane(lane),
+      predictor.fit_of(@resampler.steps_of(frame_samples(sound, @hop_size(), lane)), @window),
+    )
   }
 
+  for lane, screening in screenings {
+    invariant every k in lane..screenings.size {
+      identical(fit.in_lane(k), rough.in_lane(k))
+        and has_lane(wanted, k) == (screenings[k].quality is :audible)
+    }
+
+    invariant every k in 0..lane {
+      if screenings[k].quality is :audible {
+        identical(
+          @filter_of(frame_samples(sound, @hop_size(), k)),
+          if has_lane(wanted, k) { column(fit.filters, k) } else { none },
+        )
+      }
+    }
+
+    if screening.quality is not :audible { continue }
+
+    frame = sound[lane * @hop_size()..(lane + hops_per_frame) * @hop_size()]
+    if not @correct_filter(frame, screening, lane, edit fit) { wanted = without_lane(wanted, lane) }
+  }
+
+  proof formants.unsolved_has_none(@picker)
   @picker.pick(roots.factorize(fit.filters, wanted))
+}
+
+// Fits the lane's filter again if it needs that. Returns false if the frame has none.
+inline fn Solver.correct_filter(
+  self,
+  frame: [i16],
+  screening: Screening,
+  lane: Lane,
+  edit fit: Fit,
+) -> Bool {
+  require frame.size == hops_per_frame * @hop_size()
+  proved require screening.quality is :audible, screening.adds_up(frame)
+  proved require identical(fit.in_lane(lane), predictor.fit_of(@resampler.steps_of(frame), @window))
+  claim identical(@filter_of(frame), if result { column(fit.filters, lane) } else { none })
+  claim every k in 0..lanes.count { k == lane or identical(fit.in_lane(k), (old fit).in_lane(k)) }
+
+  floor = refit.doubtful_energy(screening.squares, frame.size, @window.size)
+  if not refit.is_needed(fit.sensitivity[lane], fit.energy[lane], floor) { return true }
+
+  filter = refit.fit(frame, screening, @resampler, @window) else return false
+  for i, coefficient in filter { fit.filters[i][lane] = coefficient }
+  true
 }
 
 fn label(quality: Quality, found: Formants?) -> Frame {
@@ -107,6 +225,7 @@ fn label(quality: Quality, found: Formants?) -> Frame {
 
 fn audible_lanes(batch: [Screening]) -> u32 {
   require batch.size <= lanes.count
+  claim every lane, screening in batch { has_lane(result, lane) == (screening.quality is :audible) }
 
   var mask: u32 = 0
   for lane, screening in batch { mask |= u32(screening.quality is :audible) << lane }

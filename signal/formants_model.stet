@@ -1,0 +1,38 @@
+// The picking of one frame's formants, without lanes.
+part of formants
+
+pub spec fn Picker.formants_in(self, factors: Quadratics) -> Formants? {
+  (first, second) = @lowest_of(factors, factor_count)
+  if not (first.q > @min_formant_q and second.q > @min_formant_q) { return none }
+  formants_of(@hertz(first.cosine), @hertz(second.cosine))
+}
+
+spec data Candidate { cosine: F32, q: F32 }
+
+spec fn Candidates.in_lane(self, k: Lane) -> Candidate {
+  Candidate { cosine: @cosine[k], q: @q[k] }
+}
+
+// The lowest two candidates among the first `count` factors.
+spec fn Picker.lowest_of(self, factors: Quadratics, count: Int) -> (Candidate, Candidate) {
+  decreases count
+
+  missing = Candidate { cosine: -1.0, q: 0.0 }
+  if not (0 < count <= factor_count and factors.is_complete()) { return (missing, missing) }
+
+  (first, second) = @lowest_of(factors, count - 1)
+  q = factors.q[count - 1]
+  root = Candidate { cosine: -0.5 * factors.p[count - 1] / q.sqrt(), q }
+  if not (q > @min_candidate_q and root.cosine < @max_cosine) { return (first, second) }
+  if root.cosine > first.cosine { return (root, first) }
+  (first, if root.cosine > second.cosine { root } else { second })
+}
+
+// A frame whose roots weren't found never has formants.
+pub proof fn unsolved_has_none(picker: Picker) {
+  claim picker.formants_in(roots.no_factors()) is none
+
+  prove every count in 0..factor_count + 1 {
+    identical(picker.lowest_of(roots.no_factors(), count), picker.lowest_of(roots.no_factors(), 0))
+  }
+}
