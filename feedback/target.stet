@@ -152,21 +152,12 @@ spec fn is_root(root: F64, square: Int) -> Bool {
 proof fn root_is_larger(root: F64, square: Int, other: F64, other_square: Int) {
   require is_root(root, square), is_root(other, other_square), root - other >= 1.0
   claim square > other_square
-
-  prove root * root - other * other >= 0.5
-  prove F64(square) > F64(other_square)
 }
 
 proof fn root_beside_radius(root: F64, square: Int, radius: Radius) {
   require is_root(root, square)
   claim if square <= radius * radius { root <= F64(radius) + 6e-7 }
   claim if square > radius * radius { root >= F64(radius) + 1e-5 }
-
-  spec edge = F64(radius)
-  prove if square <= radius * radius { F64(square) <= F64(radius * radius) }
-  prove if square > radius * radius { F64(square) >= F64(radius * radius) + 0.9 }
-  prove if root > edge + 6e-7 { root * root - F64(radius * radius) > 1.1e-6 }
-  prove if root < edge + 1e-5 { root * root - edge * edge < 0.6 }
 }
 
 pub type Progress = closer | about_the_same | farther

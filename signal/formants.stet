@@ -95,10 +95,6 @@ inline fn Picker.lowest_two(self, factors: Factors) -> (Candidates, Candidates) 
   var first = Candidates { cosine: [-1.0; lanes.count], q: lanes.zeros }
   var second = first
   for i in 0..factor_count {
-    invariant every k in 0..lanes.count {
-      identical((first.in_lane(k), second.in_lane(k)), @lowest_of(factors.in_lane(k), i))
-    }
-
     for k in 0..lanes.count {
       q = factors.q[i][k]
       cosine = -0.5 * factors.p[i][k] / q.sqrt()

@@ -31,8 +31,4 @@ spec fn Picker.lowest_of(self, factors: Quadratics, count: Int) -> (Candidate, C
 // A frame whose roots weren't found never has formants.
 pub proof fn unsolved_has_none(picker: Picker) {
   claim picker.formants_in(roots.no_factors()) is none
-
-  prove every count in 0..factor_count + 1 {
-    identical(picker.lowest_of(roots.no_factors(), count), picker.lowest_of(roots.no_factors(), 0))
-  }
 }

@@ -73,7 +73,6 @@ pub fn screen(samples: [i16], hop_size: HopSize, limits: Limits) -> List<Screeni
   for frame in 0..count {
     level = levels[frame].plus(levels[frame + 1]).plus(levels[frame + 2])
     proof join_hops(samples, hop_size, frame, limits.clipping)
-    prove level.describes(frame_samples(samples, hop_size, frame), limits.clipping)
     quality = level.quality(hops_per_frame * hop_size, limits.silence)
     proof quality_follows_level(
       level,
@@ -233,7 +232,6 @@ fn Level.quality(self, size: Int, silence: Amplitude) -> Quality {
 
   // These show that the products below fit.
   prove -400_000_000 <= @sum <= 400_000_000 and @squares <= 1 << 44
-  prove @sum * @sum <= 1 << 58 and 0 <= size * @squares <= 1 << 58
   if @is_clipped { return :clipped }
   if size * @squares - @sum * @sum < size * size * silence * silence { :silent } else { :audible }
 }

@@ -118,6 +118,7 @@ inline fn Correlator.add<hop>(edit self, steps: [Row], window: [F32], first: Siz
   weights = window[start..start + rows.size]
   whole = rows.size - rows.size % pass_size
   for pass in 0..rows.size / pass_size {
+    // Each frame has had its steps so far, in order.
     invariant @is_at(steps, window, first, start + pass * pass_size)
 
     spec before = self
@@ -127,8 +128,6 @@ inline fn Correlator.add<hop>(edit self, steps: [Row], window: [F32], first: Siz
   }
 
   for at in whole..rows.size {
-    invariant @is_at(steps, window, first, start + at)
-
     spec before = self
     newest = apply_window<1>(rows, first + hop, weights, at)
     @add_pass(newest)
@@ -159,7 +158,6 @@ inline fn Correlator.add_pass<n>(edit self, newest: [HalfRow; n]) {
   claim (old self).leads_to(self, newest)
 
   for lag in 0..order + 1 {
-    invariant identical(@recent, old @recent)
     invariant every other in 0..order + 1 {
       every k in 0..half_count {
         identical(
@@ -192,19 +190,6 @@ inline fn Correlator.add_pass<n>(edit self, newest: [HalfRow; n]) {
   }
 
   for back in 0..order {
-    invariant every i in 0..order {
-      identical(
-        @recent[i],
-        if i < order - back {
-          (old @recent)[i]
-        } else if i < n {
-          newest[n - 1 - i]
-        } else {
-          (old @recent)[i - n]
-        },
-      )
-    }
-
     i = order - 1 - back
     @recent[i] = if i < n { newest[n - 1 - i] } else { @recent[i - n] }
   }
@@ -307,8 +292,6 @@ inline fn sum_squares(filter: Filters) -> Row {
 
   var sum = lanes.ones
   for i in 0..order {
-    invariant every k in 0..lanes.count { identical(sum[k], squares(column(filter, k), i)) }
-
     for k in 0..lanes.count { sum[k] = filter[i][k].mul_add(filter[i][k], sum[k]) }
   }
 

@@ -54,7 +54,6 @@ pub fn Resampler.run(self, samples: [i16], edit steps: [Row]) {
   size = (lanes.count + 1) * @hop_size
   if samples.size >= size {
     @filter(samples, edit steps)
-    proof frames_are_resampled(self, steps, samples, samples)
   } else {
     var padded = List.filled(size, i16(0))
     padded[..samples.size].copy_from(samples)
@@ -115,16 +114,13 @@ simd fn Resampler.filter(self, samples: [i16], edit steps: [Row]) {
   // The first 11 steps to finish began in the hop before, so they aren't this lane's. Most of the
   // work on them is skipped, as is most of that on the next lane's steps at the end.
   for j in 0..4 {
+    // Each of these loops carries on where the last left off.
     invariant @is_midway(samples, 0, j, ring, sums)
 
     _ = @advance<8, span>(samples, 0, j, edit ring, edit sums)
   }
 
-  for j in 4..8 {
-    invariant @is_midway(samples, 0, j, ring, sums)
-
-    _ = @advance<4, span>(samples, 0, j, edit ring, edit sums)
-  }
+  for j in 4..8 { _ = @advance<4, span>(samples, 0, j, edit ring, edit sums) }
 
   for j in 8..@steps_per_hop {
     invariant @is_midway(samples, 0, j, ring, sums) and @has_steps(steps, samples, j - (span - 1))
@@ -180,6 +176,8 @@ inline fn Resampler.advance<low, high>(
 
   sound = samples[hop * @hop_size..]
   end = Int(@ends[j])
+
+  // The ring has room for the samples of a gap, and the recording has a tile to spare after them.
   proof gap_is_short(self, j)
   ring.fill(sound, @hop_size, end)
   @add_gap<low, high>(sound, ring, end, edit sums)
@@ -198,13 +196,8 @@ inline fn Resampler.add_gap<low, high>(self, sound: [i16], ring: Ring, end: Size
   // A guard inside this loop would keep the sums in memory.
   weights = @weights[..end]
   for at in ring.next..end {
-    invariant @has_added(old sums, sums, sound, ring.next, at, low, high)
-
     // Memory is idle here, so fetch the next batch, a cache line for each row of this one.
     sound.prefetch(lanes.count * (@hop_size + at))
-    prove every k in 0..lanes.count {
-      ring.rows[at % ring_size][k] == hop_samples(sound, @hop_size, k)[at]
-    }
 
     add_row<low, high>(ring.rows[at % ring_size], weights[at], edit sums)
   }

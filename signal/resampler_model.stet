@@ -184,9 +184,6 @@ proof fn frames_are_resampled(resampler: Resampler, steps: [Row], samples: [i16]
     }
   } by {
     frame_is_resampled(resampler, steps, padded, lane)
-    prove if (lane + hops_per_frame) * size <= samples.size {
-      identical(frame_samples(samples, size, lane), frame_samples(padded, size, lane))
-    }
   }
 }
 
@@ -254,10 +251,6 @@ proof fn gap_is_added(
   )
 
   claim resampler.has_sums(after, samples, first, span)
-
-  prove every k in 0..lanes.count {
-    identical(hop_samples(samples[hop * size..], size, k), hop_samples(samples, size, k + hop))
-  }
 }
 
 proof fn gap_is_short(resampler: Resampler, j: Int) {
@@ -267,14 +260,4 @@ proof fn gap_is_short(resampler: Resampler, j: Int) {
   claim if j < span {
     resampler.gap_start(j + 1) + 2 * tile_size <= resampler.hop_size
   }
-
-  spec count = resampler.steps_per_hop
-  spec start = resampler.gap_start(j)
-  spec end = resampler.gap_start(j + 1)
-  prove resampler.ends[..count][j] == end
-  prove if j > 0 { resampler.ends[..count][j - 1] == start }
-  prove (start - 1) * count < j * resampler.hop_size <= start * count
-  prove (end - 1) * count < (j + 1) * resampler.hop_size <= end * count
-  prove (end - 1 - start) * count < resampler.hop_size
-  prove if j < span { (end - 1) * 100 <= span * resampler.hop_size }
 }

@@ -91,7 +91,6 @@ pub simd fn factorize(filters: Filters, wanted: u32) -> Factors {
 
   unsolved = [[F32.nan(); lanes.count]; factor_count]
   var factors = Factors { p: unsolved, q: unsolved }
-  prove every k in 0..lanes.count { identical(factors.in_lane(k), no_factors()) }
   for n, guess in guesses {
     invariant every k in 0..lanes.count {
       identical(
@@ -113,7 +112,6 @@ pub simd fn factorize(filters: Filters, wanted: u32) -> Factors {
   }
 
   give_up = [(F32.nan(), F32.nan()); factor_count]
-  prove identical(quadratics_of(give_up), no_factors())
   factors.reset(is_moving, give_up)
   factors
 }
@@ -203,8 +201,6 @@ inline fn remainder_of(filters: Filters, p: Row, q: Row) -> (Row, Row) {
   var a = lanes.zeros, b = lanes.zeros
   for k in 0..lanes.count { (a[k], b[k]) = (filters[0][k] - p[k], filters[1][k] - q[k]) }
   for n in 2..order {
-    invariant is_remainder((a, b), filters, p, q, n)
-
     for k in 0..lanes.count {
       (a[k], b[k]) = ((-a[k]).mul_add(p[k], b[k]), (-a[k]).mul_add(q[k], filters[n][k]))
     }

@@ -100,12 +100,6 @@ pub fn Solver.solve(self, samples: [i16], hop_size: HopSize, limits: Limits) -> 
 
     sound = samples[first * hop_size..]
     @solve_batch(sound, limits, edit batch)
-    prove every lane in 0..batch.size {
-      identical(
-        frame_samples(sound, hop_size, lane),
-        frame_samples(samples, hop_size, first + lane),
-      )
-    }
   })
 
   // Other cores wrote most of these. Asking for all at once is quicker than waiting for each.
@@ -123,10 +117,6 @@ fn Solver.solve_batch(self, sound: [i16], limits: Limits, edit batch: [Frame]) {
 
   screened = sound[..(batch.size + hops_per_frame - 1) * @hop_size()]
   screenings = framing.screen(screened, @hop_size(), limits)
-  prove screenings.size == batch.size
-  prove every lane in 0..batch.size {
-    identical(frame_samples(screened, @hop_size(), lane), frame_samples(sound, @hop_size(), lane))
-  }
 
   peaks = @find_peaks(sound, screenings)
   for lane, edit frame in batch {

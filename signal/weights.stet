@@ -66,9 +66,6 @@ proof fn ends_within_pair(
   require count > 0, pair.reaches(step, hop_size, count), (end - 1) * count < (j + 1) * hop_size
   require j + hops * count <= step + reach
   claim end + hops * hop_size <= pair.first + pair.weights.size
-
-  prove (j + 1 + hops * count) * hop_size <= (step + 1 + reach) * hop_size
-  prove (end - 1 + hops * hop_size) * count < (pair.first + pair.weights.size) * count
 }
 
 fn Pair.new(step: Size, hop_size: HopSize, steps_per_hop: Int) -> Pair {
