@@ -1,6 +1,5 @@
 // Fits a filter to one frame in 64-bit floats, for the few frames that 32 bits could get wrong. It
 // takes over ten times as long as a lane does.
-import arrays
 import ./framing { Screening, hops_per_frame }
 import ./predictor { noise_floor, order }
 import ./resampler { Resampler }
@@ -76,5 +75,7 @@ fn levinson(correlation: [F64; lag_count]) -> [F32; order]? {
     filter[m] = reflection
   }
 
-  arrays.map(filter, coefficient => F32(coefficient))
+  var rounded = [F32(0); order]
+  for i in 0..order { rounded[i] = F32(filter[i]) }
+  rounded
 }

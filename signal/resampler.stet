@@ -41,7 +41,7 @@ pub fn Resampler.new(hop_size: HopSize, steps_per_hop: StepCount) -> Resampler {
   }
 }
 
-// That leaves out the steps at each end, which depend on samples outside the frame.
+// A frame leaves out the steps at each end, which depend on samples outside the frame.
 pub fn Resampler.steps_per_frame(self) -> Size { hops_per_frame * @steps_per_hop - span }
 
 // Resamples as many hops as there are lanes, from the start of the samples. Row i of `steps` gets
@@ -198,7 +198,6 @@ inline fn Resampler.add_gap<low, high>(self, sound: [i16], ring: Ring, end: Size
   for at in ring.next..end {
     // Memory is idle here, so fetch the next batch, a cache line for each row of this one.
     sound.prefetch(lanes.count * (@hop_size + at))
-
     add_row<low, high>(ring.rows[at % ring_size], weights[at], edit sums)
   }
 }

@@ -1,4 +1,3 @@
-import arrays
 import random
 import ../tests/exact
 
@@ -69,7 +68,9 @@ test "the roots of a stubborn filter are found, and are exactly the model's" {
       -0.82329863, 0.8940867, 0.1421847, -0.40449387,
     ],
   )
-  found = factorize(arrays.map(filter, coefficient => [coefficient; lanes.count]), 1)
+  var filters = [lanes.zeros; order]
+  for i in 0..order { filters[i][0] = filter[i] }
+  found = factorize(filters, 1)
   expect exact.factorize(filter) == List.filled_by(6, i => (found.p[i][0], found.q[i][0]))
 
   var product = [lanes.zeros; order]

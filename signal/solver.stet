@@ -117,7 +117,6 @@ fn Solver.solve_batch(self, sound: [i16], limits: Limits, edit batch: [Frame]) {
 
   screened = sound[..(batch.size + hops_per_frame - 1) * @hop_size()]
   screenings = framing.screen(screened, @hop_size(), limits)
-
   peaks = @find_peaks(sound, screenings)
   for lane, edit frame in batch {
     frame = label(screenings[lane].quality, peaks.formants(lane))
