@@ -2,6 +2,7 @@
 import random
 import vowels { Formants }
 import ../demo/synth { Vowel }
+import ./aimed { Factor, real_roots, resonance }
 import ./plain { Resonance }
 import ./sounds { Kind }
 import ./speakers
@@ -84,6 +85,33 @@ test "a short pattern that's repeated agrees" {
   pattern: List<i16> = each([4702, 1876, 5026], [5105, 4455, 4903])
   samples = List.filled_by(22_050, i => pattern[i % pattern.size])
   expect compare(samples, 44_100, :low) == Tally {}
+}
+
+fn compare_aimed(factors: [Factor]) -> Tally {
+  compare(aimed.frame(factors) else panic("its spectrum is even enough"), aimed.sample_rate, :low)
+}
+
+// The lanes' search for these roots gets stuck, whichever guess it starts from.
+test "a filter with several real roots agrees" {
+  factors = each(
+    [
+      resonance(500.0, 100.0),
+      resonance(2100.0, 100.0),
+      resonance(3500.0, 1100.0),
+      resonance(100.0, 1400.0),
+      real_roots(-0.1, -0.3),
+      real_roots(-0.8, -0.1),
+    ],
+    [
+      resonance(700.0, 250.0),
+      resonance(2200.0, 200.0),
+      resonance(1500.0, 1500.0),
+      resonance(4900.0, 1100.0),
+      real_roots(-0.3, 0.4),
+      real_roots(-0.9, 0.4),
+    ],
+  )
+  expect compare_aimed(factors) == Tally { both: 1 }
 }
 
 // Says which of a good frame and an unsolved one would agree with these roots, beside one at 1500
