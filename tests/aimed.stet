@@ -1,6 +1,7 @@
 // Makes a frame whose filter has the roots that you choose. Sounds that are drawn at random hardly
 // ever have the arrangements of roots that are hardest to find.
 import math { pi, tau }
+import random
 import ../demo/synth
 import ./plain
 
@@ -78,4 +79,24 @@ fn samples_of(steps: [F64], offset: F64) -> List<i16> {
   }
 
   wave.map(value => synth.record(offset + (31_000.0 - offset.abs()) * value / peak))
+}
+
+// Returns a vowel's two resonances, and eight more roots that may be anywhere. Some of those are
+// real or nearly so.
+pub fn any_factors(edit rng: random.Rng) -> List<Factor> {
+  var factors: List<Factor> = [
+    resonance(150.0 + 1100.0 * rng.float(), 60.0 + 360.0 * rng.float()),
+    resonance(450.0 + 3000.0 * rng.float(), 60.0 + 360.0 * rng.float()),
+  ]
+
+  while factors.size < 6 {
+    (x, y) = (1.9 * rng.float() - 0.95, 1.9 * rng.float() - 0.95)
+    factors.push(match rng.below(3) {
+      0 => real_roots(x, y)
+      1 => (-2.0 * x, x * x + 0.02 * y * y)
+      else => resonance(5000.0 * rng.float(), 60.0 + 1500.0 * rng.float().powi(2))
+    })
+  }
+
+  factors
 }

@@ -20,7 +20,12 @@ pub fn analyze(frame: [i16], sample_rate: Int, steps_per_hop: Int) -> Analysis {
   rate = F64(sample_rate * steps_per_hop) / F64(frame.size / 3)
   steps = resample(frame, steps_per_hop)
   correlation = autocorrelation(steps)
-  poles = if levinson(correlation) is some(predictor) { roots(predictor) else [] } else { [] }
+  poles = if levinson(correlation) is some(predictor) {
+    roots(predictor) else panic("the plain version finds the roots of every stable filter")
+  } else {
+    []
+  }
+
   Analysis {
     share: correlation[0] / F64(steps.size) / variance(frame),
     resonances: poles.filter(root => root.im > 0.0).map(root => Resonance {
