@@ -31,4 +31,5 @@ spec fn Picker.lowest_of(self, factors: Quadratics, count: Int) -> (Candidate, C
 // A frame whose roots weren't found never has formants.
 pub proof fn unsolved_has_none(picker: Picker) {
   claim picker.formants_in(roots.no_factors()) is none
+  claim picker.formants_in(roots.quadratics_of(roots.no_factorization)) is none
 }

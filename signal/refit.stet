@@ -1,8 +1,10 @@
-// Fits a filter to one frame in 64-bit floats, for the few frames that 32 bits could get wrong. It
-// takes over ten times as long as a lane does.
+// Fits a filter to one frame in 64-bit floats, for the few frames that the lanes could get wrong.
+// It takes over ten times as long as a lane does.
+import ./complex_roots
 import ./framing { Screening, hops_per_frame }
 import ./predictor { noise_floor, order }
 import ./resampler { Resampler }
+import ./roots { Factorization }
 
 // In trials, rounding moved a root by up to 1 Hz for every 300 of sensitivity. A clean vowel seldom
 // reaches that, but a few pure tones can have ten times as much.
@@ -37,6 +39,36 @@ pub fn fit(
   claim never panics
   claim terminates
 
+  filter = try precise_filter(frame, screening, resampler, window)
+  var rounded = [F32(0); order]
+  for i in 0..order { rounded[i] = F32(filter[i]) }
+  rounded
+}
+
+// Fits the filter and finds its roots too, for a frame whose roots the lanes can't find.
+pub fn factorize(
+  frame: [i16],
+  screening: Screening,
+  resampler: Resampler,
+  window: [F32],
+) -> Factorization? {
+  require frame.size == hops_per_frame * resampler.hop_size
+  require window.size == resampler.steps_per_frame()
+  claim never panics
+  claim terminates
+
+  complex_roots.factorize(try precise_filter(frame, screening, resampler, window))
+}
+
+fn precise_filter(
+  frame: [i16],
+  screening: Screening,
+  resampler: Resampler,
+  window: [F32],
+) -> [F64; order]? {
+  require frame.size == hops_per_frame * resampler.hop_size
+  require window.size == resampler.steps_per_frame()
+
   mean = F64(screening.sum) / F64(frame.size)
   variance = F64(screening.squares) / F64(frame.size) - mean * mean
   correlation = autocorrelate(resampler.run_precisely(frame, mean), window)
@@ -61,7 +93,7 @@ simd fn autocorrelate(steps: [F64], window: [F32]) -> [F64; lag_count] {
   sums
 }
 
-fn levinson(correlation: [F64; lag_count]) -> [F32; order]? {
+fn levinson(correlation: [F64; lag_count]) -> [F64; order]? {
   var filter = [0.0; order], error = correlation[0] * noise_floor
   for m in 0..order {
     var sum = correlation[m + 1]
@@ -75,7 +107,5 @@ fn levinson(correlation: [F64; lag_count]) -> [F32; order]? {
     filter[m] = reflection
   }
 
-  var rounded = [F32(0); order]
-  for i in 0..order { rounded[i] = F32(filter[i]) }
-  rounded
+  filter
 }

@@ -5,15 +5,14 @@
 
 part roots_model
 
+import masks
 import math { pi }
 import ./lanes { Lane, Row, column }
 import ./predictor { Filters, order }
 
 pub const factor_count = order / 2
 
-// The usual guesses get a few sweeps each, and the rest get more.
-const few_sweeps = 14
-const many_sweeps = 30
+const sweeps_per_guess = 14
 
 // A lane has settled when one sweep's corrections add up to less than this.
 const tolerance: F32 = 0.001
@@ -21,9 +20,17 @@ const tolerance: F32 = 0.001
 // Factor i is z^2 + p[i] z + q[i]. An unsolved lane holds NaNs.
 pub data Factors { p: [Row; factor_count], q: [Row; factor_count] }
 
+// One lane's p and q for each factor.
+pub type Factorization = [(F32, F32); factor_count]
+
+pub const no_factorization: Factorization = [(F32.nan(), F32.nan()); factor_count]
+
 // A lane gets stuck if two real roots that belong together are in different factors. So one that
-// hasn't settled starts again from the next of these guesses.
-const usual_guesses = [
+// hasn't settled starts again from the next of these guesses. About one odd sound's frame in 7,000
+// gets stuck on them all.
+const guess_count = 5
+
+const guesses: [Factorization; guess_count] = [
   tube(0.5),
   tube_with_real_roots(-0.8, 0.6),
   tube_with_real_roots(0.2, 0.8),
@@ -31,45 +38,15 @@ const usual_guesses = [
   tube(0.15),
 ]
 
-// In trials on odd sounds, one frame in 7,000 got stuck on all of those, and none in 20 million on
-// all of these.
-const guess_count = 40
-const guesses: [Guess; guess_count] = all_guesses()
-
-fn all_guesses() -> [Guess; guess_count] {
-  var all = [usual_guesses[0]; guess_count]
-  for n, edit guess in all {
-    guess = if n < usual_guesses.size { usual_guesses[n] } else { scattered(n) }
-  }
-
-  all
-}
-
-// Returns resonances that are unlike those for any other n, and a real root near each end.
-fn scattered(n: Int) -> Guess {
-  var guess = tube_with_real_roots(F32(-0.95 + 1.2 * wander(n, 2)), F32(1.0 - 0.3 * wander(n, 3)))
-  for i in 0..factor_count - 1 {
-    guess[i] = resonance((F64(i) + wander(n, 5 + i * i)) / F64(factor_count - 1))
-  }
-
-  guess
-}
-
-// Covers 0 to 1 evenly as n grows, and differently for each seed.
-fn wander(n: Int, seed: Int) -> F64 { (F64(n) * (F64(seed) + 0.5).sqrt()).floor_mod(1.0) }
-
-// A p and a q for each factor.
-type Guess = [(F32, F32); factor_count]
-
 // Returns evenly spaced resonances, which is what a plain tube has.
-fn tube(offset: F64) -> Guess {
+fn tube(offset: F64) -> Factorization {
   var guess = [(F32(0), F32(0)); factor_count]
   for i, edit factor in guess { factor = resonance((F64(i) + offset) / F64(factor_count)) }
   guess
 }
 
 // Returns one resonance fewer, and a pair of real roots.
-fn tube_with_real_roots(low: F32, high: F32) -> Guess {
+fn tube_with_real_roots(low: F32, high: F32) -> Factorization {
   var guess = [(-(low + high), low * high); factor_count]
   for i in 0..factor_count - 1 { guess[i] = resonance((F64(i) + 0.5) / F64(factor_count - 1)) }
   guess
@@ -104,23 +81,32 @@ pub simd fn factorize(filters: Filters, wanted: u32) -> Factors {
     }
 
     factors.reset(is_moving, guess)
-    for sweeps in 0..sweeps_for(n) {
+    for sweeps in 0..sweeps_per_guess {
       invariant is_searching(filters, wanted, factors, is_moving, n, sweeps)
 
       if not sweep(filters, edit factors, edit is_moving) { return factors }
     }
   }
 
-  give_up = [(F32.nan(), F32.nan()); factor_count]
-  factors.reset(is_moving, give_up)
+  factors.reset(is_moving, no_factorization)
   factors
 }
 
-fn sweeps_for(guess: Int) -> Int {
-  if guess < usual_guesses.size { few_sweeps } else { many_sweeps }
+// Returns a bit for each lane whose factors can't be relied on.
+pub simd fn Factors.doubtful_lanes(self) -> u32 {
+  claim every k in 0..lanes.count { lanes.has_lane(result, k) == is_doubtful(@in_lane(k)) }
+
+  masks.bitmask_x32(k => @q[0][k].is_nan())
 }
 
-inline fn Factors.reset(edit self, chosen: Flags, guess: Guess) {
+pub fn Factors.set_lane(edit self, lane: Lane, found: Factorization) {
+  claim identical(@in_lane(lane), quadratics_of(found))
+  claim every k in 0..lanes.count { k == lane or identical(@in_lane(k), (old self).in_lane(k)) }
+
+  for i, (p, q) in found { (@p[i][lane], @q[i][lane]) = (p, q) }
+}
+
+inline fn Factors.reset(edit self, chosen: Flags, guess: Factorization) {
   claim every k in 0..lanes.count {
     identical(
       @in_lane(k),

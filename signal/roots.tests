@@ -1,5 +1,4 @@
 import random
-import ../tests/exact
 
 // Multiplies the factors, and puts their product in one lane.
 fn set_lane(edit filters: Filters, lane: Size, factors: [(F64, F64)]) {
@@ -50,32 +49,6 @@ test "two real roots are found with a complex pair between them" {
   var filters = [lanes.zeros; order]
   set_lane(edit filters, 0, expected)
   expect factorize(filters, 1).has_all(0, expected)
-}
-
-// The usual guesses all get stuck on these, and the last two need over ten more.
-test "the roots of a stubborn filter are found, and are exactly the model's" {
-  filter: [F32; order] = each(
-    [
-      -0.6702684, -0.11283732, -0.702193, -0.17208833, 0.217143, 0.28305784, 0.07981302,
-      0.013909303, 0.25622267, 0.100980766, -0.25804266, -0.034128554,
-    ],
-    [
-      -0.1670823, 0.71087384, 0.5839521, -0.47716242, 1.5064385, -0.21522011, -0.098056346,
-      0.37606117, -0.51223475, 0.2301727, 0.094082326, -0.18326595,
-    ],
-    [
-      -1.7807529, 0.38578734, 1.6545595, -1.7601115, 0.16527638, 0.16355304, 0.647309, -0.26743525,
-      -0.82329863, 0.8940867, 0.1421847, -0.40449387,
-    ],
-  )
-  var filters = [lanes.zeros; order]
-  for i in 0..order { filters[i][0] = filter[i] }
-  found = factorize(filters, 1)
-  expect exact.factorize(filter) == List.filled_by(6, i => (found.p[i][0], found.q[i][0]))
-
-  var product = [lanes.zeros; order]
-  set_lane(edit product, 0, List.filled_by(6, i => (F64(found.p[i][0]), F64(found.q[i][0]))))
-  for i in 0..order { expect product[i][0].is_near(filter[i], 1e-4) }
 }
 
 test "a lane that isn't wanted or has no filter is unsolved, and changes no other lane" {

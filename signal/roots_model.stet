@@ -19,21 +19,25 @@ pub spec fn no_factors() -> Quadratics {
   Quadratics { p: nans, q: nans }
 }
 
+pub spec fn is_doubtful(factors: Quadratics) -> Bool {
+  not factors.is_complete() or factors.q[0].is_nan()
+}
+
 spec fn guess_at(n: Int) -> Quadratics {
   if not (0 <= n < guess_count) { return no_factors() }
   quadratics_of(guesses[n])
 }
 
-spec fn quadratics_of(guess: Guess) -> Quadratics {
+pub spec fn quadratics_of(guess: Factorization) -> Quadratics {
   Quadratics { p: guess.map(factor => factor.0), q: guess.map(factor => factor.1) }
 }
 
 // Where the search ends, if guess n has led to these factors after this many sweeps.
 spec fn search(filter: [F32], n: Int, sweeps: Int, factors: Quadratics) -> Quadratics {
-  decreases (guess_count - n, many_sweeps - sweeps)
+  decreases (guess_count - n, sweeps_per_guess - sweeps)
 
   if not (0 <= n < guess_count) { return no_factors() }
-  if sweeps >= sweeps_for(n) { return search(filter, n + 1, 0, guess_at(n + 1)) }
+  if sweeps >= sweeps_per_guess { return search(filter, n + 1, 0, guess_at(n + 1)) }
 
   next = swept(filter, factors, factor_count)
   if next.moved < tolerance { next.factors } else { search(filter, n, sweeps + 1, next.factors) }

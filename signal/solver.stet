@@ -3,10 +3,10 @@
 import ./formants { Formants, Peaks, Picker }
 import ./framing { HopSize, Limits, Quality, Screening, frame_count, frame_samples, hops_per_frame }
 import ./lanes { Lane, column, has_lane, without_lane }
-import ./predictor { Fit, frames_per_batch }
+import ./predictor { Filters, Fit, frames_per_batch }
 import ./refit
 import ./resampler { Resampler, StepCount }
-import ./roots
+import ./roots { Factors, Quadratics }
 
 // An unsolved frame was loud enough, but a vowel's resonances couldn't be found in it.
 pub type Frame = silent | clipped | unsolved | good(Formants)
@@ -61,8 +61,7 @@ pub spec fn Solver.frame_of(self, frame: [i16], limits: Limits) -> Frame {
   match framing.quality_of(frame, limits) {
     :silent => :silent
     :clipped => :clipped
-    :audible => if @filter_of(frame) is some(filter)
-        and @picker.formants_in(roots.factors_of(filter)) is some(pair) {
+    :audible => if @picker.formants_in(@factors_of(frame)) is some(pair) {
       :good(pair)
     } else {
       :unsolved
@@ -70,17 +69,27 @@ pub spec fn Solver.frame_of(self, frame: [i16], limits: Limits) -> Frame {
   }
 }
 
-spec fn Solver.filter_of(self, frame: [i16]) -> [F32]? {
+spec fn Solver.factors_of(self, frame: [i16]) -> Quadratics {
   require frame.size == hops_per_frame * @hop_size()
+
+  filter = @filter_of(frame) else return roots.no_factors()
+  rough = roots.factors_of(filter)
+  if not roots.is_doubtful(rough) { return rough }
+  roots.quadratics_of(@factorize_precisely(frame, screening_of(frame)))
+}
+
+spec fn screening_of(frame: [i16]) -> Screening {
+  require frame.size <= 11_520
 
   proof framing.totals_are_bounded(frame)
 
-  screening = Screening {
-    quality: :audible,
-    sum: frame.sum(),
-    squares: framing.sum_of_squares(frame),
-  }
+  Screening { quality: :audible, sum: frame.sum(), squares: framing.sum_of_squares(frame) }
+}
 
+spec fn Solver.filter_of(self, frame: [i16]) -> [F32]? {
+  require frame.size == hops_per_frame * @hop_size()
+
+  screening = screening_of(frame)
   rough = predictor.fit_of(@resampler.steps_of(frame), @window)
   floor = refit.doubtful_energy(screening.squares, frame.size, @window.size)
   if not refit.is_needed(rough.sensitivity, rough.energy, floor) { return rough.filter }
@@ -134,11 +143,7 @@ fn Solver.find_peaks(self, sound: [i16], screenings: [Screening]) -> Peaks {
   claim every lane, screening in screenings {
     if screening.quality is :audible {
       result.formants(lane)
-        == if @filter_of(frame_samples(sound, @hop_size(), lane)) is some(filter) {
-          @picker.formants_in(roots.factors_of(filter))
-        } else {
-          none
-        }
+        == @picker.formants_in(@factors_of(frame_samples(sound, @hop_size(), lane)))
     }
   }
 
@@ -178,8 +183,59 @@ fn Solver.find_peaks(self, sound: [i16], screenings: [Screening]) -> Peaks {
     if not @correct_filter(frame, screening, lane, edit fit) { wanted = without_lane(wanted, lane) }
   }
 
-  proof formants.unsolved_has_none(@picker)
-  @picker.pick(roots.factorize(fit.filters, wanted))
+  @picker.pick(@find_roots(sound, screenings, fit.filters, wanted))
+}
+
+// Finds the roots of the wanted lanes' filters, and solves a frame by itself if they're in doubt.
+inline fn Solver.find_roots(
+  self,
+  sound: [i16],
+  screenings: [Screening],
+  filters: Filters,
+  wanted: u32,
+) -> Factors {
+  require screenings.size <= frames_per_batch
+  require (screenings.size + hops_per_frame - 1) * @hop_size() <= sound.size
+  proved require every k, screening in screenings {
+    frame = frame_samples(sound, @hop_size(), k)
+    screening.adds_up(frame)
+      and if screening.quality is :audible {
+        identical(@filter_of(frame), if has_lane(wanted, k) { column(filters, k) } else { none })
+      }
+  }
+
+  claim every k, screening in screenings {
+    if screening.quality is :audible {
+      identical(result.in_lane(k), @factors_of(frame_samples(sound, @hop_size(), k)))
+    }
+  }
+
+  var factors = roots.factorize(filters, wanted)
+  doubtful = factors.doubtful_lanes()
+  for lane, screening in screenings {
+    invariant every k in lane..screenings.size {
+      identical(factors.in_lane(k), roots.answer(filters, wanted, k))
+    }
+
+    invariant every k in 0..lane {
+      if screenings[k].quality is :audible {
+        identical(factors.in_lane(k), @factors_of(frame_samples(sound, @hop_size(), k)))
+      }
+    }
+
+    if ((wanted & doubtful) >> lane) & 1 == 0 { continue }
+
+    frame = sound[lane * @hop_size()..(lane + hops_per_frame) * @hop_size()]
+    factors.set_lane(lane, @factorize_precisely(frame, screening))
+  }
+
+  factors
+}
+
+fn Solver.factorize_precisely(self, frame: [i16], screening: Screening) -> roots.Factorization {
+  require frame.size == hops_per_frame * @hop_size()
+
+  refit.factorize(frame, screening, @resampler, @window) else roots.no_factorization
 }
 
 // Fits the lane's filter again if it needs that. Returns false if the frame has none.

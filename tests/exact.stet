@@ -2,6 +2,7 @@
 // within a tolerance, this fixes each rounding, so that making the package faster changes no score.
 // It shares no code and no constant with the package.
 import math { pi, tau }
+import ./plain
 
 const order = 12
 
@@ -36,7 +37,13 @@ fn low_pass(first: Int, end: Int, center: F64, step_size: F64) -> List<F64> {
 }
 
 // Returns the two formants of a frame, which is three hops long.
-pub fn Model.formants(self, frame: [i16]) -> (Int, Int)? { @pick(try factorize(try @fit(frame))) }
+pub fn Model.formants(self, frame: [i16]) -> (Int, Int)? {
+  if factorize(try @fit(frame)) is some(factors) { return @pick(factors) }
+
+  // These are so near the true roots that the way they're found makes no difference.
+  roots = try plain.roots([1.0] + try @precise_fit(frame))
+  @pick(roots.filter(z => z.im > 1e-6).map(z => (F32(-2.0 * z.re), F32(z.re * z.re + z.im * z.im))))
+}
 
 fn Model.fit(self, frame: [i16]) -> List<F32>? {
   (size, step_count) = (F64(frame.size), F64(3 * @weights.size - 12))
@@ -48,6 +55,12 @@ fn Model.fit(self, frame: [i16]) -> List<F32>? {
     return filter
   }
 
+  (try @precise_fit(frame)).map(coefficient => F32(coefficient))
+}
+
+fn Model.precise_fit(self, frame: [i16]) -> List<F64>? {
+  (size, step_count) = (F64(frame.size), F64(3 * @weights.size - 12))
+  squares = frame.sum(sample => Int(sample).pow(2))
   mean = F64(frame.sum(sample => Int(sample))) / size
   precise = precise_autocorrelation(@precise_resample(frame, mean))
   if precise[0] < 4e-5 * (F64(squares) / size - mean * mean) * step_count { return none }
@@ -126,7 +139,7 @@ fn precise_autocorrelation(signal: [F64]) -> List<F64> {
   })
 }
 
-fn precise_levinson(correlation: [F64]) -> List<F32>? {
+fn precise_levinson(correlation: [F64]) -> List<F64>? {
   var filter = List<F64>(), error = correlation[0] * 1.0001
   for m in 0..order {
     var sum = correlation[m + 1]
@@ -139,12 +152,12 @@ fn precise_levinson(correlation: [F64]) -> List<F32>? {
     filter.push(reflection)
   }
 
-  filter.map(coefficient => F32(coefficient))
+  filter
 }
 
 // Returns the p and the q of each factor z^2 + p z + q.
 pub fn factorize(filter: [F32]) -> List<(F32, F32)>? {
-  usual = [
+  guesses = [
     tube(6, 0.5),
     with_real_roots(-0.8, 0.6),
     with_real_roots(0.2, 0.8),
@@ -152,9 +165,9 @@ pub fn factorize(filter: [F32]) -> List<(F32, F32)>? {
     tube(6, 0.15),
   ]
 
-  for n in 0..40 {
-    var factors = if n < 5 { copy usual[n] } else { scattered(n) }
-    for _ in 0..if n < 5 { 14 } else { 30 } {
+  for guess in guesses {
+    var factors = copy guess
+    for _ in 0..14 {
       var moved = F32(0)
       for i in 0..6 { correct(filter, i, edit factors, edit moved) }
       if moved < 0.001 { return factors }
@@ -170,12 +183,6 @@ fn tube(count: Size, offset: F64) -> List<(F32, F32)> {
 
 fn with_real_roots(low: F32, high: F32) -> List<(F32, F32)> {
   tube(5, 0.5) + [(-(low + high), low * high)]
-}
-
-fn scattered(n: Int) -> List<(F32, F32)> {
-  spots = [2.5, 3.5, 5.5, 6.5, 9.5, 14.5, 21.5].map(x => (F64(n) * x.sqrt()).floor_mod(1.0))
-  (low, high) = (F32(-0.95 + 1.2 * spots[0]), F32(1.0 - 0.3 * spots[1]))
-  List.filled_by(5, i => tube(5, spots[i + 2])[i]) + [(-(low + high), low * high)]
 }
 
 fn correct(filter: [F32], i: Size, edit factors: [(F32, F32)], edit moved: F32) {

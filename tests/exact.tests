@@ -2,6 +2,7 @@
 import random
 import vowels { Analyzer, Formants, Frame, Settings, Voice }
 import ../demo/synth { Vowel }
+import ./aimed { real_roots, resonance }
 import ./sounds { Kind }
 import ./speakers
 
@@ -50,6 +51,20 @@ test "the frames that are fitted again in 64-bit floats are the model's" {
   rate = each(11_025, 16_000, 44_100)
   tones = synth.tones([(700.0, 3000.0), (2580.0, 5000.0), (3800.0, 6000.0)], rate, 200)
   expect_same(tones + synth.say(speakers.man(2), rate, 100) + tones, rate, each(Voice.all))
+}
+
+test "a frame whose search for roots gets stuck is the model's" {
+  factors = [
+    resonance(500.0, 100.0),
+    resonance(2100.0, 100.0),
+    resonance(3500.0, 1100.0),
+    resonance(100.0, 1400.0),
+    real_roots(-0.1, -0.3),
+    real_roots(-0.8, -0.1),
+  ]
+  frame = aimed.frame(factors) else panic("its spectrum is even enough")
+  before = synth.say(speakers.man(2), aimed.sample_rate, each(0, 10, 290, 300))
+  expect_same(before + frame + before, aimed.sample_rate, :low)
 }
 
 test "the frames that are faint beside an offset or a whine are the model's" {

@@ -136,7 +136,8 @@ pub fn roots(polynomial: [F64]) -> List<Complex>? {
     Complex { re: 0.9 * angle.cos(), im: 0.9 * angle.sin() }
   })
 
-  for _ in 0..200 {
+  // Twelve equal roots, which a single click gives, take about 250 sweeps.
+  for _ in 0..1000 {
     var moved = 0.0
     for i in 0..degree {
       z = found[i]

@@ -22,3 +22,8 @@ test "the resonances that a vowel was made with are found, to half of its pitch"
   expect f1.is_near(F64(vowel.f1), F64(vowel.pitch) / 2.0)
   expect f2.is_near(F64(vowel.f2), F64(vowel.pitch) / 2.0)
 }
+
+test "twelve equal roots are found" {
+  expect roots([1.0] + List.filled(12, 0.0)) is some(found)
+    and found.all(root => root.size() < 1e-6)
+}
