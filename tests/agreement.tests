@@ -114,6 +114,30 @@ test "a filter with several real roots agrees" {
   expect compare_aimed(factors) == Tally { both: 1 }
 }
 
+// In the lanes, F2 is 3 Hz off in the first of these and 5 Hz off in the second.
+test "a filter whose roots nearly coincide agrees" {
+  resonances: List<(F64, F64)> = each(
+    [
+      (600.0, 300.0),
+      (2700.0, 350.0),
+      (2700.0, 350.0),
+      (1900.0, 1400.0),
+      (3300.0, 1500.0),
+      (3700.0, 100.0),
+    ],
+    [
+      (350.0, 150.0),
+      (2300.0, 350.0),
+      (2300.0, 350.0),
+      (2300.0, 350.0),
+      (4400.0, 1400.0),
+      (3700.0, 100.0),
+    ],
+  )
+  factors = resonances.map(((frequency, bandwidth)) => resonance(frequency, bandwidth))
+  expect compare_aimed(factors) == Tally { both: 1 }
+}
+
 // Says which of a good frame and an unsolved one would agree with these roots, beside one at 1500
 // Hz.
 fn allowed(f1: Int, others: [(F64, F64)]) -> (Bool, Bool) {
