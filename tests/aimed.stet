@@ -82,7 +82,7 @@ fn samples_of(steps: [F64], offset: F64) -> List<i16> {
 }
 
 // Returns a vowel's two resonances, and eight more roots that may be anywhere. Some of those are
-// real or nearly so.
+// real or nearly so, and some crowd around others, at any distance down to none.
 pub fn any_factors(edit rng: random.Rng) -> List<Factor> {
   var factors: List<Factor> = [
     resonance(150.0 + 1100.0 * rng.float(), 60.0 + 360.0 * rng.float()),
@@ -91,9 +91,12 @@ pub fn any_factors(edit rng: random.Rng) -> List<Factor> {
 
   while factors.size < 6 {
     (x, y) = (1.9 * rng.float() - 0.95, 1.9 * rng.float() - 0.95)
-    factors.push(match rng.below(3) {
+    (p, q) = factors[rng.below(factors.size)]
+    gap = 0.2 * rng.float().powi(8)
+    factors.push(match rng.below(5) {
       0 => real_roots(x, y)
       1 => (-2.0 * x, x * x + 0.02 * y * y)
+      2 => (p + gap * x, q - gap * y.abs())
       else => resonance(5000.0 * rng.float(), 60.0 + 1500.0 * rng.float().powi(2))
     })
   }
