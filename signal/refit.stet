@@ -45,7 +45,7 @@ pub fn fit(
   rounded
 }
 
-// Fits the filter and finds its roots too, for a frame whose roots the lanes can't find.
+// Fits the filter and finds its roots too, for a frame whose roots the lanes can't find or place.
 pub fn factorize(
   frame: [i16],
   screening: Screening,

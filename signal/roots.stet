@@ -17,6 +17,11 @@ const sweeps_per_guess = 14
 // A lane has settled when one sweep's corrections add up to less than this.
 const tolerance: F32 = 0.001
 
+// Rounding moves a root by more the nearer the others are. A factor's room is the product of the
+// other factors at its two roots. In trials, a root moved by up to 13 Hz with no room, and by under
+// 1 Hz with this much. About one frame of a vowel in 1,000 has less.
+const least_room: F32 = 0.01
+
 // Factor i is z^2 + p[i] z + q[i]. An unsolved lane holds NaNs.
 pub data Factors { p: [Row; factor_count], q: [Row; factor_count] }
 
@@ -92,11 +97,27 @@ pub simd fn factorize(filters: Filters, wanted: u32) -> Factors {
   factors
 }
 
-// Returns a bit for each lane whose factors can't be relied on.
+// Returns a bit for each lane that's unsolved, or whose roots are too crowded to be relied on.
 pub simd fn Factors.doubtful_lanes(self) -> u32 {
   claim every k in 0..lanes.count { lanes.has_lane(result, k) == is_doubtful(@in_lane(k)) }
 
-  masks.bitmask_x32(k => @q[0][k].is_nan())
+  var is_crowded: Flags = [0; lanes.count]
+  for i in 0..factor_count {
+    invariant every k in 0..lanes.count { (is_crowded[k] != 0) == has_crowded(@in_lane(k), i) }
+
+    (c, d) = product_of_others(self, i)
+    for k in 0..lanes.count {
+      is_crowded[k] = if has_room(@p[i][k], @q[i][k], c[k], d[k]) { is_crowded[k] } else { 1 }
+    }
+  }
+
+  masks.bitmask_x32(k => is_crowded[k] != 0)
+}
+
+// Says whether the other factors, which are c z + d modulo this one, are far enough from zero at
+// its roots. A NaN has no room.
+inline fn has_room(p: F32, q: F32, c: F32, d: F32) -> Bool {
+  d.mul_add((-c).mul_add(p, d), c * (c * q)).abs() > least_room
 }
 
 pub fn Factors.set_lane(edit self, lane: Lane, found: Factorization) {

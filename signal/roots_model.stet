@@ -19,8 +19,16 @@ pub spec fn no_factors() -> Quadratics {
   Quadratics { p: nans, q: nans }
 }
 
-pub spec fn is_doubtful(factors: Quadratics) -> Bool {
-  not factors.is_complete() or factors.q[0].is_nan()
+pub spec fn is_doubtful(factors: Quadratics) -> Bool { has_crowded(factors, factor_count) }
+
+// Says whether any of the first `count` factors has too little room.
+spec fn has_crowded(factors: Quadratics, count: Int) -> Bool {
+  decreases count
+
+  if not (0 < count <= factor_count and factors.is_complete()) { return false }
+
+  (c, d) = others(factors, count - 1, factor_count - 1)
+  has_crowded(factors, count - 1) or not has_room(factors.p[count - 1], factors.q[count - 1], c, d)
 }
 
 spec fn guess_at(n: Int) -> Quadratics {

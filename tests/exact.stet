@@ -38,7 +38,9 @@ fn low_pass(first: Int, end: Int, center: F64, step_size: F64) -> List<F64> {
 
 // Returns the two formants of a frame, which is three hops long.
 pub fn Model.formants(self, frame: [i16]) -> (Int, Int)? {
-  if factorize(try @fit(frame)) is some(factors) { return @pick(factors) }
+  if factorize(try @fit(frame)) is some(factors) and not is_crowded(factors) {
+    return @pick(factors)
+  }
 
   // These are so near the true roots that the way they're found makes no difference.
   roots = try plain.roots([1.0] + try @precise_fit(frame))
@@ -190,13 +192,7 @@ fn correct(filter: [F32], i: Size, edit factors: [(F32, F32)], edit moved: F32) 
   var a = F32(1), b = filter[0]
   for n in 1..order { (a, b) = ((-a).mul_add(p, b), (-a).mul_add(q, filter[n])) }
 
-  var c = F32(0), d = F32(1)
-  for offset in 1..6 {
-    other = factors[(i + offset) % 6]
-    (e, f) = (other.0 - p, other.1 - q)
-    (c, d) = (c.mul_add((-e).mul_add(p, f), d * e), (-c).mul_add(e * q, d * f))
-  }
-
+  (c, d) = others(factors, i)
   (g, h) = ((-c).mul_add(p, d), c * q)
   determinant = d.mul_add(g, c * h)
   (x, y) = (a.mul_add(d, -b * c), b.mul_add(g, a * h))
@@ -205,6 +201,27 @@ fn correct(filter: [F32], i: Size, edit factors: [(F32, F32)], edit moved: F32) 
   scale = 1.0 / if determinant.abs() > limit { determinant } else { limit.copysign(determinant) }
   factors[i] = (x.mul_add(scale, p), y.mul_add(scale, q))
   moved = size.mul_add(scale.abs(), moved)
+}
+
+fn others(factors: [(F32, F32)], i: Size) -> (F32, F32) {
+  (p, q) = factors[i]
+  var c = F32(0), d = F32(1)
+  for offset in 1..6 {
+    other = factors[(i + offset) % 6]
+    (e, f) = (other.0 - p, other.1 - q)
+    (c, d) = (c.mul_add((-e).mul_add(p, f), d * e), (-c).mul_add(e * q, d * f))
+  }
+
+  (c, d)
+}
+
+fn is_crowded(factors: [(F32, F32)]) -> Bool {
+  for i, (p, q) in factors {
+    (c, d) = others(factors, i)
+    if d.mul_add((-c).mul_add(p, d), c * (c * q)).abs() <= 0.01 { return true }
+  }
+
+  false
 }
 
 fn Model.pick(self, factors: [(F32, F32)]) -> (Int, Int)? {

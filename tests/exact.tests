@@ -67,6 +67,15 @@ test "a frame whose search for roots gets stuck is the model's" {
   expect_same(before + frame + before, aimed.sample_rate, :low)
 }
 
+test "the frames of generated filters are the model's" (seed: u32) {
+  var rng = random.new(seed), samples = List<i16>()
+  while samples.size < 1200 {
+    samples.append(aimed.frame(aimed.any_factors(edit rng)) else [])
+  }
+
+  expect_same(samples, aimed.sample_rate, :low)
+}
+
 test "the frames that are faint beside an offset or a whine are the model's" {
   var samples = synth.say(Vowel { ..speakers.man(7), peak: each(150, 600), noise: 1 }, 44_100, 100)
   whine = synth.tones([(14_700.0, each(0.0, 2000.0, 6000.0))], 44_100, 100)
