@@ -121,6 +121,29 @@ test "a tone of 14,700 Hz is unclear" {
   expect attempt.verdict == :unclear(:too_few_good_frames)
 }
 
+test "a silent vowel earns nothing beside a rumble or a whine that nobody hears" {
+  analyzer = Analyzer.new(48_000, :low)
+  target = Target.new(500, 1500)
+  vowel = synth.say(Vowel { f1: 500, f2: 1500, peak: 30, noise: 0 }, 48_000, 400)
+  expect analyzer.frames(vowel).all(frame => frame is :silent)
+
+  other = synth.tones([each((19_000.0, 200.0), (5.0, 3000.0))], 48_000, 400)
+  mixed = List.filled_by(vowel.size, i => vowel[i] + other[i])
+  expect analyzer.assess(mixed, target).verdict == :unclear(:too_few_good_frames)
+}
+
+test "a room's faint tones aren't scored in place of the vowel, because of its hum" {
+  var samples = synth.tones([(50.0, 200.0), (900.0, 20.0), (1700.0, 20.0)], rate, 1000)
+  for i, sample in synth.say(speakers.man(7), rate, 500) { samples[8000 + i] += sample }
+  expect verdict_on(samples, speakers.man(7)) is :scored(_, comparison) and comparison.is_on_target
+}
+
+// The rounding of these tones' samples has two resonances.
+test "a tone that's just above the band is unclear" {
+  tone = each((6250.0, 145.0), (6200.0, 500.0), (6880.0, 2000.0))
+  expect verdict_on(synth.tones([tone], rate, 300)) == :unclear(:too_few_good_frames)
+}
+
 test "a vowel is still scored under a whine that's several times as loud" {
   vowel = speakers.man(each(0..speakers.vowel_count))
   whine = synth.tones([(14_700.0, 5000.0)], 44_100, 300)
