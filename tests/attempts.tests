@@ -3,6 +3,7 @@ import math { tau }
 import random
 import vowels { Analyzer, Formants, Settings, Stretch, Target, Verdict, Voice }
 import ../demo/synth { Vowel }
+import ./sounds { Kind }
 import ./speakers
 
 const rate = 16_000
@@ -142,6 +143,49 @@ test "a room's faint tones aren't scored in place of the vowel, because of its h
 test "a tone that's just above the band is unclear" {
   tone = each((6250.0, 145.0), (6200.0, 500.0), (6880.0, 2000.0))
   expect verdict_on(synth.tones([tone], rate, 300)) == :unclear(:too_few_good_frames)
+}
+
+test "no sound outside the band gives a silent one a good frame" (
+  seed: u32,
+  kind: Kind,
+  voice: Voice,
+) {
+  var rng = random.new(seed)
+  sample_rate = rng.between(16_000, 48_000)
+  level = rng.between(4, 30).pow(2)
+  sound = sounds.make(kind, sample_rate, 60, edit rng)
+  (low, high) = (F64(sound.min() else 0), F64(sound.max() else 0))
+
+  lowest_whine = 1.3 * F64(voice.band)
+  whine = lowest_whine + (F64(sample_rate) / 2.0 - lowest_whine) * rng.float()
+  others = synth.tones(
+    [
+      (20.0 * rng.float(), F64(level) * 4.0 * rng.float()),
+      (whine, F64(level) * 30.0 * rng.float().powi(3)),
+    ],
+    sample_rate,
+    60,
+  )
+
+  // None of the sound's samples is more than a quarter of the silence level from their middle.
+  samples = List.filled_by(sound.size, i => {
+    synth.record(F64(others[i]) + F64(level) / 2.0 * (F64(sound[i]) - low) / (high - low + 1.0))
+  })
+
+  analyzer = Analyzer.new(sample_rate, voice, Settings { silence_level: level })
+  expect analyzer.frames(samples).all(frame => frame is not :good(_))
+}
+
+test "a vowel that only just reaches the silence level loses no frame" (seed: u32, voice: Voice) {
+  var rng = random.new(seed)
+  index = rng.below(speakers.vowel_count)
+  usual = if voice is :low { speakers.man(index) } else { speakers.woman(index) }
+  vowel = Vowel { ..usual, pitch: rng.between(70, 260), peak: rng.between(200, 400), noise: 2 }
+  samples = synth.say(vowel, rate, 100, seed)
+  unscreened = Analyzer.new(rate, voice, Settings { silence_level: 1 }).frames(samples)
+  for i, frame in Analyzer.new(rate, voice).frames(samples) {
+    expect frame is :silent or (frame is :good(_)) == (unscreened[i] is :good(_))
+  }
 }
 
 test "a vowel is still scored under a whine that's several times as loud" {
