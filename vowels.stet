@@ -42,6 +42,7 @@ pub table Voice | band: Int {
 // The two levels are on the scale of the samples, where 32,767 is full.
 pub data Settings {
   // A frame is silent if its samples' standard deviation is less. 100 is 50 dB below full scale.
+  // It's unsolved if the part of its sound that's in the voice's band is less than half of this.
   silence_level: Amplitude = 100,
   // A frame is clipped if any sample is this far from zero. Some recorders clip short of full
   // scale.
@@ -72,6 +73,8 @@ pub type Analyzer {
   solver: Solver,
 }
   claim @hop_size == @solver.hop_size()
+  claim @solver.limits.silence == @settings.silence_level
+  claim @solver.limits.clipping == @settings.clipping_level
 
 pub fn Analyzer.new(sample_rate: Int, voice: Voice, settings: Settings = Settings {}) -> Analyzer
     fails UnsupportedSampleRate {
@@ -84,10 +87,11 @@ pub fn Analyzer.new(sample_rate: Int, voice: Voice, settings: Settings = Setting
   if not (lowest <= sample_rate <= max_sample_rate) { fail UnsupportedSampleRate { lowest } }
 
   hop_size = sample_rate / hops_per_second
+  limits = Limits { silence: settings.silence_level, clipping: settings.clipping_level }
   Analyzer {
     hop_size,
     settings,
-    solver: Solver.new(sample_rate, hop_size, lowest / hops_per_second),
+    solver: Solver.new(sample_rate, hop_size, lowest / hops_per_second, limits),
   }
 }
 
@@ -99,13 +103,9 @@ pub fn Analyzer.frames(self, samples: [i16]) -> List<Frame> {
   claim never panics
   claim terminates
   claim @is_screened(result, samples)
-  claim @solver.has_solved(result, samples, @limits())
+  claim @solver.has_solved(result, samples)
 
-  @solver.solve(samples, @hop_size, @limits())
-}
-
-fn Analyzer.limits(self) -> Limits {
-  Limits { silence: @settings.silence_level, clipping: @settings.clipping_level }
+  @solver.solve(samples, @hop_size)
 }
 
 // The same samples make the same frame, wherever they are in whichever recording.

@@ -1,7 +1,7 @@
 // Fits a filter to one frame in 64-bit floats, for the few frames that the lanes could get wrong.
 // It takes over ten times as long as a lane does.
 import ./complex_roots
-import ./framing { Screening, hops_per_frame }
+import ./framing { Amplitude, Screening, hops_per_frame }
 import ./predictor { noise_floor, order }
 import ./resampler { Resampler }
 import ./roots { Factorization }
@@ -15,10 +15,24 @@ const max_sensitivity: F32 = 300.0
 // resampler lets through of a sound that's well above the band.
 const faintest = 4e-5
 
+// Nor has it unless its sound within the band is at least half the silence level, since a rumble or
+// a whine may be all that made it audible. This is that mean square under the window, as a share of
+// the level's square.
+const quietest = 0.1
+
 // Returns the energy below which a frame might be too faint. It counts a constant offset as sound,
 // since in a lane the rounding of that can drown the steps too.
-pub inline fn doubtful_energy(squares: Int, sample_count: Size, step_count: Size) -> F32 {
-  F32(squares) * F32(faintest * F64(step_count) / F64(sample_count))
+pub inline fn doubtful_energy(
+  squares: Int,
+  sample_count: Size,
+  step_count: Size,
+  silence: Amplitude,
+) -> F32 {
+  beside_the_rest = F32(squares) * F32(faintest * F64(step_count) / F64(sample_count))
+
+  // A sound's slope is at most twice its size.
+  beside_silence = F32(4.0 * quietest * F64(silence * silence) * F64(step_count))
+  if beside_the_rest > beside_silence { beside_the_rest } else { beside_silence }
 }
 
 // Says whether a lane's filter may be too far from the exact one. It is if the lane has none.
@@ -33,13 +47,14 @@ pub fn fit(
   screening: Screening,
   resampler: Resampler,
   window: [F32],
+  silence: Amplitude,
 ) -> [F32; order]? {
   require frame.size == hops_per_frame * resampler.hop_size
   require window.size == resampler.steps_per_frame()
   claim never panics
   claim terminates
 
-  filter = try precise_filter(frame, screening, resampler, window)
+  filter = try precise_filter(frame, screening, resampler, window, silence)
   var rounded = [F32(0); order]
   for i in 0..order { rounded[i] = F32(filter[i]) }
   rounded
@@ -51,13 +66,14 @@ pub fn factorize(
   screening: Screening,
   resampler: Resampler,
   window: [F32],
+  silence: Amplitude,
 ) -> Factorization? {
   require frame.size == hops_per_frame * resampler.hop_size
   require window.size == resampler.steps_per_frame()
   claim never panics
   claim terminates
 
-  complex_roots.factorize(try precise_filter(frame, screening, resampler, window))
+  complex_roots.factorize(try precise_filter(frame, screening, resampler, window, silence))
 }
 
 fn precise_filter(
@@ -65,15 +81,36 @@ fn precise_filter(
   screening: Screening,
   resampler: Resampler,
   window: [F32],
+  silence: Amplitude,
 ) -> [F64; order]? {
   require frame.size == hops_per_frame * resampler.hop_size
   require window.size == resampler.steps_per_frame()
 
   mean = F64(screening.sum) / F64(frame.size)
   variance = F64(screening.squares) / F64(frame.size) - mean * mean
-  correlation = autocorrelate(resampler.run_precisely(frame, mean), window)
+  steps = resampler.run_precisely(frame, mean)
+  if band_energy(steps, window) < quietest * F64(silence * silence) * F64(window.size) {
+    return none
+  }
+
+  correlation = autocorrelate(steps, window)
   if correlation[0] < faintest * variance * F64(window.size) { return none }
   levinson(correlation)
+}
+
+// Turns the slope back into sound, without what's below about 100 Hz, and returns the sum of its
+// squares under the window. That sound is what a second-order Butterworth high-pass filter gives.
+fn band_energy(steps: [F64], window: [F32]) -> F64 {
+  require window.size == steps.size
+
+  var energy = 0.0, last_step = 0.0, last = 0.0, earlier = 0.0
+  for i, step in steps {
+    sound = step - last_step - 0.915 * earlier + 1.911 * last
+    (last_step, last, earlier) = (step, sound, last)
+    energy += (sound * F64(window[i])).powi(2)
+  }
+
+  energy
 }
 
 // A few more lags than the filter needs make whole vectors.

@@ -6,7 +6,7 @@ test "the filter of two pure tones is the plain version's" {
   frame = synth.tones([(2580.0, 5000.0), (3800.0, 6000.0)], rate, 30)
   [screening] = framing.screen(frame, rate / 100, framing.Limits { silence: 1, clipping: 32_767 })
     else panic("it's one frame")
-  filter = fit(frame, screening, Resampler.new(rate / 100, count), predictor.new_window(count))
+  filter = fit(frame, screening, Resampler.new(rate / 100, count), predictor.new_window(count), 1)
     else panic("it's stable")
   expected =
     plain.levinson(plain.autocorrelation(plain.resample(frame, count))) else panic("it's stable")

@@ -11,16 +11,27 @@ import ./roots { Factors, Quadratics }
 // An unsolved frame was loud enough, but a vowel's resonances couldn't be found in it.
 pub type Frame = silent | clipped | unsolved | good(Formants)
 
-pub type Solver { resampler: Resampler, window: List<F32>, picker: Picker }
+pub type Solver {
+  pub readonly limits: Limits,
+  resampler: Resampler,
+  window: List<F32>,
+  picker: Picker,
+}
   claim @window.size == @resampler.steps_per_frame()
 
 pub fn Solver.hop_size(self) -> HopSize { @resampler.hop_size }
 
-pub fn Solver.new(sample_rate: Int, hop_size: HopSize, steps_per_hop: StepCount) -> Solver {
+pub fn Solver.new(
+  sample_rate: Int,
+  hop_size: HopSize,
+  steps_per_hop: StepCount,
+  limits: Limits,
+) -> Solver {
   require 0 < sample_rate < 100 * (hop_size + 1), steps_per_hop <= hop_size
-  claim result.hop_size() == hop_size
+  claim result.hop_size() == hop_size and result.limits == limits
 
   Solver {
+    limits,
     resampler: Resampler.new(hop_size, steps_per_hop),
     window: predictor.new_window(steps_per_hop),
     picker: Picker.new(F64(sample_rate * steps_per_hop) / F64(hop_size)),
@@ -48,17 +59,16 @@ pub spec fn is_screened(
 }
 
 // Says whether each frame is what its own samples give, when they're analyzed by themselves.
-pub spec fn Solver.has_solved(self, frames: [Frame], samples: [i16], limits: Limits) -> Bool {
-  frames.size == frame_count(samples.size, @hop_size()) and every i, frame in frames {
-    frame == @frame_of(frame_samples(samples, @hop_size(), i), limits)
-  }
+pub spec fn Solver.has_solved(self, frames: [Frame], samples: [i16]) -> Bool {
+  frames.size == frame_count(samples.size, @hop_size())
+    and every i, frame in frames { frame == @frame_of(frame_samples(samples, @hop_size(), i)) }
 }
 
 // This has no lanes, batches or cores, and sees no other samples.
-pub spec fn Solver.frame_of(self, frame: [i16], limits: Limits) -> Frame {
+pub spec fn Solver.frame_of(self, frame: [i16]) -> Frame {
   require frame.size == hops_per_frame * @hop_size()
 
-  match framing.quality_of(frame, limits) {
+  match framing.quality_of(frame, @limits) {
     :silent => :silent
     :clipped => :clipped
     :audible => if @picker.formants_in(@factors_of(frame)) is some(pair) {
@@ -91,24 +101,28 @@ spec fn Solver.filter_of(self, frame: [i16]) -> [F32]? {
 
   screening = screening_of(frame)
   rough = predictor.fit_of(@resampler.steps_of(frame), @window)
-  floor = refit.doubtful_energy(screening.squares, frame.size, @window.size)
+  floor = refit.doubtful_energy(screening.squares, frame.size, @window.size, @limits.silence)
   if not refit.is_needed(rough.sensitivity, rough.energy, floor) { return rough.filter }
-  if refit.fit(frame, screening, @resampler, @window) is some(filter) { filter[..] } else { none }
+  if refit.fit(frame, screening, @resampler, @window, @limits.silence) is some(filter) {
+    filter[..]
+  } else {
+    none
+  }
 }
 
-pub fn Solver.solve(self, samples: [i16], hop_size: HopSize, limits: Limits) -> List<Frame> {
+pub fn Solver.solve(self, samples: [i16], hop_size: HopSize) -> List<Frame> {
   require hop_size == @hop_size()
-  claim is_screened(result, samples, hop_size, limits)
-  claim @has_solved(result, samples, limits)
+  claim is_screened(result, samples, hop_size, @limits)
+  claim @has_solved(result, samples)
 
   var frames = List<Frame>.filled(frame_count(samples.size, hop_size), :silent)
   frames.parallel_chunks(frames_per_batch, (first, edit batch) => {
     invariant every i in 0..min(first, frames.size) {
-      frames[i] == @frame_of(frame_samples(samples, hop_size, i), limits)
+      frames[i] == @frame_of(frame_samples(samples, hop_size, i))
     }
 
     sound = samples[first * hop_size..]
-    @solve_batch(sound, limits, edit batch)
+    @solve_batch(sound, edit batch)
   })
 
   // Other cores wrote most of these. Asking for all at once is quicker than waiting for each.
@@ -117,15 +131,13 @@ pub fn Solver.solve(self, samples: [i16], hop_size: HopSize, limits: Limits) -> 
 }
 
 // Solves the frames at the start of the sound.
-fn Solver.solve_batch(self, sound: [i16], limits: Limits, edit batch: [Frame]) {
+fn Solver.solve_batch(self, sound: [i16], edit batch: [Frame]) {
   require batch.size <= frames_per_batch,
     (batch.size + hops_per_frame - 1) * @hop_size() <= sound.size
-  claim every lane, frame in batch {
-    frame == @frame_of(frame_samples(sound, @hop_size(), lane), limits)
-  }
+  claim every lane, frame in batch { frame == @frame_of(frame_samples(sound, @hop_size(), lane)) }
 
   screened = sound[..(batch.size + hops_per_frame - 1) * @hop_size()]
-  screenings = framing.screen(screened, @hop_size(), limits)
+  screenings = framing.screen(screened, @hop_size(), @limits)
   peaks = @find_peaks(sound, screenings)
   for lane, edit frame in batch {
     frame = label(screenings[lane].quality, peaks.formants(lane))
@@ -235,7 +247,8 @@ inline fn Solver.find_roots(
 fn Solver.factorize_precisely(self, frame: [i16], screening: Screening) -> roots.Factorization {
   require frame.size == hops_per_frame * @hop_size()
 
-  refit.factorize(frame, screening, @resampler, @window) else roots.no_factorization
+  refit.factorize(frame, screening, @resampler, @window, @limits.silence)
+    else roots.no_factorization
 }
 
 // Fits the lane's filter again if it needs that. Returns false if the frame has none.
@@ -252,10 +265,10 @@ inline fn Solver.correct_filter(
   claim identical(@filter_of(frame), if result { column(fit.filters, lane) } else { none })
   claim every k in 0..lanes.count { k == lane or identical(fit.in_lane(k), (old fit).in_lane(k)) }
 
-  floor = refit.doubtful_energy(screening.squares, frame.size, @window.size)
+  floor = refit.doubtful_energy(screening.squares, frame.size, @window.size, @limits.silence)
   if not refit.is_needed(fit.sensitivity[lane], fit.energy[lane], floor) { return true }
 
-  filter = refit.fit(frame, screening, @resampler, @window) else return false
+  filter = refit.fit(frame, screening, @resampler, @window, @limits.silence) else return false
   for i, coefficient in filter { fit.filters[i][lane] = coefficient }
   true
 }

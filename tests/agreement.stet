@@ -1,5 +1,5 @@
 // Says what it means for the fast code to agree with the plain version.
-import vowels { Analyzer, Frame, Settings, Voice }
+import vowels { Amplitude, Analyzer, Frame, Settings, Voice }
 import ./plain { Analysis }
 
 // In Hz.
@@ -14,9 +14,14 @@ pub data Tally {
   wrong: List<Int> = [],
 }
 
-// Compares each frame, however quiet it is.
-pub fn compare(samples: [i16], sample_rate: Int, voice: Voice) -> Tally {
-  settings = Settings { silence_level: 1, clipping_level: 32_767 }
+// Compares each frame that reaches the silence level.
+pub fn compare(
+  samples: [i16],
+  sample_rate: Int,
+  voice: Voice,
+  silence_level: Amplitude = 1,
+) -> Tally {
+  settings = Settings { silence_level, clipping_level: 32_767 }
   analyzer = Analyzer.new(sample_rate, voice, settings) catch _ { panic("the rate is supported") }
   var tally = Tally {}
   for i, frame in analyzer.frames(samples) {
@@ -25,9 +30,9 @@ pub fn compare(samples: [i16], sample_rate: Int, voice: Voice) -> Tally {
     start = i * analyzer.hop_size
     analysis =
       plain.analyze(samples[start..start + analyzer.frame_size()], sample_rate, voice.band / 50)
-    if not agrees(frame, analysis) {
+    if not agrees(frame, analysis, silence_level) {
       tally.wrong.push(i)
-    } else if (frame is :good(_)) != (analysis.formants() is not none) {
+    } else if (frame is :good(_)) != (analysis.formants(0.0, silence_level) is not none) {
       tally.at_a_limit += 1
     } else if frame is :good(_) {
       tally.both += 1
@@ -39,9 +44,9 @@ pub fn compare(samples: [i16], sample_rate: Int, voice: Voice) -> Tally {
 
 // A good frame has to be one that the plain version solves if its limits are eased by the
 // tolerance, and an unsolved frame one that it doesn't solve if they're tightened.
-pub fn agrees(frame: Frame, analysis: Analysis) -> Bool {
-  :good(found) = frame else return analysis.formants(-tolerance) is none
-  analysis.formants(tolerance) is some((f1, f2))
+pub fn agrees(frame: Frame, analysis: Analysis, silence_level: Amplitude = 1) -> Bool {
+  :good(found) = frame else return analysis.formants(-tolerance, silence_level) is none
+  analysis.formants(tolerance, silence_level) is some((f1, f2))
     and F64(found.f1).is_near(f1, tolerance)
     and F64(found.f2).is_near(f2, tolerance)
 }

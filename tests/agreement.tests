@@ -69,6 +69,14 @@ test "generated odd sounds agree" (seed: u32, kind: Kind, voice: Voice) {
   expect tally.wrong == []
 }
 
+test "generated odd sounds agree near the silence level" (seed: u32, kind: Kind, voice: Voice) {
+  var rng = random.new(seed)
+  rate = sounds.any_rate(voice, edit rng)
+  samples = sounds.make(kind, rate, 60, edit rng)
+  range = Int(samples.max() else 0) - Int(samples.min() else 0)
+  expect compare(samples, rate, voice, 1 + rng.below(1 + range / 4)).wrong == []
+}
+
 // In 32-bit floats alone, a frame of each of these was 4 to 5 Hz off.
 test "tones that magnify rounding agree" {
   parts: List<(F64, F64)> = each(
@@ -143,7 +151,7 @@ test "a filter whose roots nearly coincide agrees" {
 fn allowed(f1: Int, others: [(F64, F64)]) -> (Bool, Bool) {
   resonances =
     ([(1500.0, 90.0)] + others).map(((frequency, bandwidth)) => Resonance { frequency, bandwidth })
-  analysis = Analysis { share: 1.0, resonances }
+  analysis = Analysis { share: 1.0, power: 1.0, resonances }
   (agrees(:good(Formants { f1, f2: 1500 }), analysis), agrees(:unsolved, analysis))
 }
 

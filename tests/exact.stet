@@ -37,36 +37,51 @@ fn low_pass(first: Int, end: Int, center: F64, step_size: F64) -> List<F64> {
 }
 
 // Returns the two formants of a frame, which is three hops long.
-pub fn Model.formants(self, frame: [i16]) -> (Int, Int)? {
-  if factorize(try @fit(frame)) is some(factors) and not is_crowded(factors) {
+pub fn Model.formants(self, frame: [i16], silence_level: Int) -> (Int, Int)? {
+  if factorize(try @fit(frame, silence_level)) is some(factors) and not is_crowded(factors) {
     return @pick(factors)
   }
 
   // These are so near the true roots that the way they're found makes no difference.
-  roots = try plain.roots([1.0] + try @precise_fit(frame))
+  roots = try plain.roots([1.0] + try @precise_fit(frame, silence_level))
   @pick(roots.filter(z => z.im > 1e-6).map(z => (F32(-2.0 * z.re), F32(z.re * z.re + z.im * z.im))))
 }
 
-fn Model.fit(self, frame: [i16]) -> List<F32>? {
+fn Model.fit(self, frame: [i16], silence_level: Int) -> List<F32>? {
   (size, step_count) = (F64(frame.size), F64(3 * @weights.size - 12))
   squares = frame.sum(sample => Int(sample).pow(2))
   rough = autocorrelation(@resample(frame))
   if rough[0] > F32(squares) * F32(4e-5 * step_count / size)
+      and rough[0] > F32(0.4 * F64(silence_level.pow(2)) * step_count)
       and levinson(rough) is some((filter, sensitivity))
       and sensitivity < 300.0 {
     return filter
   }
 
-  (try @precise_fit(frame)).map(coefficient => F32(coefficient))
+  (try @precise_fit(frame, silence_level)).map(coefficient => F32(coefficient))
 }
 
-fn Model.precise_fit(self, frame: [i16]) -> List<F64>? {
+fn Model.precise_fit(self, frame: [i16], silence_level: Int) -> List<F64>? {
   (size, step_count) = (F64(frame.size), F64(3 * @weights.size - 12))
   squares = frame.sum(sample => Int(sample).pow(2))
   mean = F64(frame.sum(sample => Int(sample))) / size
-  precise = precise_autocorrelation(@precise_resample(frame, mean))
+  steps = @precise_resample(frame, mean)
+  if band_energy(steps) < 0.1 * F64(silence_level.pow(2)) * step_count { return none }
+
+  precise = precise_autocorrelation(steps)
   if precise[0] < 4e-5 * (F64(squares) / size - mean * mean) * step_count { return none }
   precise_levinson(precise)
+}
+
+fn band_energy(steps: [F64]) -> F64 {
+  var sound = List.filled(steps.size + 2, 0.0), energy = 0.0
+  for i, step in steps {
+    bend = if i == 0 { step } else { step - steps[i - 1] }
+    sound[i + 2] = bend - 0.915 * sound[i] + 1.911 * sound[i + 1]
+    energy += (sound[i + 2] * F64(hamming(i, steps.size))).powi(2)
+  }
+
+  energy
 }
 
 pub fn Model.resample(self, frame: [i16]) -> List<F32> {

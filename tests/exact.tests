@@ -18,7 +18,11 @@ fn expected_frame(model: Model, samples: [i16], settings: Settings) -> Frame {
     return :silent
   }
 
-  if model.formants(samples) is some((f1, f2)) { :good(Formants { f1, f2 }) } else { :unsolved }
+  if model.formants(samples, settings.silence_level) is some((f1, f2)) {
+    :good(Formants { f1, f2 })
+  } else {
+    :unsolved
+  }
 }
 
 fn expect_same(samples: [i16], sample_rate: Int, voice: Voice, settings: Settings = Settings {}) {

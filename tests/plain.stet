@@ -7,8 +7,9 @@ const order = 12
 
 pub data Resonance { frequency: F64, bandwidth: F64 }
 
-// `share` says how much of a frame's sound is in the voice's band.
-pub data Analysis { share: F64, resonances: List<Resonance> }
+// `share` says how much of a frame's sound is in the voice's band, and `power` how loud that part
+// is.
+pub data Analysis { share: F64, power: F64, resonances: List<Resonance> }
 
 // Returns the lowest two resonances of a frame, which is three hops long. `steps_per_hop` is how
 // many samples a hop is resampled to.
@@ -28,6 +29,7 @@ pub fn analyze(frame: [i16], sample_rate: Int, steps_per_hop: Int) -> Analysis {
 
   Analysis {
     share: correlation[0] / F64(steps.size) / variance(frame),
+    power: power(steps),
     resonances: poles.filter(root => root.im > 0.0).map(root => Resonance {
       frequency: root.im.atan2(root.re) * rate / tau,
       bandwidth: -root.size().ln() * rate / pi,
@@ -37,8 +39,9 @@ pub fn analyze(frame: [i16], sample_rate: Int, steps_per_hop: Int) -> Analysis {
 
 // Picks the formants. A leeway eases each limit by as much as moving a root that many Hz could,
 // which changes its bandwidth by twice as many. A negative one tightens them.
-pub fn Analysis.formants(self, leeway: F64 = 0.0) -> (F64, F64)? {
+pub fn Analysis.formants(self, leeway: F64 = 0.0, silence_level: Int = 1) -> (F64, F64)? {
   if @share < 4e-5 * (1.0 - leeway / 10_000.0) { return none }
+  if @power < 0.1 * F64(silence_level).powi(2) * (1.0 - leeway / 10_000.0) { return none }
 
   // It also matters whether a root that's too broad comes just before a sharp one or just after.
   broadest = 400.0 + 2.0 * leeway
@@ -59,6 +62,17 @@ pub fn Analysis.formants(self, leeway: F64 = 0.0) -> (F64, F64)? {
 fn variance(frame: [i16]) -> F64 {
   mean = math.sum(frame.map(sample => F64(sample))) / F64(frame.size)
   math.sum(frame.map(sample => (F64(sample) - mean).powi(2))) / F64(frame.size)
+}
+
+// Adds up the steps through a high-pass filter, and returns the mean square under the window.
+fn power(steps: [F64]) -> F64 {
+  var ringing = [0.0, 0.0] + copy steps
+  for i in 2..ringing.size {
+    ringing[i] += 1.911 * ringing[i - 1] - 0.915 * ringing[i - 2]
+  }
+
+  sound = List.filled_by(steps.size, i => ringing[i + 2] - ringing[i + 1])
+  math.sum(windowed(sound).map(value => value * value)) / F64(steps.size)
 }
 
 // Returns the slope of the sound at each step, apart from the six at each end.
@@ -85,14 +99,17 @@ fn interpolate(frame: [i16], position: F64, step: F64) -> F64 {
   sum / weights
 }
 
-pub fn autocorrelation(signal: [F64]) -> List<F64> {
-  windowed = List.filled_by(signal.size, i => {
+fn windowed(signal: [F64]) -> List<F64> {
+  List.filled_by(signal.size, i => {
     signal[i] * (0.54 - 0.46 * (tau * F64(i) / F64(signal.size - 1)).cos())
   })
+}
 
+pub fn autocorrelation(signal: [F64]) -> List<F64> {
+  tapered = windowed(signal)
   List.filled_by(order + 1, lag => {
     var sum = 0.0
-    for i in lag..windowed.size { sum += windowed[i] * windowed[i - lag] }
+    for i in lag..tapered.size { sum += tapered[i] * tapered[i - lag] }
     if lag == 0 { sum * 1.0001 } else { sum }
   })
 }
