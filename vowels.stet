@@ -96,7 +96,11 @@ pub fn Analyzer.new(sample_rate: Int, voice: Voice, settings: Settings = Setting
 }
 
 // The number of samples in a frame, which lasts about 30 ms.
-pub fn Analyzer.frame_size(self) -> Size { hops_per_frame * @hop_size }
+pub fn Analyzer.frame_size(self) -> Size {
+  claim result == 3 * @hop_size
+
+  hops_per_frame * @hop_size
+}
 
 // Analyzes a mono recording. Frame i is the `frame_size()` samples from `i * hop_size` on.
 pub fn Analyzer.frames(self, samples: [i16]) -> List<Frame> {

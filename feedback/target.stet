@@ -113,6 +113,17 @@ pub fn Target.compare(self, spoken: Formants) -> Comparison {
   claim if not result.is_on_target and f1_error >= f2_error { result.direction.f1 is not :keep }
   claim if not result.is_on_target and f2_error >= f1_error { result.direction.f2 is not :keep }
 
+  // After a miss, a formant is left alone just when it's within 71% of the tolerance.
+  claim if not result.is_on_target {
+    (result.direction.f1 is :keep) == (2 * f1_error <= @radius * @radius)
+      and (result.direction.f2 is :keep) == (2 * f2_error <= @radius * @radius)
+  }
+
+  // So a speaker who corrects only what they're told to will hit the target.
+  spec f1_left = if result.direction.f1 is :keep { f1_error } else { 0 }
+  spec f2_left = if result.direction.f2 is :keep { f2_error } else { 0 }
+  claim f1_left + f2_left <= @radius * @radius
+
   (f1_rise, f2_rise) = @gaps(spoken)
   is_on_target = f1_rise * f1_rise + f2_rise * f2_rise <= @radius * @radius
   direction = if is_on_target {
