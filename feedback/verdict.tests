@@ -29,3 +29,10 @@ test "an attempt without three good frames in a row is unclear" {
   expect judge_three([vowel, vowel, :clipped, vowel]) == :unclear(:not_held)
   expect judge_three([vowel, good(1100, 2500), vowel]) == :unclear(:not_held)
 }
+
+test "a score's formants can be made a target, though they're as close as they may be" {
+  f1s = [800, 800 + each(0..4), 800 + each(0..4), 800]
+  verdict = judge(f1s.map(f1 => good(f1, f1 + 100)), 441, each(2, 3, 4), Target.new(500, 1500))
+  :scored(found, _) = verdict else panic("its frames are all good")
+  expect Target.new(found.formants.f1, found.formants.f2) succeeds
+}
