@@ -158,15 +158,6 @@ inline fn Correlator.add_pass<n>(edit self, newest: [HalfRow; n]) {
   claim (old self).leads_to(self, newest)
 
   for lag in 0..order + 1 {
-    invariant every other in 0..order + 1 {
-      every k in 0..half_count {
-        identical(
-          @sums[other][k],
-          (old self).sum_with(newest, k, other, if other < lag { n } else { 0 }),
-        )
-      }
-    }
-
     for i in 0..n {
       invariant every other in 0..order + 1 {
         every k in 0..half_count {

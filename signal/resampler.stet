@@ -144,8 +144,6 @@ simd fn Resampler.filter(self, samples: [i16], edit steps: [Row]) {
   }
 
   for j in 7..11 {
-    invariant @is_midway(samples, 1, j, ring, sums) and @has_steps(steps, samples, done + j)
-
     store(@advance<0, 4>(samples, 1, j, edit ring, edit sums), edit steps[done + j])
   }
 }

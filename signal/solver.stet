@@ -167,6 +167,8 @@ fn Solver.find_peaks(self, sound: [i16], screenings: [Screening]) -> Peaks {
   @resampler.run(sound, edit steps)
   var fit = predictor.fit(steps, @window)
   spec rough = fit
+
+  // So far, each lane has the fit of its own frame's samples.
   prove every lane in 0..screenings.size {
     identical(
       rough.in_lane(lane),
