@@ -1,0 +1,47 @@
+// Makes sounds at 16 kHz by passing pulses through resonances. Unlike demo/synth's vowels, these
+// can be rough, or as regular as a machine, and their loudness is a standard deviation.
+import math { pi, tau }
+import random
+import ../demo/synth
+
+const sample_rate = 16_000
+const higher_formants: List<Int> = [3500, 4500]
+
+// A machine's buzz, which repeats exactly with every hop.
+pub fn buzz(resonances: [Int], deviation: F64, ms: Size) -> List<i16> {
+  resonate(train(100, 0.0, ms, 0), resonances, deviation)
+}
+
+// A held vowel, each of whose periods is off by about 5%.
+pub fn rough(formants: [Int], deviation: F64, ms: Size, seed: Int = 0) -> List<i16> {
+  resonate(train(120, 0.05, ms, seed), formants + higher_formants, deviation)
+}
+
+fn train(pitch: Int, waver: F64, ms: Size, seed: Int) -> List<F64> {
+  var wave = List.filled(sample_rate * ms / 1000, 0.0), rng = random.new(seed), next = 0.0
+  for i, edit value in wave {
+    if F64(i) < next { continue }
+    value = 1.0
+    next += F64(sample_rate) / F64(pitch) * (1.0 + waver * rng.normal())
+  }
+
+  wave
+}
+
+fn resonate(take wave: List<F64>, resonances: [Int], deviation: F64) -> List<i16> {
+  // Like a voice, it's weaker at higher frequencies.
+  for i in 1..wave.size { wave[i] += 0.95 * wave[i - 1] }
+  for k, hertz in resonances {
+    radius = (-pi * F64(70 + 40 * k) / F64(sample_rate)).exp()
+    pull = 2.0 * radius * (tau * F64(hertz) / F64(sample_rate)).cos()
+    var last = 0.0, earlier = 0.0
+    for edit value in wave {
+      value = (1.0 - pull + radius * radius) * value + pull * last - radius * radius * earlier
+      (last, earlier) = (value, last)
+    }
+  }
+
+  mean = math.sum(wave) / F64(wave.size)
+  variance = math.sum(wave.map(value => (value - mean).powi(2))) / F64(wave.size)
+  wave.map(value => synth.record((value - mean) * deviation / variance.sqrt()))
+}
