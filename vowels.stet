@@ -143,6 +143,16 @@ pub fn Analyzer.assess(self, samples: [i16], target: Target) -> Attempt {
       and not framing.is_clipped(samples[found.start..found.end], @settings.clipping_level)
   }
 
+  // Nobody is scored on a sound if another, which could have been, is over four times as loud.
+  claim if result.verdict is :scored(found, _) {
+    stretch.is_contender(
+      result.frames,
+      framing.frame_powers(samples, @hop_size),
+      found.start / @hop_size,
+      @settings.stretch_frames,
+    )
+  }
+
   frames = @frames(samples)
   verdict = verdicts.judge(frames, @hop_size, @settings.stretch_frames, target)
   proof if verdict is :scored(found, _) {

@@ -26,6 +26,28 @@ pub spec fn is_held(frames: [Frame], first: Int, size: Int) -> Bool {
     and (every i in first + 1..first + size { is_linked(frames[i - 1], frames[i]) })
 }
 
+// A stretch is as loud as its quietest frame.
+pub spec fn power_of(powers: [Int], first: Int, size: Int) -> Int {
+  require 0 <= first, 1 <= size, first + size <= powers.size
+  claim every i in first..first + size { result <= powers[i] }
+  claim any i in first..first + size { result == powers[i] }
+
+  last = powers[first + size - 1]
+  if size == 1 { last } else { min(power_of(powers, first, size - 1), last) }
+}
+
+// Says whether the stretch is held, and is at least a quarter as loud as every other that is. That
+// takes a 16th of the power.
+pub spec fn is_contender(frames: [Frame], powers: [Int], first: Int, size: Int) -> Bool {
+  require powers.size == frames.size, size >= 1
+
+  is_held(frames, first, size) and every other in 0..frames.size {
+    if is_held(frames, other, size) {
+      16 * power_of(powers, first, size) >= power_of(powers, other, size)
+    }
+  }
+}
+
 // The variance of F1 plus that of F2, in millibarks, times the square of the number of frames.
 pub spec fn spread(frames: [Frame]) -> Int {
   frames.size * frames.sum(frame => square_of(frame))

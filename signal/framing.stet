@@ -45,6 +45,17 @@ pub spec fn sum_of_squares(samples: [i16]) -> Int {
   samples.sum(sample => Int(sample) * Int(sample))
 }
 
+// The samples' variance, times the square of their number. So a frame that's twice as loud as
+// another, by its standard deviation, has exactly four times the power.
+pub spec fn power_of(samples: [i16]) -> Int {
+  samples.size * sum_of_squares(samples) - samples.sum() * samples.sum()
+}
+
+pub spec fn frame_powers(samples: [i16], hop_size: HopSize) -> [Int] {
+  range_list(0, samples.size / hop_size - (hops_per_frame - 1))
+    .map(frame => power_of(frame_samples(samples, hop_size, frame)))
+}
+
 pub spec fn quality_of(samples: [i16], limits: Limits) -> Quality {
   if is_clipped(samples, limits.clipping) { return :clipped }
   if is_silent(samples, limits.silence) { :silent } else { :audible }
