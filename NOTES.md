@@ -1,7 +1,6 @@
 # Notes
 
 ## Open questions about the spec
-- **Should a sound have to be a voice to be scored?** It doesn't, so a steady buzz or chord above the silence level can be scored, even in place of a less steady vowel. Requiring a pitch that wavers would stop that, but would refuse whispered vowels, and needs real recordings to tune.
 - **Should a voice that's too high to measure be unclear?** It's scored, though from about 250 Hz the error can exceed the default tolerance. The alternative is to measure the pitch, and refuse such an attempt.
 - **Does a short silence break a stretch?** Only if it makes a whole frame silent or unsolved. So a stretch can hold a dropout of up to 40 ms, and a vowel of 170 ms can fill the 220 ms that are asked for. Screening each 10 ms would be stricter, but could refuse a creaky voice.
 - **Should a vowel that glides be scored?** It is, on its mean, even if it was never held there. The alternative is a limit on its `wobble`, which the app can apply itself.
@@ -15,7 +14,7 @@
 1. I'm never scored on sound that was silent, clipped or couldn't be solved.
 2. If too little of my attempt was good, I'm told that it was unclear, and get no score. If enough of it was good and steady, I get one.
 3. The stretch that I'm shown is exactly the part of my recording that was scored.
-4. I'm scored on the steadiest stretch, however near or far from the target it is.
+4. I'm scored on the steadiest of the stretches that are at least a quarter as loud as my loudest, wherever the target is.
 5. The advice never sends me away from my target, and I always get some when I've missed it.
 6. The fast code finds the same resonances as the plain version, within the tolerance.
 7. A frame's result comes from its own samples alone, and no recording crashes the app.
@@ -27,6 +26,7 @@
 - A frame is also unsolved if its sound from about 100 Hz to the top of the band is below half the silence level. That counts the middle of the frame most. The edges of the band are gradual: a hum of 50 Hz counts for a quarter of its size, and a rumble of 20 Hz for a 25th.
 - F1 and F2 are the lowest two roots above 150 Hz with a bandwidth under 700 Hz. The frame is unsolved unless both bandwidths are under 400 Hz, F1 is 180 to 1200 Hz, and F2 is 500 to 3400 Hz and at least 100 Hz above F1. A target's formants have the same ranges.
 - Neighboring frames are linked if neither formant moves by more than 1 Bark. One frame that isn't good ends a run.
+- A stretch is `stretch_frames` good, linked frames in a row, and is as loud as its quietest frame, by the standard deviation of the frame's samples. Sound that makes no stretch, because it's clipped, unsolved or too short, puts no other sound out, however loud it is.
 - An unclear attempt has `:too_few_good_frames` if the whole recording has fewer than `stretch_frames`, and is otherwise `:not_held`.
 - Of equally steady stretches, the earliest is scored.
 - The edge of a target counts as a hit.

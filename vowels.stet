@@ -10,7 +10,7 @@ import ./feedback/target as targets
 import ./feedback/verdict as verdicts
 import ./signal/formants
 import ./signal/framing { Limits, hops_per_frame }
-import ./signal/solver { Solver }
+import ./signal/solver { Solution, Solver }
 
 pub type Amplitude = framing.Amplitude
 pub type HopSize = framing.HopSize
@@ -109,7 +109,8 @@ pub fn Analyzer.frames(self, samples: [i16]) -> List<Frame> {
   claim @is_screened(result, samples)
   claim @solver.has_solved(result, samples)
 
-  @solver.solve(samples, @hop_size)
+  solution = @solver.solve(samples, @hop_size)
+  solution.frames
 }
 
 // The same samples make the same frame, wherever they are in whichever recording.
@@ -132,10 +133,14 @@ pub data Attempt { frames: List<Frame>, verdict: Verdict }
 
 // Analyzes a mono recording of one attempt at a vowel, and scores it against the target.
 pub fn Analyzer.assess(self, samples: [i16], target: Target) -> Attempt {
+  spec loudness = framing.frame_powers(samples, @hop_size)
+
   claim terminates
   claim @is_screened(result.frames, samples)
   claim result.frames == @frames(samples)
-  claim verdicts.is_fair(result.verdict, result.frames, @hop_size, @settings.stretch_frames, target)
+  claim verdicts.is_fair(
+    result.verdict, result.frames, loudness, @hop_size, @settings.stretch_frames, target,
+  )
 
   // Whatever is scored can be played back, and not one sample of it is clipped.
   claim if result.verdict is :scored(found, _) {
@@ -145,16 +150,11 @@ pub fn Analyzer.assess(self, samples: [i16], target: Target) -> Attempt {
 
   // Nobody is scored on a sound if another, which could have been, is over four times as loud.
   claim if result.verdict is :scored(found, _) {
-    stretch.is_contender(
-      result.frames,
-      framing.frame_powers(samples, @hop_size),
-      found.start / @hop_size,
-      @settings.stretch_frames,
-    )
+    stretch.is_contender(result.frames, loudness, found.start / @hop_size, @settings.stretch_frames)
   }
 
-  frames = @frames(samples)
-  verdict = verdicts.judge(frames, @hop_size, @settings.stretch_frames, target)
+  Solution { frames, powers } = @solver.solve(samples, @hop_size)
+  verdict = verdicts.judge(frames, powers, @hop_size, @settings.stretch_frames, target)
   proof if verdict is :scored(found, _) {
     first = found.start / @hop_size
     framing.run_is_unclipped(

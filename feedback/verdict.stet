@@ -1,6 +1,6 @@
 // Decides whether an attempt can be scored, and scores it.
 import ../signal/formants { Formants }
-import ../signal/framing { HopSize, hops_per_frame }
+import ../signal/framing { HopSize, Power, hops_per_frame }
 import ../signal/solver { Frame }
 import ./bark
 import ./stretch { StretchFrames, is_held, is_steadiest }
@@ -61,11 +61,19 @@ pub spec fn is_wobble(wobble: F64, spread: Int, size: Int) -> Bool {
 
 // Says whether the stretch runs from the first sample of the steadiest `size` frames to their last,
 // and has their formants and their wobble.
-pub spec fn is_exact(found: Stretch, frames: [Frame], hop_size: HopSize, size: Int) -> Bool {
+pub spec fn is_exact(
+  found: Stretch,
+  frames: [Frame],
+  powers: [Int],
+  hop_size: HopSize,
+  size: Int,
+) -> Bool {
+  require powers.size == frames.size, size >= 1
+
   first = found.start / hop_size
   found.start == first * hop_size
     and found.end == (first + size - 1 + hops_per_frame) * hop_size
-    and is_steadiest(frames, first, size)
+    and is_steadiest(frames, powers, first, size)
     and is_mean(found.formants, frames[first..first + size])
     and is_wobble(found.wobble, stretch.spread(frames[first..first + size]), size)
 }
@@ -74,23 +82,33 @@ pub spec fn is_exact(found: Stretch, frames: [Frame], hop_size: HopSize, size: I
 pub spec fn is_fair(
   verdict: Verdict,
   frames: [Frame],
+  powers: [Int],
   hop_size: HopSize,
   size: Int,
   target: Target,
 ) -> Bool {
+  require powers.size == frames.size, size >= 1
+
   match verdict {
-    :scored(found, comparison) => is_exact(found, frames, hop_size, size)
+    :scored(found, comparison) => is_exact(found, frames, powers, hop_size, size)
       and identical(comparison, target.compare(found.formants))
     :unclear(reason) => (every first in 0..frames.size { not is_held(frames, first, size) })
       and (reason is :too_few_good_frames) == (frames.count(frame => frame is :good(_)) < size)
   }
 }
 
-pub fn judge(frames: [Frame], hop_size: HopSize, size: StretchFrames, target: Target) -> Verdict {
+pub fn judge(
+  frames: [Frame],
+  powers: [Power],
+  hop_size: HopSize,
+  size: StretchFrames,
+  target: Target,
+) -> Verdict {
+  require powers.size == frames.size
   proved require frames.size * hop_size <= 1 << 55
-  claim is_fair(result, frames, hop_size, size, target)
+  claim is_fair(result, frames, powers, hop_size, size, target)
 
-  best = stretch.steadiest(frames, size) else {
+  best = stretch.steadiest(frames, powers, size) else {
     has_enough = frames.count(frame => frame is :good(_)) >= size
     return :unclear(if has_enough { :not_held } else { :too_few_good_frames })
   }

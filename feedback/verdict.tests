@@ -1,7 +1,9 @@
 fn good(f1: Int, f2: Int) -> Frame { :good(Formants { f1, f2 }) }
 
 fn judge_three(frames: [Frame]) -> Verdict {
-  judge(frames, 441, 3, Target.new(500, 1500) catch _ { panic("it's a valid target") })
+  judge(frames, frames.map(_ => 1), 441, 3, Target.new(500, 1500) catch _ {
+    panic("it's a valid target")
+  })
 }
 
 test "a score has the stretch's sample positions, mean and wobble" {
@@ -32,7 +34,8 @@ test "an attempt without three good frames in a row is unclear" {
 
 test "a score's formants can be made a target, though they're as close as they may be" {
   f1s = [800, 800 + each(0..4), 800 + each(0..4), 800]
-  verdict = judge(f1s.map(f1 => good(f1, f1 + 100)), 441, each(2, 3, 4), Target.new(500, 1500))
+  frames = f1s.map(f1 => good(f1, f1 + 100))
+  verdict = judge(frames, [1, 1, 1, 1], 441, each(2, 3, 4), Target.new(500, 1500))
   :scored(found, _) = verdict else panic("its frames are all good")
   expect Target.new(found.formants.f1, found.formants.f2) succeeds
 }

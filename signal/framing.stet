@@ -14,6 +14,9 @@ pub type HopSize = Int where 100 <= it <= 3840
 // A size on the scale of 16-bit samples.
 pub type Amplitude = Int where 1 <= it <= 32_767
 
+// How loud a frame is, as `power_of` defines it.
+pub type Power = Int where it >= 0
+
 pub data Limits { silence: Amplitude, clipping: Amplitude }
 
 pub type Quality = silent | clipped | audible
@@ -37,8 +40,7 @@ pub spec fn is_clipped(samples: [i16], limit: Int) -> Bool {
 // Says whether the samples' standard deviation is below the limit. That ignores a constant offset,
 // which some microphones add and nobody hears.
 pub spec fn is_silent(samples: [i16], limit: Int) -> Bool {
-  size = samples.size
-  size * sum_of_squares(samples) - samples.sum() * samples.sum() < size * size * limit * limit
+  power_of(samples) < samples.size * samples.size * limit * limit
 }
 
 pub spec fn sum_of_squares(samples: [i16]) -> Int {
@@ -66,6 +68,17 @@ pub data Screening { quality: Quality, sum: Int, squares: Int }
 
 pub spec fn Screening.adds_up(self, samples: [i16]) -> Bool {
   @sum == samples.sum() and @squares == sum_of_squares(samples)
+}
+
+// Takes the frame that was screened.
+pub inline fn Screening.power(self, frame: [i16]) -> Power {
+  require frame.size <= 11_520
+  proved require @adds_up(frame)
+  claim result == power_of(frame)
+
+  proof totals_are_bounded(frame)
+  proof power_is_not_negative(frame)
+  frame.size * @squares - @sum * @sum
 }
 
 // Screens each frame. It reads a sample once, though three frames share it.

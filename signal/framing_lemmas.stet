@@ -46,6 +46,33 @@ pub proof fn totals_are_bounded(samples: [i16]) {
   claim 0 <= sum_of_squares(samples) <= samples.size << 30
 }
 
+proof fn power_is_not_negative(samples: [i16]) {
+  claim power_of(samples) >= 0
+
+  if samples.last() is some(last) {
+    spec rest = samples[..samples.size - 1]
+    power_is_not_negative(rest)
+    gaps_are_squares(rest, last)
+    prove power_of(samples) == power_of(rest) + squared_gaps(rest, last)
+  }
+}
+
+// The sum of the squares of the samples' distances from a value.
+spec fn squared_gaps(samples: [i16], value: Int) -> Int {
+  sum_of_squares(samples) - 2 * value * samples.sum() + samples.size * value * value
+}
+
+proof fn gaps_are_squares(samples: [i16], value: Int) {
+  claim squared_gaps(samples, value) >= 0
+
+  if samples.last() is some(last) {
+    spec rest = samples[..samples.size - 1]
+    gaps_are_squares(rest, value)
+    prove squared_gaps(samples, value)
+      == squared_gaps(rest, value) + (last - value) * (last - value)
+  }
+}
+
 proof fn join_hops(samples: [i16], hop_size: HopSize, frame: Size, clipping: Int) {
   require (frame + hops_per_frame) * hop_size <= samples.size
 

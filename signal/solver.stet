@@ -1,7 +1,10 @@
 // Screens a recording's frames and runs the audible ones through the vector code, a batch at a
 // time. The batches share nothing, so idle cores take some of them.
+import parallel
 import ./formants { Formants, Peaks, Picker }
-import ./framing { HopSize, Limits, Quality, Screening, frame_count, frame_samples, hops_per_frame }
+import ./framing {
+  HopSize, Limits, Power, Quality, Screening, frame_count, frame_samples, hops_per_frame,
+}
 import ./lanes { Lane, column, has_lane, without_lane }
 import ./predictor { Filters, Fit, frames_per_batch }
 import ./refit
@@ -110,37 +113,55 @@ spec fn Solver.filter_of(self, frame: [i16]) -> [F32]? {
   }
 }
 
-pub fn Solver.solve(self, samples: [i16], hop_size: HopSize) -> List<Frame> {
-  require hop_size == @hop_size()
-  claim is_screened(result, samples, hop_size, @limits)
-  claim @has_solved(result, samples)
+// It has a power for each frame.
+pub data Solution { frames: List<Frame>, powers: List<Power> }
 
-  var frames = List<Frame>.filled(frame_count(samples.size, hop_size), :silent)
-  frames.parallel_chunks(frames_per_batch, (first, edit batch) => {
-    invariant every i in 0..min(first, frames.size) {
+pub fn Solver.solve(self, samples: [i16], hop_size: HopSize) -> Solution {
+  require hop_size == @hop_size()
+  claim is_screened(result.frames, samples, hop_size, @limits)
+  claim @has_solved(result.frames, samples)
+  claim result.powers == framing.frame_powers(samples, hop_size)
+
+  count = frame_count(samples.size, hop_size)
+  var frames = List<Frame>.filled(count, :silent), powers = List<Power>.filled(count, 0)
+  parallel.each_index(count.ceil_div(frames_per_batch), batch => {
+    invariant every i in 0..min(batch * frames_per_batch, count) {
       frames[i] == @frame_of(frame_samples(samples, hop_size, i))
+        and powers[i] == framing.power_of(frame_samples(samples, hop_size, i))
     }
 
-    sound = samples[first * hop_size..]
-    @solve_batch(sound, edit batch)
+    @solve_batch(
+      samples[batch * frames_per_batch * hop_size..],
+      edit frames.chunk_up_to(batch, frames_per_batch),
+      edit powers.chunk_up_to(batch, frames_per_batch),
+    )
   })
 
   // Other cores wrote most of these. Asking for all at once is quicker than waiting for each.
-  for i in 0..frames.size by 3 { frames.prefetch(i) }
-  frames
+  for i in 0..count by 3 { frames.prefetch(i) }
+  for i in 0..count by 8 { powers.prefetch(i) }
+  Solution { frames, powers }
 }
 
-// Solves the frames at the start of the sound.
-fn Solver.solve_batch(self, sound: [i16], edit batch: [Frame]) {
+// Solves and measures the frames at the start of the sound.
+fn Solver.solve_batch(self, sound: [i16], edit batch: [Frame], edit powers: [Power]) {
   require batch.size <= frames_per_batch,
     (batch.size + hops_per_frame - 1) * @hop_size() <= sound.size
+  require powers.size == batch.size
   claim every lane, frame in batch { frame == @frame_of(frame_samples(sound, @hop_size(), lane)) }
+  claim every lane, power in powers {
+    power == framing.power_of(frame_samples(sound, @hop_size(), lane))
+  }
 
   screened = sound[..(batch.size + hops_per_frame - 1) * @hop_size()]
   screenings = framing.screen(screened, @hop_size(), @limits)
   peaks = @find_peaks(sound, screenings)
   for lane, edit frame in batch {
     frame = label(screenings[lane].quality, peaks.formants(lane))
+  }
+
+  for lane, edit power in powers {
+    power = screenings[lane].power(sound[lane * @hop_size()..(lane + hops_per_frame) * @hop_size()])
   }
 }
 
