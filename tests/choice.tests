@@ -1,6 +1,6 @@
 // Which stretch of an attempt is scored, if any.
 import random
-import vowels { Analyzer, Settings, Target, Verdict }
+import vowels { Analyzer, Settings, Target, Unclear, Verdict }
 import ../demo/synth
 import ./plain_choice
 import ./pulses
@@ -45,6 +45,20 @@ test "a stretch that's any fainter is passed over" {
 test "a loud sound that's too short or clipped puts nothing out" {
   loud = each(square(20_000, 1600), square(32_000))
   expect span_of(square(1000) + zeros(4000) + loud) == (0, 3520)
+}
+
+// It goes from "hod" to "heed", as in "eye", and passes through "head".
+fn glide(ms: Size = 250) -> List<i16> {
+  pulses.glide([730, 1090, 2440], [270, 2290, 3010], 3000.0, ms)
+}
+
+test "a glide isn't praised as a vowel that it only passed through" {
+  expect verdict_on(glide(), 530, 1840) == :unclear(:not_held)
+  expect "{Unclear.not_held}" == "the vowel wasn't held steady for long enough"
+}
+
+test "a faint sound isn't scored in a glide's place" {
+  expect verdict_on(square(300) + zeros(16_000) + glide(), 530, 1840) == :unclear(:not_held)
 }
 
 // A few sounds in a row, which may swell, fade, be clipped or have an offset. Some are exactly four

@@ -1,5 +1,5 @@
 // Makes sounds at 16 kHz by passing pulses through resonances. Unlike demo/synth's vowels, these
-// can be rough, or as regular as a machine, and their loudness is a standard deviation.
+// can be rough, glide or be as regular as a machine, and their loudness is a standard deviation.
 import math { pi, tau }
 import random
 import ../demo/synth
@@ -9,12 +9,18 @@ const higher_formants: List<Int> = [3500, 4500]
 
 // A machine's buzz, which repeats exactly with every hop.
 pub fn buzz(resonances: [Int], deviation: F64, ms: Size) -> List<i16> {
-  resonate(train(100, 0.0, ms, 0), resonances, deviation)
+  resonate(train(100, 0.0, ms, 0), resonances, resonances, deviation)
 }
 
 // A held vowel, each of whose periods is off by about 5%.
 pub fn rough(formants: [Int], deviation: F64, ms: Size, seed: Int = 0) -> List<i16> {
-  resonate(train(120, 0.05, ms, seed), formants + higher_formants, deviation)
+  all = formants + higher_formants
+  resonate(train(120, 0.05, ms, seed), all, all, deviation)
+}
+
+// A vowel whose formants move evenly from its first sample to its last.
+pub fn glide(from: [Int], to: [Int], deviation: F64, ms: Size) -> List<i16> {
+  resonate(train(120, 0.0, ms, 0), from + higher_formants, to + higher_formants, deviation)
 }
 
 fn train(pitch: Int, waver: F64, ms: Size, seed: Int) -> List<F64> {
@@ -28,20 +34,22 @@ fn train(pitch: Int, waver: F64, ms: Size, seed: Int) -> List<F64> {
   wave
 }
 
-fn resonate(take wave: List<F64>, resonances: [Int], deviation: F64) -> List<i16> {
+fn resonate(take wave: List<F64>, from: [Int], to: [Int], deviation: F64) -> List<i16> {
   // Like a voice, it's weaker at higher frequencies.
   for i in 1..wave.size { wave[i] += 0.95 * wave[i - 1] }
-  for k, hertz in resonances {
+  size = F64(wave.size)
+  for k in 0..from.size {
     radius = (-pi * F64(70 + 40 * k) / F64(sample_rate)).exp()
-    pull = 2.0 * radius * (tau * F64(hertz) / F64(sample_rate)).cos()
     var last = 0.0, earlier = 0.0
-    for edit value in wave {
+    for i, edit value in wave {
+      hertz = F64(from[k]) + F64(to[k] - from[k]) * F64(i) / size
+      pull = 2.0 * radius * (tau * hertz / F64(sample_rate)).cos()
       value = (1.0 - pull + radius * radius) * value + pull * last - radius * radius * earlier
       (last, earlier) = (value, last)
     }
   }
 
-  mean = math.sum(wave) / F64(wave.size)
-  variance = math.sum(wave.map(value => (value - mean).powi(2))) / F64(wave.size)
+  mean = math.sum(wave) / size
+  variance = math.sum(wave.map(value => (value - mean).powi(2))) / size
   wave.map(value => synth.record((value - mean) * deviation / variance.sqrt()))
 }
