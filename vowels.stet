@@ -15,6 +15,8 @@ import ./signal/solver { Solution, Solver }
 pub type Amplitude = framing.Amplitude
 pub type HopSize = framing.HopSize
 pub type StretchFrames = stretch.StretchFrames
+pub type Barks = verdicts.Barks
+pub type WobbleLimit = verdicts.WobbleLimit
 
 pub type FirstFormant = formants.FirstFormant
 pub type SecondFormant = formants.SecondFormant
@@ -49,6 +51,8 @@ pub data Settings {
   clipping_level: Amplitude = 32_000,
   // An attempt is scored on this many good frames in a row. 20 of them last about 220 ms.
   stretch_frames: StretchFrames = 20,
+  // An attempt is unclear if its stretch's wobble is more than this many Bark.
+  wobble_limit: WobbleLimit = 0.5,
 }
 
 // This is the most that audio hardware commonly offers.
@@ -151,6 +155,11 @@ pub fn Analyzer.assess(self, samples: [i16], target: Target) -> Attempt {
   // Nobody is scored on a sound if another, which could have been, is over four times as loud.
   claim if result.verdict is :scored(found, _) {
     stretch.is_contender(result.frames, loudness, found.start / @hop_size, @settings.stretch_frames)
+  }
+
+  // Nobody is scored on a vowel that they didn't hold: no score shows a wobble beyond the limit.
+  claim if result.verdict is :scored(found, _) {
+    found.wobble <= F64(@settings.wobble_limit.units) / 1000.0 + 1e-8
   }
 
   Solution { frames, powers } = @solver.solve(samples, @hop_size)

@@ -16,6 +16,10 @@ pub data Stretch {
   wobble: F64,
 }
 
+// An exact number of Bark, in thousandths, which is written like 0.75.
+pub type Barks = Decimal(3)
+pub type WobbleLimit = Barks where 0.001 <= it <= 24
+
 pub type Unclear =
   | too_few_good_frames
   | not_held  // There were enough good frames, but with gaps or jumps between them.

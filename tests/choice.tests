@@ -1,6 +1,6 @@
 // Which stretch of an attempt is scored, if any.
 import random
-import vowels { Analyzer, Settings, Target, Unclear, Verdict }
+import vowels { Analyzer, Barks, Formants, Settings, Target, Unclear, Verdict, WobbleLimit }
 import ../demo/synth
 import ./plain_choice
 import ./pulses
@@ -57,23 +57,42 @@ test "a glide isn't praised as a vowel that it only passed through" {
   expect "{Unclear.not_held}" == "the vowel wasn't held steady for long enough"
 }
 
+test "a therapist can loosen the limit, so that a glide is scored" {
+  verdict = verdict_on(glide(), 530, 1840, Settings { wobble_limit: 2 })
+  :scored(found, comparison) = verdict else panic("the attempt is unclear")
+  expect (found.start, found.end, found.formants) == (480, 4000, Formants { f1: 474, f2: 1765 })
+  expect found.wobble.is_near(1.378, 0.001) and comparison.is_on_target
+}
+
+test "a limit from a user can be checked, and is from 0.001 to 24 Bark" {
+  limits =
+    ["0", "0.001", "0.0015", "24", "24.001"].map(text => WobbleLimit.of(try Barks.read(text)))
+  expect limits.map(limit => limit?.units) == [none, 1, none, 24_000, none]
+  expect Settings {}.wobble_limit == 0.5
+}
+
+test "a slow glide is still scored" { expect verdict_on(glide(800), 530, 1840) is :scored(_, _) }
+
 test "a faint sound isn't scored in a glide's place" {
   expect verdict_on(square(300) + zeros(16_000) + glide(), 530, 1840) == :unclear(:not_held)
 }
 
-// A few sounds in a row, which may swell, fade, be clipped or have an offset. Some are exactly four
-// times as loud as others.
+// A few sounds in a row, which may glide, swell, fade, be clipped or have an offset. Some are
+// exactly four times as loud as others.
 fn medley(edit rng: random.Rng) -> List<i16> {
   var samples = List<i16>()
   for _ in 0..rng.between(1, 6) {
     level = 125 * (1 << rng.below(8)) + rng.below(2)
     ms = rng.between(10, 400)
     vowel = speakers.man(rng.below(speakers.vowel_count))
-    sound = match rng.below(6) {
+    other = speakers.man(rng.below(speakers.vowel_count))
+    formants = [vowel.f1, vowel.f2, vowel.f3]
+    sound = match rng.below(8) {
       0 => zeros(16 * ms)
       1 => pulses.buzz([vowel.f1, vowel.f2], F64(level), ms)
       2..=3 => square(level, 16 * ms)
-      else => pulses.rough([vowel.f1, vowel.f2, vowel.f3], F64(level), ms, rng.below(1000))
+      4..=5 => pulses.glide(formants, [other.f1, other.f2, other.f3], F64(level), ms)
+      else => pulses.rough(formants, F64(level), ms, rng.below(1000))
     }
 
     swell = if rng.below(3) == 0 { 4.0 * rng.normal() } else { 0.0 }
@@ -91,12 +110,16 @@ test "the stretch that's scored is the plain version's, wherever the target is" 
   samples = medley(edit rng)
   size = rng.between(2, 20)
   wanted = speakers.man(rng.below(speakers.vowel_count))
-  analyzer = Analyzer.new(16_000, :low, Settings { stretch_frames: size })
+  millibarks = if rng.below(4) == 0 { 24_000 } else { rng.between(1, 30).pow(2) }
+  settings = Settings { stretch_frames: size, wobble_limit: Barks.units(millibarks) }
+  analyzer = Analyzer.new(16_000, :low, settings)
   attempt = analyzer.assess(samples, Target.new(wanted.f1, wanted.f2))
 
-  if plain_choice.choose(attempt.frames, samples, 160, size) is some(choice) {
-    expect attempt.verdict is :scored(found, _) and found.start == 160 * choice.first
-  } else {
-    expect attempt.verdict is :unclear(_)
+  match plain_choice.choose(attempt.frames, samples, 160, size) {
+    some(choice) if choice.spread <= (size * millibarks).pow(2) => {
+      expect attempt.verdict is :scored(found, _) and found.start == 160 * choice.first
+    }
+    some(_) => expect attempt.verdict == :unclear(:not_held)
+    none => expect attempt.verdict is :unclear(_)
   }
 }
