@@ -3,7 +3,6 @@
 ## Open questions about the spec
 - **Should a voice that's too high to measure be unclear?** It's scored, though from about 250 Hz the error can exceed the default tolerance. The alternative is to measure the pitch, and refuse such an attempt.
 - **Does a short silence break a stretch?** Only if it makes a whole frame silent or unsolved. So a stretch can hold a dropout of up to 40 ms, and a vowel of 170 ms can fill the 220 ms that are asked for. Screening each 10 ms would be stricter, but could refuse a creaky voice.
-- **Should a vowel that glides be scored?** It is, on its mean, even if it was never held there. The alternative is a limit on its `wobble`, which the app can apply itself.
 - **What is "the direction of improvement"?** It may be the way to move the vowel next time, or whether this attempt beat the last one. The package gives both.
 - **How few good frames are "too few"?** An attempt needs 20 in a row (about 220 ms), which the app can change. That default and the others below are a programmer's choices, and no therapist has reviewed them.
 - **What is the tolerance against the plain version?** It's taken to be 2 Hz, far less than anyone can hear in a vowel. A frame that's within it of one of the limits below may be solved by just one version.
@@ -12,7 +11,7 @@
 
 ## Rules that must always hold
 1. I'm never scored on sound that was silent, clipped or couldn't be solved.
-2. If too little of my attempt was good, I'm told that it was unclear, and get no score. If enough of it was good and steady, I get one.
+2. I get a score exactly when there's a stretch, and the chosen one's wobble is within the limit. Otherwise I'm told that my attempt was unclear.
 3. The stretch that I'm shown is exactly the part of my recording that was scored.
 4. I'm scored on the steadiest of the stretches that are at least a quarter as loud as my loudest, wherever the target is.
 5. The advice never sends me away from my target, and I always get some when I've missed it.
@@ -28,6 +27,7 @@
 - Neighboring frames are linked if neither formant moves by more than 1 Bark. One frame that isn't good ends a run.
 - A stretch is `stretch_frames` good, linked frames in a row, and is as loud as its quietest frame, by the standard deviation of the frame's samples. Sound that makes no stretch, because it's clipped, unsolved or too short, puts no other sound out, however loud it is.
 - An unclear attempt has `:too_few_good_frames` if the whole recording has fewer than `stretch_frames`, and is otherwise `:not_held`.
+- A wobble of exactly the limit is scored. If the chosen stretch's is over it, no fainter stretch is scored in its place.
 - Of equally steady stretches, the earliest is scored.
 - The edge of a target counts as a hit.
 - A target's tolerance is 0.001 to 24 Bark, and is rounded to a thousandth.

@@ -143,7 +143,8 @@ pub fn Analyzer.assess(self, samples: [i16], target: Target) -> Attempt {
   claim @is_screened(result.frames, samples)
   claim result.frames == @frames(samples)
   claim verdicts.is_fair(
-    result.verdict, result.frames, loudness, @hop_size, @settings.stretch_frames, target,
+    result.verdict, result.frames, loudness, @hop_size, @settings.stretch_frames,
+    @settings.wobble_limit, target,
   )
 
   // Whatever is scored can be played back, and not one sample of it is clipped.
@@ -163,7 +164,9 @@ pub fn Analyzer.assess(self, samples: [i16], target: Target) -> Attempt {
   }
 
   Solution { frames, powers } = @solver.solve(samples, @hop_size)
-  verdict = verdicts.judge(frames, powers, @hop_size, @settings.stretch_frames, target)
+  verdict = verdicts.judge(
+    frames, powers, @hop_size, @settings.stretch_frames, @settings.wobble_limit, target,
+  )
   proof if verdict is :scored(found, _) {
     first = found.start / @hop_size
     framing.run_is_unclipped(

@@ -22,13 +22,13 @@ pub type WobbleLimit = Barks where 0.001 <= it <= 24
 
 pub type Unclear =
   | too_few_good_frames
-  | not_held  // There were enough good frames, but with gaps or jumps between them.
+  | not_held  // There were enough good frames, but with gaps, jumps or too much wobble.
 
 Unclear is Shown {
   fn text(self) -> Text {
     match self {
       :too_few_good_frames => "too little of the recording was a clear vowel"
-      :not_held => "the vowel wasn't held for long enough without a break"
+      :not_held => "the vowel wasn't held steady for long enough"
     }
   }
 }
@@ -82,6 +82,22 @@ pub spec fn is_exact(
     and is_wobble(found.wobble, stretch.spread(frames[first..first + size]), size)
 }
 
+// Says whether the frames' wobble is no more than the limit, with no rounding.
+spec fn is_steady(frames: [Frame], limit: WobbleLimit) -> Bool {
+  stretch.spread(frames) <= (frames.size * limit.units) * (frames.size * limit.units)
+}
+
+// Says whether there's no stretch, or the one that would be scored wobbles too much.
+spec fn is_unclear(frames: [Frame], powers: [Int], size: Int, limit: WobbleLimit) -> Bool {
+  require powers.size == frames.size, size >= 1
+
+  (every first in 0..frames.size { not is_held(frames, first, size) })
+    or any first in 0..frames.size {
+      is_steadiest(frames, powers, first, size)
+        and not is_steady(frames[first..first + size], limit)
+    }
+}
+
 // Says whether this is the verdict that the frames call for.
 pub spec fn is_fair(
   verdict: Verdict,
@@ -89,14 +105,16 @@ pub spec fn is_fair(
   powers: [Int],
   hop_size: HopSize,
   size: Int,
+  limit: WobbleLimit,
   target: Target,
 ) -> Bool {
   require powers.size == frames.size, size >= 1
 
   match verdict {
     :scored(found, comparison) => is_exact(found, frames, powers, hop_size, size)
+      and is_steady(frames[found.start / hop_size..found.start / hop_size + size], limit)
       and identical(comparison, target.compare(found.formants))
-    :unclear(reason) => (every first in 0..frames.size { not is_held(frames, first, size) })
+    :unclear(reason) => is_unclear(frames, powers, size, limit)
       and (reason is :too_few_good_frames) == (frames.count(frame => frame is :good(_)) < size)
   }
 }
@@ -106,16 +124,24 @@ pub fn judge(
   powers: [Power],
   hop_size: HopSize,
   size: StretchFrames,
+  limit: WobbleLimit,
   target: Target,
 ) -> Verdict {
   require powers.size == frames.size
   proved require frames.size * hop_size <= 1 << 55
-  claim is_fair(result, frames, powers, hop_size, size, target)
+  claim is_fair(result, frames, powers, hop_size, size, limit, target)
+  claim if result is :scored(found, _) { found.wobble <= F64(limit.units) / 1000.0 + 1e-8 }
 
   best = stretch.steadiest(frames, powers, size) else {
     has_enough = frames.count(frame => frame is :good(_)) >= size
     return :unclear(if has_enough { :not_held } else { :too_few_good_frames })
   }
+
+  // A stretch has enough good frames, so the reason can't be that there were too few.
+  prove frames[best.first..best.first + size].count(frame => frame is :good(_)) == size
+
+  // This compares whole numbers, so that a wobble of exactly the limit is scored.
+  if best.spread > (size * limit.units) * (size * limit.units) { return :unclear(:not_held) }
 
   proof stretch.spread_is_bounded(frames[best.first..best.first + size])
   found = Stretch {

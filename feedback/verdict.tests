@@ -1,7 +1,7 @@
 fn good(f1: Int, f2: Int) -> Frame { :good(Formants { f1, f2 }) }
 
 fn judge_three(frames: [Frame]) -> Verdict {
-  judge(frames, frames.map(_ => 1), 441, 3, Target.new(500, 1500) catch _ {
+  judge(frames, frames.map(_ => 1), 441, 3, 0.5, Target.new(500, 1500) catch _ {
     panic("it's a valid target")
   })
 }
@@ -35,7 +35,17 @@ test "an attempt without three good frames in a row is unclear" {
 test "a score's formants can be made a target, though they're as close as they may be" {
   f1s = [800, 800 + each(0..4), 800 + each(0..4), 800]
   frames = f1s.map(f1 => good(f1, f1 + 100))
-  verdict = judge(frames, [1, 1, 1, 1], 441, each(2, 3, 4), Target.new(500, 1500))
+  verdict = judge(frames, [1, 1, 1, 1], 441, each(2, 3, 4), 0.5, Target.new(500, 1500))
   :scored(found, _) = verdict else panic("its frames are all good")
   expect Target.new(found.formants.f1, found.formants.f2) succeeds
+}
+
+// F1 alternates between 5.449 and 6.419 Bark, so the wobble is 0.485.
+test "a wobble of exactly the limit is scored" {
+  size = each(2, 20, 10_000)
+  frames = List.filled_by(size, i => good(if i % 2 == 0 { 500 } else { 617 }, 1500))
+  (powers, target) = (frames.map(_ => Power(1)), Target.new(500, 1500))
+  expect judge(frames, powers, 441, size, 0.485, target) is :scored(found, _)
+    and found.wobble == 0.485
+  expect judge(frames, powers, 441, size, 0.484, target) == :unclear(:not_held)
 }
