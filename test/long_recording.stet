@@ -1,12 +1,30 @@
 // Assesses 15 minutes of sound at a usual sample rate, and a minute at the highest. The only held
-// vowel is at the very end, and has to be found at its exact position.
-import vowels { Analyzer, Target }
+// vowel is at the very end, and has to be found at its exact position. It then chooses between the
+// longest and loudest stretches that there can be.
+import vowels { Analyzer, Settings, Target }
 import ../demo/synth { Vowel }
 import ../tests/plain
 
 fn main() {
   check(48_000, 900)
   check(384_000, 60)
+  if not is_first_scored(8191, 32_764) { panic("a stretch at exactly a quarter was passed over") }
+  if is_first_scored(8191, 32_765) { panic("a stretch at under a quarter was scored") }
+}
+
+// Assesses a square wave that steps from one amplitude to another. Each part fills one stretch.
+fn is_first_scored(first: i16, second: i16) -> Bool {
+  settings = Settings { clipping_level: 32_767, stretch_frames: 10_000 }
+  analyzer = Analyzer.new(384_000, :low, settings)
+  size = 10_002 * analyzer.hop_size
+  samples = List.filled_by(2 * size, i => {
+    amplitude = if i < size { first } else { second }
+    if i % 960 < 480 { -amplitude } else { amplitude }
+  })
+
+  verdict = analyzer.assess(samples, Target.new(403, 1210)).verdict
+  :scored(stretch, _) = verdict else panic("the attempt is unclear")
+  stretch.start == 0
 }
 
 fn check(sample_rate: Int, seconds: Size) {
