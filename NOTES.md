@@ -1,13 +1,7 @@
 # Notes
 
 ## Open questions about the spec
-- **Should a voice that's too high to measure be unclear?** It's scored, though from about 250 Hz the error can exceed the default tolerance. The alternative is to measure the pitch, and refuse such an attempt.
-- **Does a short silence break a stretch?** Only if it makes a whole frame silent or unsolved. So a stretch can hold a dropout of up to 40 ms, and a vowel of 170 ms can fill the 220 ms that are asked for. Screening each 10 ms would be stricter, but could refuse a creaky voice.
-- **What is "the direction of improvement"?** It may be the way to move the vowel next time, or whether this attempt beat the last one. The package gives both.
-- **How few good frames are "too few"?** An attempt needs 20 in a row (about 220 ms), which the app can change. That default and the others below are a programmer's choices, and no therapist has reviewed them.
-- **What is the tolerance against the plain version?** It's taken to be 2 Hz, far less than anyone can hear in a vowel. A frame that's within it of one of the limits below may be solved by just one version.
-- **Is a loud sound outside the voice's band silent?** It's taken to be unsolved, so that silence keeps its simple meaning. Either way it isn't scored. The limits of 40 dB and half the silence level below are a programmer's choices, and a vowel under a whine or a rumble that's far louder than itself is unsolved too.
-- **May tuning move a resonance within that tolerance?** It's taken not to, since a change of 1 Hz in one frame can change which stretch is scored. Allowing it would open up faster arithmetic.
+There are none.
 
 ## Rules that must always hold
 1. I'm never scored on sound that was silent, clipped or couldn't be solved.
@@ -15,20 +9,22 @@
 3. The stretch that I'm shown is exactly the part of my recording that was scored.
 4. I'm scored on the steadiest of the stretches that are at least a quarter as loud as my loudest, wherever the target is.
 5. The advice never sends me away from my target, and I always get some when I've missed it.
-6. The fast code finds the same resonances as the plain version, within the tolerance.
+6. The fast code finds the same resonances as the plain version, within the tolerance of 2 Hz.
 7. A frame's result comes from its own samples alone, and no recording crashes the app.
 
 ## Other rules
 - A frame starts every `sample_rate / 100` samples, rounded down, and is three times that long. Samples after the last whole frame are ignored.
 - By default a frame is silent below a standard deviation of 100, and clipped if one sample reaches 32,000 either side of zero. A frame that's both is clipped.
-- A frame is unsolved if the slope of its sound within the voice's band is about 40 dB or more below its standard deviation. That rules out any sound from 1.4 times the band up.
+- A frame is unsolved if the slope of its sound within the voice's band is about 40 dB or more below its standard deviation. So any sound from 1.4 times the band up is unsolved, and not silent. So is a vowel under a whine or a rumble that's far louder than itself.
 - A frame is also unsolved if its sound from about 100 Hz to the top of the band is below half the silence level. That counts the middle of the frame most. The edges of the band are gradual: a hum of 50 Hz counts for a quarter of its size, and a rumble of 20 Hz for a 25th.
 - F1 and F2 are the lowest two roots above 150 Hz with a bandwidth under 700 Hz. The frame is unsolved unless both bandwidths are under 400 Hz, F1 is 180 to 1200 Hz, and F2 is 500 to 3400 Hz and at least 100 Hz above F1. A target's formants have the same ranges.
-- Neighboring frames are linked if neither formant moves by more than 1 Bark. One frame that isn't good ends a run.
-- A stretch is `stretch_frames` good, linked frames in a row, and is as loud as its quietest frame, by the standard deviation of the frame's samples. Sound that makes no stretch, because it's clipped, unsolved or too short, puts no other sound out, however loud it is.
+- Neighboring frames are linked if neither formant moves by more than 1 Bark. Only a jump, or a frame that isn't good, breaks a stretch.
+- A stretch is `stretch_frames` good, linked frames in a row, which is 20 by default (about 220 ms). It's as loud as its quietest frame, by the standard deviation of the frame's samples. Sound that makes no stretch, because it's clipped, unsolved or too short, puts no other sound out, however loud it is.
 - An unclear attempt has `:too_few_good_frames` if the whole recording has fewer than `stretch_frames`, and is otherwise `:not_held`.
 - A wobble of exactly the limit is scored. If the chosen stretch's is over it, no fainter stretch is scored in its place.
 - Of equally steady stretches, the earliest is scored.
 - The edge of a target counts as a hit.
 - A target's tolerance is 0.001 to 24 Bark, and is rounded to a thousandth.
 - An attempt is closer or farther exactly when its distance changed by at least 0.25 Bark.
+- The "direction of improvement" is both the way to move the vowel next time, and whether this attempt beat the last one.
+- Tuning may not move a resonance, since a change of 1 Hz in one frame can change which stretch is scored. A fix may, if it keeps the tolerance.
