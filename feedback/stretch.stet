@@ -182,6 +182,7 @@ fn steadiest_reaching(
     invariant first == i or (last.x == x_of(frames[i - 1]) and last.y == y_of(frames[i - 1]))
     invariant is_best_before(frames, powers, size, floor, best, first)
 
+    // A stretch is as loud as its quietest frame, so a faint frame rules out all that include it.
     if frame is not :good(pair) or powers[i] < floor {
       (first, totals) = (i + 1, Totals {})
       continue

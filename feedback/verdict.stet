@@ -6,7 +6,7 @@ import ./bark
 import ./stretch { StretchFrames, is_held, is_steadiest }
 import ./target { Comparison, Target }
 
-// The steadiest part of an attempt, which is `samples[start..end]`.
+// The part of an attempt that's scored, which is `samples[start..end]`.
 pub data Stretch {
   start: Size,
   end: Size,

@@ -70,7 +70,7 @@ pub spec fn Screening.adds_up(self, samples: [i16]) -> Bool {
   @sum == samples.sum() and @squares == sum_of_squares(samples)
 }
 
-// Takes the frame that was screened.
+// Works out the frame's power from its totals, without reading its samples again.
 pub inline fn Screening.power(self, frame: [i16]) -> Power {
   require frame.size <= 11_520
   proved require @adds_up(frame)

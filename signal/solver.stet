@@ -113,7 +113,7 @@ spec fn Solver.filter_of(self, frame: [i16]) -> [F32]? {
   }
 }
 
-// It has a power for each frame.
+// The two lists have an item for each frame.
 pub data Solution { frames: List<Frame>, powers: List<Power> }
 
 pub fn Solver.solve(self, samples: [i16], hop_size: HopSize) -> Solution {
