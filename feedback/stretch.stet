@@ -109,7 +109,6 @@ fn loudest_power(frames: [Frame], powers: [Power], size: StretchFrames) -> Power
   // Every stretch includes one of the frames that this visits.
   var loudest: Power = 0, at = 0
   while at < frames.size {
-    invariant loudest == 0 or has_stretch_of(frames, powers, size, loudest)
     invariant is_ceiling(frames, powers, size, loudest, 0, at - size + 1)
 
     loudest = louder_through(frames, powers, size, at, loudest)
@@ -134,12 +133,13 @@ fn louder_through(
 
   if frames[at] is not :good(_) { return record }
 
-  // The run grows toward its louder neighbor. Any stretch through `at` has one of the two, so none
-  // can be louder than the run.
+  // The run grows toward the louder of its two neighbors.
   var first: Size = at, end = at + 1, power = powers[at]
   while power > record {
     invariant first <= at < end <= first + size and is_held(frames, first, end - first)
     invariant power == least_power(powers, first, end - first)
+
+    // Any stretch through `at` has one of those neighbors, so none can be louder than the run.
     invariant is_ceiling(frames, powers, size, power, at - size + 1, at + 1)
     decreases size - (end - first)
 

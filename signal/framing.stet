@@ -76,7 +76,6 @@ pub inline fn Screening.power(self, frame: [i16]) -> Power {
   proved require @adds_up(frame)
   claim result == power_of(frame)
 
-  proof totals_are_bounded(frame)
   proof power_is_not_negative(frame)
   frame.size * @squares - @sum * @sum
 }

@@ -53,6 +53,8 @@ proof fn power_is_not_negative(samples: [i16]) {
     spec rest = samples[..samples.size - 1]
     power_is_not_negative(rest)
     gaps_are_squares(rest, last)
+
+    // One more sample adds the squares of its distances from the others.
     prove power_of(samples) == power_of(rest) + squared_gaps(rest, last)
   }
 }
@@ -68,8 +70,6 @@ proof fn gaps_are_squares(samples: [i16], value: Int) {
   if samples.last() is some(last) {
     spec rest = samples[..samples.size - 1]
     gaps_are_squares(rest, value)
-    prove squared_gaps(samples, value)
-      == squared_gaps(rest, value) + (last - value) * (last - value)
   }
 }
 
