@@ -1,7 +1,7 @@
 # Notes
 
 ## Open questions about the spec
-There are none.
+1. In a drill, a frame is compared with the loudest stretch that "ended before it", but frames overlap. Has a stretch ended once its last frame is an earlier one, or only once its last sample is? The package goes by frames. The other reading would make a try up to two frames longer, if the loudest stretch so far is at its very end and a faint sound follows. The ticket's cases don't tell them apart.
 
 ## Rules that must always hold
 1. I'm never scored on sound that was silent, clipped or couldn't be solved.
@@ -11,6 +11,9 @@ There are none.
 5. The advice never sends me away from my target, and I always get some when I've missed it.
 6. The fast code finds the same resonances as the plain version, within the tolerance of 2 Hz.
 7. A frame's result comes from its own samples alone, and no recording crashes the app.
+8. My tries and summary are the same however the sound is cut into pieces, and a reported try never changes.
+9. Each try is judged exactly as its samples would be alone, and no sample is in two tries. So rules 1 to 5 hold within each try.
+10. An unclear try has no part in my hits, run, best, typical or trend.
 
 ## Other rules
 - A frame starts every `sample_rate / 100` samples, rounded down, and is three times that long. Samples after the last whole frame are ignored.
@@ -28,3 +31,16 @@ There are none.
 - An attempt is closer or farther exactly when its distance changed by at least 0.25 Bark.
 - The "direction of improvement" is both the way to move the vowel next time, and whether this attempt beat the last one.
 - Tuning may not move a resonance, since a change of 1 Hz in one frame can change which stretch is scored. A fix may, if it keeps the tolerance.
+
+## Other rules of a drill
+- Its frames are those of all the pieces joined, and every position, including a stretch's, counts from its first sample.
+- A frame is quiet if it's silent, or under an eighth as loud as the loudest stretch that ended before it, anywhere in the drill and whatever its wobble. Exactly an eighth isn't quiet, and a clipped frame never is.
+- A pause is `pause_frames` quiet frames in a row, and pauses divide the other frames into sounds. A sound runs from the first sample of its first frame that isn't quiet to the last sample of its last.
+- A sound is a try if its frames that aren't quiet number at least half of `stretch_frames`, so 11 are needed for 21. Anything less is a knock, and is ignored.
+- A try is reported once, by the piece that completes its pause's last frame, or else by ending the drill.
+- Once a drill has ended, any piece is refused, even an empty one. Ending it again reports nothing, and its summary can still be asked for.
+- A scored try's progress is from the last scored one, whatever unclear ones came between. The first scored try has none, and nor has an unclear one.
+- The summary covers the tries reported so far. An unclear try neither adds to a run of hits nor breaks it.
+- Scored tries are ranked by distance, nearest first, and the earlier of equals first. The best is the first, and the typical is the middle one, or the second of two middles.
+- There's a trend once four tries are scored. It's the progress from the typical try of their first half to that of their second, in the order spoken, leaving out the middle one of an odd number.
+- A drill's work grows only in line with its sound, and it keeps no samples that it has finished with.
