@@ -222,7 +222,7 @@ inline fn Point.is_near(self, other: Point) -> Bool {
   -max_jump <= Int(@x) - other.x <= max_jump and -max_jump <= Int(@y) - other.y <= max_jump
 }
 
-inline fn links(earlier: Frame, later: Frame) -> Bool {
+pub inline fn links(earlier: Frame, later: Frame) -> Bool {
   claim result == is_linked(earlier, later)
 
   earlier is :good(a) and later is :good(b) and point_of(a).is_near(point_of(b))
