@@ -1,0 +1,32 @@
+// Takes a "." for each silent frame and a "!" for each clipped one. It returns each try's frames,
+// and how many had been heard when it was reported.
+fn tries_in(marks: Str, stretch_frames: StretchFrames, pause_frames: PauseFrames) -> List<Text> {
+  var splitter = Splitter.new(stretch_frames, pause_frames), found = List<Text>()
+  for i, mark in marks.bytes {
+    frame = if mark == '.' { Frame.silent } else { Frame.clipped }
+    if splitter.hear(frame, i) is some(sound) { found.push("{span_of(sound)} after {i + 1}") }
+  }
+
+  if splitter.close() is some(sound) { found.push("{span_of(sound)} at the end") }
+  found
+}
+
+// Each frame's power is its position.
+fn span_of(sound: Sound) -> Text {
+  expect sound.powers == List.filled_by(sound.frames.size, i => Power(sound.first + i))
+  "{sound.first}..{sound.first + sound.frames.size}"
+}
+
+test tries_in {
+  "", 2, 3            => []
+  ".....", 2, 3       => []
+  ".!!...", 2, 3      => ["1..3 after 6"]
+  ".!!..", 2, 3       => ["1..3 at the end"]
+  "!..!.......", 2, 3 => ["0..4 after 7"]
+  "!...!", 2, 3       => ["0..1 after 4", "4..5 at the end"]
+}
+
+test "a sound with under half a stretch of frames that aren't quiet is a knock" {
+  expect tries_in("!...!!...!..!...!", 4, 3) == ["4..6 after 9", "9..13 after 16"]
+  expect tries_in("!!...!.!...!!!", 5, 3) == ["11..14 at the end"]
+}
