@@ -5,7 +5,11 @@ pub module
 // No call of this package can crash the app, whatever the recording or the target.
 must not panic
 
+part drill
+
+import ./feedback/sounds { Sound, Splitter }
 import ./feedback/stretch
+import ./feedback/tally { Tally }
 import ./feedback/target as targets
 import ./feedback/verdict as verdicts
 import ./signal/formants
@@ -15,6 +19,7 @@ import ./signal/solver { Solution, Solver }
 pub type Amplitude = framing.Amplitude
 pub type HopSize = framing.HopSize
 pub type StretchFrames = stretch.StretchFrames
+pub type PauseFrames = sounds.PauseFrames
 pub type Barks = verdicts.Barks
 pub type WobbleLimit = verdicts.WobbleLimit
 
@@ -33,6 +38,8 @@ pub type Progress = targets.Progress
 pub type Verdict = verdicts.Verdict
 pub type Stretch = verdicts.Stretch
 pub type Unclear = verdicts.Unclear
+
+pub type Try = tally.Try
 
 // A shorter throat spreads its resonances over a wider band, in Hz. `low` suits most men, and
 // `high` most women.
@@ -53,6 +60,8 @@ pub data Settings {
   stretch_frames: StretchFrames = 20,
   // An attempt is unclear if its stretch's wobble is more than this many Bark.
   wobble_limit: WobbleLimit = 0.5,
+  // In a drill, this many quiet frames in a row end a try. 40 of them last about 420 ms.
+  pause_frames: PauseFrames = 40,
 }
 
 // This is the most that audio hardware commonly offers.

@@ -35,6 +35,12 @@ Unclear is Shown {
 
 pub type Verdict = scored(Stretch, Comparison) | unclear(Unclear)
 
+// Returns the same verdict, with its stretch this many samples later.
+pub fn delayed(verdict: Verdict, offset: Size) -> Verdict {
+  :scored(found, comparison) = verdict else return verdict
+  :scored(Stretch { ..found, start: found.start + offset, end: found.end + offset }, comparison)
+}
+
 // Says whether these are the mean formants of the frames, which are all good.
 pub spec fn is_mean(mean: Formants, frames: [Frame]) -> Bool {
   is_rounded(mean.f1, frames.sum(frame => f1_of(frame)), frames.size)

@@ -1,0 +1,142 @@
+// The tries of a drill, on sounds whose answers are known.
+import vowels { Analyzer, Drill, Formants, PauseFrames, Progress, Settings, Target, Try }
+
+fn square(half_period: Int, amplitude: Int, size: Size) -> List<i16> {
+  List.filled_by(size, i => i16(if i / half_period % 2 == 0 { -amplitude } else { amplitude }))
+}
+
+fn hit(amplitude: Int = 4000, size: Size = 8000) -> List<i16> { square(16, amplitude, size) }
+
+fn miss(amplitude: Int = 4000) -> List<i16> { square(20, amplitude, 8000) }
+
+fn gap(size: Size = 8000) -> List<i16> { List.filled(size, i16(0)) }
+
+fn start_drill(settings: Settings = Settings {}) -> Drill {
+  Drill.new(Analyzer.new(16_000, :low, settings), Target.new(500, 1500))
+}
+
+// `last` is the try that ending the drill reported.
+data Outcome { tries: List<Try>, last: Try? }
+
+// Runs a drill on the sound in one piece, and checks that it's the same in smaller ones.
+fn outcome_of(sound: [i16], settings: Settings = Settings {}) -> Outcome {
+  whole = outcome_in_pieces(sound, sound.size + 1, settings)
+  for size in [1, 160, 4097] { expect outcome_in_pieces(sound, size, settings) == whole }
+  whole
+}
+
+fn outcome_in_pieces(sound: [i16], size: Int, settings: Settings) -> Outcome {
+  var drill = start_drill(settings), tries = List<Try>()
+  for piece in sound.chunks(size) { tries += drill.add(piece) }
+  last = drill.end()
+  Outcome { tries, last }
+}
+
+fn describe(spoken: Try) -> Text {
+  verdict = match spoken.verdict {
+    :unclear(reason) => if reason is :too_few_good_frames { "too few" } else { "not held" }
+    :scored(found, comparison) => {
+      "{if comparison.is_on_target { "hit" } else { "miss" }} on {found.start}..{found.end}"
+    }
+  }
+
+  "{spoken.number}: {spoken.start}..{spoken.end}, {verdict}"
+}
+
+fn spans(tries: [Try]) -> List<(Int, Int)> { tries.map(spoken => (spoken.start, spoken.end)) }
+
+fn is_hit(spoken: Try) -> Bool {
+  spoken.verdict is :scored(_, comparison) and comparison.is_on_target
+}
+
+test "a miss and then a hit are two tries, and the second is closer" {
+  outcome = outcome_of(miss() + gap() + hit() + gap())
+  expect outcome.tries.map(describe)
+    == ["1: 0..8320, miss on 0..3520", "2: 15680..24320, hit on 15840..19360"]
+  expect outcome.tries.map(spoken => spoken.progress) == [none, Progress.closer]
+  expect outcome.last is none
+  expect outcome.tries[0].verdict is :scored(found, comparison)
+    and found.formants == Formants { f1: 403, f2: 1210 }
+    and comparison.distance.is_near(1.643, 0.0005)
+  expect outcome.tries[1].verdict is :scored(found, _)
+    and found.formants == Formants { f1: 500, f2: 1500 }
+}
+
+test "a try is reported by the very sample that completes its pause" {
+  var drill = start_drill(), reports = List<(Int, Int)>()
+  for i, sample in miss() + gap() + hit() + gap() {
+    for spoken in drill.add([sample]) { reports.push((spoken.number, i + 1)) }
+    expect drill.add([]) == []
+  }
+
+  expect reports == [(1, 14_720), (2, 30_720)]
+}
+
+test "ending a drill reports the try that's still open" {
+  outcome = outcome_of(hit() + gap(6720) + hit())
+  expect spans(outcome.tries) == [(0, 8320)]
+  expect outcome.last is some(last)
+    and (last.number, last.start, last.end) == (2, 14_400, 22_720)
+    and last.progress == Progress.about_the_same
+}
+
+test "a gap that's one frame short of a pause joins two sounds" {
+  (zeros, pause_frames, end) = each((6560, 40, 22_560), (6720, 41, 22_720))
+  outcome = outcome_of(hit() + gap(zeros) + hit(), Settings { pause_frames })
+  expect outcome.tries == []
+  expect outcome.last is some(last) and (last.start, last.end) == (0, end)
+}
+
+test "nine frames are a knock, and ten are an unclear try" {
+  knock = outcome_of(gap() + hit(size: 1120) + gap())
+  expect knock.tries == [] and knock.last is none
+
+  short = outcome_of(gap() + hit(size: 1280) + gap())
+  expect short.tries.map(describe) == ["1: 7680..9600, too few"] and short.last is none
+}
+
+test "a try that's an eighth as loud as an earlier one is found, and a softer one isn't" {
+  eighth = outcome_of(hit() + gap() + hit(500) + gap())
+  expect eighth.tries.size == 2 and eighth.last is none
+  expect describe(eighth.tries[1]) == "2: 16000..24000, hit on 16000..19520"
+
+  softer = outcome_of(hit() + gap() + hit(499) + gap())
+  expect softer.tries == eighth.tries[..1] and softer.last is none
+}
+
+test "a loud try doesn't put out a soft one that came before it" {
+  outcome = outcome_of(hit(499) + gap() + hit() + gap())
+  expect spans(outcome.tries) == [(0, 8320), (15_680, 24_320)] and outcome.last is none
+  expect outcome.tries.all(is_hit)
+}
+
+test "a buzz is a pause once the speaker has been heard over it" {
+  buzz = miss(300)
+  outcome = outcome_of(buzz + hit() + buzz + hit() + buzz)
+  expect outcome.tries.map(describe)
+    == ["1: 0..16320, hit on 8000..11520", "2: 23680..32320, hit on 24000..27520"]
+  expect outcome.last is none
+}
+
+test "progress is from the last scored try, past any unclear one" {
+  sounds = [miss(), miss(), miss(32_000), hit(), hit(size: 1600), hit(), hit(), miss(), hit()]
+  outcome = outcome_of(sounds.flat_map(sound => sound + gap()))
+  expect outcome.tries.filter(spoken => spoken.verdict is :unclear(_)).map(spoken => spoken.number)
+    == [3, 5]
+
+  same = Progress.about_the_same
+  expect outcome.tries.map(spoken => spoken.progress)
+    == [none, same, none, :closer, none, same, same, :farther, :closer]
+}
+
+test "nothing can be added to a drill that has ended, and nothing is reported twice" {
+  var drill = start_drill()
+  expect drill.add(hit()) == []
+  expect drill.end() is not none
+  expect drill.add(each([], gap() + hit() + gap())) fails :ended
+  expect drill.end() is none
+}
+
+test "a pause from a user can be checked, and is from 2 to 10,000 frames" {
+  expect [1, 2, 10_000, 10_001].map(n => PauseFrames.of(n)) == [none, 2, 10_000, none]
+}
