@@ -67,6 +67,9 @@ pub fn Drill.end(edit self) -> Try? {
   @analyzer.report(sound, edit @tally)
 }
 
+// Sums up the tries that have been reported so far. Its time doesn't grow with their number.
+pub fn Drill.summary(self) -> Summary { @tally.summary() }
+
 // A try starts on a hop, so its samples alone would make the very frames that the drill found.
 fn Analyzer.report(self, sound: Sound, edit tries: Tally) -> Try {
   start = sound.first * @hop_size

@@ -40,6 +40,7 @@ pub type Stretch = verdicts.Stretch
 pub type Unclear = verdicts.Unclear
 
 pub type Try = tally.Try
+pub type Summary = tally.Summary
 
 // A shorter throat spreads its resonances over a wider band, in Hz. `low` suits most men, and
 // `high` most women.

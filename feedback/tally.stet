@@ -1,5 +1,5 @@
-// Numbers a drill's tries, and compares each with the last that was scored.
-import ../signal/formants { Formants }
+// Numbers a drill's tries, compares each with the last that was scored, and sums them up.
+import ./ranking { Ranking, Score }
 import ./target { Progress, Target }
 import ./verdict { Verdict }
 
@@ -14,17 +14,83 @@ pub data Try {
   progress: Progress?,
 }
 
-pub type Tally { pub readonly target: Target, try_count: Size = 0, last_scored: Formants? = none }
+pub data Summary {
+  try_count: Size,
+  scored_count: Size,
+  hit_count: Size,
+  // The most hits in a row. An unclear try neither adds to a run nor breaks it.
+  longest_run: Size,
+  // The scored tries are ranked by distance, and the earlier of equals first. The best is the first
+  // of them, and the typical is the middle one, or the second of two middles.
+  best: Try?,
+  typical: Try?,
+  // The progress from the typical try of the first half of the scored ones to that of the second.
+  trend: Progress?,
+}
 
-pub fn Tally.new(target: Target) -> Tally { Tally { target } }
+const fewest_scores_for_trend = 4
+
+pub type Tally { pub readonly target: Target, try_count: Size = 0, scores: Scores }
+
+pub fn Tally.new(target: Target) -> Tally { Tally { target, scores: Scores {} } }
 
 // Counts the next try, and returns it.
 pub fn Tally.record(edit self, start: Size, end: Size, verdict: Verdict) -> Try {
   @try_count += 1
   var spoken = Try { number: @try_count, start, end, verdict, progress: none }
-  :scored(found, _) = verdict else return spoken
+  :scored(found, comparison) = verdict else return spoken
 
-  spoken.progress = @last_scored.map(earlier => @target.progress(earlier, found.formants))
-  @last_scored = found.formants
+  if @scores.in_order.last() is some(last) {
+    spoken.progress = @target.progress(last.formants, found.formants)
+  }
+
+  score = Score { spoken, formants: found.formants, distance: comparison.distance }
+  @scores.add(score, comparison.is_on_target)
   spoken
+}
+
+pub fn Tally.summary(self) -> Summary {
+  Summary {
+    try_count: @try_count,
+    scored_count: @scores.in_order.size,
+    hit_count: @scores.hit_count,
+    longest_run: @scores.longest_run,
+    best: @scores.best?.spoken,
+    typical: @scores.all.typical()?.spoken,
+    trend: @scores.trend(@target),
+  }
+}
+
+// All that's known of the scored tries. An unclear one never gets here.
+type Scores {
+  in_order: List<Score> = [],
+  hit_count: Size = 0,
+  // The number of hits since the last miss.
+  run: Size = 0,
+  longest_run: Size = 0,
+  best: Score? = none,
+  all: Ranking = Ranking.new(),
+  first_half: Ranking = Ranking.new(),
+  second_half: Ranking = Ranking.new(),
+}
+
+fn Scores.add(edit self, score: Score, is_hit: Bool) {
+  @in_order.push(score)
+  @hit_count += Int(is_hit)
+  @run = if is_hit { @run + 1 } else { 0 }
+  @longest_run = max(@longest_run, @run)
+  if @best is not some(best) or ranking.ranks_before(score, best) { @best = score }
+  @all.add(score)
+  @second_half.add(score)
+
+  // The middle one of an odd number is in neither half, and joins the first with the next score.
+  middle = @in_order[(@in_order.size - 1) / 2]
+  if @in_order.size % 2 == 1 { @second_half.remove(middle) } else { @first_half.add(middle) }
+}
+
+fn Scores.trend(self, target: Target) -> Progress? {
+  if @in_order.size < fewest_scores_for_trend { return none }
+
+  (earlier, later) = (try @first_half.typical(), try @second_half.typical())
+  target.progress(earlier.formants, later.formants)
 }

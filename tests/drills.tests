@@ -1,5 +1,5 @@
-// The tries of a drill, on sounds whose answers are known.
-import vowels { Analyzer, Drill, Formants, PauseFrames, Progress, Settings, Target, Try }
+// The tries and the summary of a drill, on sounds whose answers are known.
+import vowels { Analyzer, Drill, Formants, PauseFrames, Progress, Settings, Summary, Target, Try }
 
 fn square(half_period: Int, amplitude: Int, size: Size) -> List<i16> {
   List.filled_by(size, i => i16(if i / half_period % 2 == 0 { -amplitude } else { amplitude }))
@@ -16,7 +16,7 @@ fn start_drill(settings: Settings = Settings {}) -> Drill {
 }
 
 // `last` is the try that ending the drill reported.
-data Outcome { tries: List<Try>, last: Try? }
+data Outcome { tries: List<Try>, last: Try?, summary: Summary }
 
 // Runs a drill on the sound in one piece, and checks that it's the same in smaller ones.
 fn outcome_of(sound: [i16], settings: Settings = Settings {}) -> Outcome {
@@ -29,7 +29,7 @@ fn outcome_in_pieces(sound: [i16], size: Int, settings: Settings) -> Outcome {
   var drill = start_drill(settings), tries = List<Try>()
   for piece in sound.chunks(size) { tries += drill.add(piece) }
   last = drill.end()
-  Outcome { tries, last }
+  Outcome { tries, last, summary: drill.summary() }
 }
 
 fn describe(spoken: Try) -> Text {
@@ -49,6 +49,18 @@ fn is_hit(spoken: Try) -> Bool {
   spoken.verdict is :scored(_, comparison) and comparison.is_on_target
 }
 
+fn unscored(try_count: Size) -> Summary {
+  Summary {
+    try_count,
+    scored_count: 0,
+    hit_count: 0,
+    longest_run: 0,
+    best: none,
+    typical: none,
+    trend: none,
+  }
+}
+
 test "a miss and then a hit are two tries, and the second is closer" {
   outcome = outcome_of(miss() + gap() + hit() + gap())
   expect outcome.tries.map(describe)
@@ -60,6 +72,15 @@ test "a miss and then a hit are two tries, and the second is closer" {
     and comparison.distance.is_near(1.643, 0.0005)
   expect outcome.tries[1].verdict is :scored(found, _)
     and found.formants == Formants { f1: 500, f2: 1500 }
+  expect outcome.summary == Summary {
+    try_count: 2,
+    scored_count: 2,
+    hit_count: 1,
+    longest_run: 1,
+    best: outcome.tries[1],
+    typical: outcome.tries[0],
+    trend: none,
+  }
 }
 
 test "a try is reported by the very sample that completes its pause" {
@@ -93,6 +114,11 @@ test "nine frames are a knock, and ten are an unclear try" {
 
   short = outcome_of(gap() + hit(size: 1280) + gap())
   expect short.tries.map(describe) == ["1: 7680..9600, too few"] and short.last is none
+  expect short.summary == unscored(1)
+}
+
+test "a drill with no samples has no tries" {
+  expect outcome_of([]) == Outcome { tries: [], last: none, summary: unscored(0) }
 }
 
 test "a try that's an eighth as loud as an earlier one is found, and a softer one isn't" {
@@ -118,7 +144,7 @@ test "a buzz is a pause once the speaker has been heard over it" {
   expect outcome.last is none
 }
 
-test "progress is from the last scored try, past any unclear one" {
+test "progress and the summary pass over the unclear tries" {
   sounds = [miss(), miss(), miss(32_000), hit(), hit(size: 1600), hit(), hit(), miss(), hit()]
   outcome = outcome_of(sounds.flat_map(sound => sound + gap()))
   expect outcome.tries.filter(spoken => spoken.verdict is :unclear(_)).map(spoken => spoken.number)
@@ -127,6 +153,27 @@ test "progress is from the last scored try, past any unclear one" {
   same = Progress.about_the_same
   expect outcome.tries.map(spoken => spoken.progress)
     == [none, same, none, :closer, none, same, same, :farther, :closer]
+  expect outcome.summary == Summary {
+    try_count: 9,
+    scored_count: 7,
+    hit_count: 4,
+    longest_run: 3,
+    best: outcome.tries[3],
+    typical: outcome.tries[8],
+    trend: :closer,
+  }
+}
+
+test "the summary covers the tries reported so far, and has a trend from the fourth score on" {
+  var drill = start_drill(), trends = List<Progress?>()
+  for i, sound in [hit(), hit(), miss(), miss(), miss(), hit(), hit(), hit()] {
+    expect drill.add(sound) == [] and drill.summary().try_count == i
+    expect drill.add(gap()).size == 1
+    trends.push(drill.summary().trend)
+  }
+
+  same = Progress.about_the_same
+  expect trends == [none, none, none, :farther, :farther, :farther, same, :closer]
 }
 
 test "nothing can be added to a drill that has ended, and nothing is reported twice" {
