@@ -23,17 +23,17 @@ pub fn choose(frames: [Frame], samples: [i16], hop_size: Int, size: Int) -> Choi
 }
 
 // It's times the cube of the number of samples, so that it's whole.
-fn variance(samples: [i16]) -> Int {
+pub fn variance(samples: [i16]) -> Int {
   total = samples.sum(sample => Int(sample))
   samples.sum(sample => (samples.size * sample - total).pow(2))
 }
 
-fn place_of(frame: Frame) -> (Int, Int)? {
+pub fn place_of(frame: Frame) -> (Int, Int)? {
   :good(pair) = frame else return none
   (26_810 * pair.f1 / (1960 + pair.f1), 26_810 * pair.f2 / (1960 + pair.f2))
 }
 
-fn is_linked(places: [(Int, Int)]) -> Bool {
+pub fn is_linked(places: [(Int, Int)]) -> Bool {
   for i in 1..places.size {
     (a, b) = (places[i - 1], places[i])
     if (a.0 - b.0).abs() > 1000 or (a.1 - b.1).abs() > 1000 { return false }

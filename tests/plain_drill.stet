@@ -1,0 +1,94 @@
+// A slow and obvious version of a drill, which has the whole recording at once. It only asks the
+// package for frames, and about single attempts.
+import vowels { Analyzer, Comparison, Formants, Frame, Stretch, Summary, Target, Try }
+import ./plain_choice { is_linked, place_of, variance }
+
+// `due` is the number of samples that completes the try's pause, which may be more than there are.
+pub data Report { spoken: Try, due: Int }
+
+pub fn reports(analyzer: Analyzer, target: Target, samples: [i16]) -> List<Report> {
+  (hop_size, settings) = (analyzer.hop_size, analyzer.settings)
+
+  // A sound is a list of the frames in it that aren't quiet.
+  var sounds = List<List<Int>>()
+  for i in loud_frames(analyzer, samples) {
+    previous = sounds.last()?.last()
+    if previous is not some(at) or i - at - 1 >= settings.pause_frames { sounds.push([]) }
+    sounds[sounds.size - 1].push(i)
+  }
+
+  var found = List<Report>(), last_scored: Formants? = none
+  for sound in sounds.filter(sound => F64(sound.size) >= F64(settings.stretch_frames) / 2.0) {
+    (start, end) = (sound[0] * hop_size, (sound[sound.size - 1] + 3) * hop_size)
+    alone = analyzer.assess(samples[start..end], target).verdict
+    var spoken = Try { number: found.size + 1, start, end, verdict: alone, progress: none }
+    if alone is :scored(stretch, comparison) {
+      moved = Stretch { ..stretch, start: start + stretch.start, end: start + stretch.end }
+      spoken.verdict = :scored(moved, comparison)
+      spoken.progress = last_scored.map(earlier => target.progress(earlier, stretch.formants))
+      last_scored = stretch.formants
+    }
+
+    found.push(Report { spoken, due: end + settings.pause_frames * hop_size })
+  }
+
+  found
+}
+
+fn loud_frames(analyzer: Analyzer, samples: [i16]) -> List<Int> {
+  (hop_size, size) = (analyzer.hop_size, analyzer.settings.stretch_frames)
+  frames = analyzer.frames(samples)
+  variances = List.filled_by(frames.size, i => variance(samples[i * hop_size..(i + 3) * hop_size]))
+
+  var loud = List<Int>(), stretches = List<Int>()
+  for i, frame in frames {
+    if i >= size and is_stretch(frames[i - size..i]) {
+      stretches.push(variances[i - size..i].min() else panic("a stretch has frames"))
+    }
+
+    is_faint = stretches.any(stretch => 8 * 8 * i128(variances[i]) < stretch)
+    if frame is :clipped or not (frame is :silent or is_faint) { loud.push(i) }
+  }
+
+  loud
+}
+
+fn is_stretch(frames: [Frame]) -> Bool {
+  places = frames.filter_map(place_of)
+  places.size == frames.size and is_linked(places)
+}
+
+data Scored { spoken: Try, formants: Formants, comparison: Comparison }
+
+pub fn summary(tries: [Try], target: Target) -> Summary {
+  scored = tries.filter_map(spoken => {
+    :scored(stretch, comparison) = spoken.verdict else return none
+    Scored { spoken, formants: stretch.formants, comparison }
+  })
+
+  half = scored.size / 2
+  trend = if scored.size >= 4
+      and typical(scored.first_items(half)) is some(earlier)
+      and typical(scored.last_items(half)) is some(later) {
+    target.progress(earlier.formants, later.formants)
+  } else {
+    none
+  }
+
+  runs = scored.split_where(each => not each.comparison.is_on_target).map(run => run.size)
+  Summary {
+    try_count: tries.size,
+    scored_count: scored.size,
+    hit_count: scored.count(each => each.comparison.is_on_target),
+    longest_run: runs.max() else 0,
+    best: ranked(scored).first()?.spoken,
+    typical: typical(scored)?.spoken,
+    trend,
+  }
+}
+
+fn ranked(scored: [Scored]) -> List<Scored> {
+  scored.sorted_by(each => (each.comparison.distance, each.spoken.number))
+}
+
+fn typical(scored: [Scored]) -> Scored? { ranked(scored).get(scored.size / 2) }
