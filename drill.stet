@@ -5,6 +5,9 @@ part of vowels
 // Positions have to fit in a Size. This is nearly 3,000 years at the highest sample rate.
 const max_drill_samples = 1 << 55
 
+// A long piece is taken six seconds at a time, so that it's never all copied at once.
+const hops_per_portion = 600
+
 // Says why a drill refused a piece of sound.
 pub type DrillOver = ended | too_long
 
@@ -37,17 +40,22 @@ pub fn Drill.new(take analyzer: Analyzer, target: Target) -> Drill {
 pub fn Drill.add(edit self, piece: [i16]) -> List<Try> fails DrillOver {
   if @is_ended { fail :ended }
 
-  hop_size = @analyzer.hop_size
-  sample_count = @splitter.frame_count * hop_size + @pending.size
+  sample_count = @splitter.frame_count * @analyzer.hop_size + @pending.size
   if piece.size > max_drill_samples - sample_count { fail :too_long }
 
-  @pending.extend(piece)
+  var tries = List<Try>()
+  for portion in piece.chunks(hops_per_portion * @analyzer.hop_size) { tries += @hear(portion) }
+  tries
+}
+
+fn Drill.hear(edit self, samples: [i16]) -> List<Try> {
+  @pending.extend(samples)
   if @pending.size < @analyzer.frame_size() { return [] }
 
-  Solution { frames, powers } = @analyzer.solver.solve(@pending, hop_size)
+  Solution { frames, powers } = @analyzer.solver.solve(@pending, @analyzer.hop_size)
 
-  // A new list gives back the memory that a long piece took.
-  @pending = copy @pending[frames.size * hop_size..]
+  // A new list gives back the memory that the samples took.
+  @pending = copy @pending[frames.size * @analyzer.hop_size..]
 
   var tries = List<Try>()
   for i, frame in frames {
