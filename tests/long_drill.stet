@@ -1,7 +1,7 @@
 // Runs drills of an hour in pieces of 10 ms, with the most tries that there can be and with the
 // longest, and one of 15 minutes in a single piece. It asks for the summary after every piece.
 import vowels { Analyzer, Drill, Settings, Target, Try }
-import ../tests/plain_drill
+import ./plain_drill
 
 const hops_per_hour = 360_000
 
