@@ -254,7 +254,7 @@ spec fn Totals.adds_up(self, frames: [Frame]) -> Bool {
     and @squares == frames.sum(frame => square_of(frame))
 }
 
-spec fn has_stretch_of(frames: [Frame], powers: [Int], size: Int, power: Int) -> Bool {
+pub spec fn has_stretch_of(frames: [Frame], powers: [Int], size: Int, power: Int) -> Bool {
   require powers.size == frames.size, size >= 1
 
   any first in 0..frames.size {
@@ -263,7 +263,7 @@ spec fn has_stretch_of(frames: [Frame], powers: [Int], size: Int, power: Int) ->
 }
 
 // Says whether no held stretch that starts in `from..to` has more than this power.
-spec fn is_ceiling(
+pub spec fn is_ceiling(
   frames: [Frame],
   powers: [Int],
   size: Int,
