@@ -69,9 +69,11 @@ fn Drill.hear(edit self, samples: [i16]) -> List<Try> {
 
 // Ends the drill, and returns the try that was still open, if any.
 pub fn Drill.end(edit self) -> Try? {
+  if @is_ended { return none }
+
   @is_ended = true
   @pending = []
-  sound = try @splitter.close()
+  sound = try @splitter.open_try()
   @analyzer.report(sound, edit @tally)
 }
 

@@ -7,7 +7,7 @@ fn tries_in(marks: Str, stretch_frames: StretchFrames, pause_frames: PauseFrames
     if splitter.hear(frame, i) is some(sound) { found.push("{span_of(sound)} after {i + 1}") }
   }
 
-  if splitter.close() is some(sound) { found.push("{span_of(sound)} at the end") }
+  if splitter.open_try() is some(sound) { found.push("{span_of(sound)} at the end") }
   found
 }
 
