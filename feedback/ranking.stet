@@ -1,71 +1,152 @@
-// Keeps track of the typical one of some scored tries, as they come and go. An app may ask for it
+// Keeps track of the typical one of some distances, as they come and go. An app may ask for it
 // after every piece of sound, so it's never found by sorting them all.
-import ../signal/formants { Formants }
-import ./tally { Try }
 
-// A scored try, with the parts of its verdict that it's compared by.
-pub data Score { spoken: Try, formants: Formants, distance: F64 }
+part ranking_lemmas
 
-// The nearer try ranks first, or the earlier of equals.
-pub fn ranks_before(a: Score, b: Score) -> Bool {
-  a.distance < b.distance or (a.distance == b.distance and a.spoken.number < b.spoken.number)
+// Returns how many of the distances from `first` on rank before the one at `index`. The nearer
+// ranks first, or the earlier of equals.
+pub spec fn place_of(distances: [Int], first: Int, index: Int) -> Int {
+  require 0 <= first, 0 <= index < distances.size
+  decreases distances.size - first
+
+  if first >= distances.size { return 0 }
+
+  is_before =
+    distances[first] < distances[index] or (distances[first] == distances[index] and first < index)
+  Int(is_before) + place_of(distances, first + 1, index)
 }
 
-fn ranks_after(a: Score, b: Score) -> Bool { ranks_before(b, a) }
+// Says whether this is the index of the middle one by rank, or the second of two middles, of the
+// distances from `first` on.
+pub spec fn is_typical(found: Int?, distances: [Int], first: Int) -> Bool {
+  index = found else return first == distances.size
+  0 <= first <= index < distances.size
+    and place_of(distances, first, index) == (distances.size - first) / 2
+}
 
-// The two heaps meet in the middle. The typical try is on top of `farther`, which has the odd one.
 pub type Ranking {
-  nearer: Heap<Score> = Heap(),
-  farther: Heap<Score> = Heap(),
-  is_odd: Bool = false,
-  // The tries up to this number have been removed. Each stays in its heap until it reaches the top.
-  last_removed: Size = 0,
+  // All that were ever added. Those before `first` have been removed.
+  pub readonly distances: List<Int> = [],
+  pub readonly first: Size = 0,
+  halves: Halves = Halves {},
 }
+  claim @halves.holds(@distances, @first) and @halves.has_clear_tops(@first)
+  claim @halves.nearer_count == (@distances.size - @first) / 2
 
 pub fn Ranking.new() -> Ranking { Ranking {} }
 
-// Returns the middle try by rank, or the second of two middles.
-pub fn Ranking.typical(self) -> Score? { @farther.peek() }
+// Returns the index of the typical distance, among all that were ever added.
+pub fn Ranking.typical(self) -> Size? {
+  claim is_typical(result, @distances, @first)
 
-// Adds a try that was spoken after all the others.
-pub fn Ranking.add(edit self, score: Score) {
-  if @is_odd {
-    @farther.push(score, ranks_before)
-    @move_nearer()
+  proof if @halves.farther.peek() is some(top) {
+    nearer_ones_rank_before(@halves, @distances, @first, @first)
+  }
+
+  @halves.farther.peek()?.index
+}
+
+pub fn Ranking.add(edit self, distance: Int) {
+  claim @distances == old @distances + [distance] and @first == old @first
+
+  spec before = @halves
+  spec earlier = @distances
+  rank = Rank { distance, index: @distances.size }
+  @distances.push(distance)
+  if @halves.is_nearer(rank) {
+    @halves.nearer.push(rank, ranks_after)
+    @halves.nearer_count += 1
+    proof counts_follow(@halves.nearer.items(), before.nearer.items(), rank)
   } else {
-    @nearer.push(score, ranks_after)
-    @move_farther()
+    @halves.farther.push(rank, ranks_before)
+    proof counts_follow(@halves.farther.items(), before.farther.items(), rank)
   }
 
-  @is_odd = not @is_odd
+  proof {
+    tops_are_innermost(before)
+    one_is_added(before, @halves, earlier, @first, distance)
+  }
+
+  @halves.balance(@distances, @first)
 }
 
-// Removes a try, which has to be the earliest that's left.
-pub fn Ranking.remove(edit self, score: Score) {
-  was_nearer = @farther.peek() is some(typical) and ranks_before(score, typical)
-  @last_removed = score.spoken.number
-  @clear_tops()
-  if @is_odd and was_nearer { @move_nearer() }
-  if not @is_odd and not was_nearer { @move_farther() }
-  @is_odd = not @is_odd
+pub fn Ranking.remove_earliest(edit self) {
+  require @first < @distances.size
+  claim @distances == old @distances and @first == old @first + 1
+
+  proof side_follows_rank(@halves, @distances, @first, @first)
+  rank = Rank { distance: @distances[@first], index: @first }
+  if @halves.is_nearer(rank) { @halves.nearer_count -= 1 }
+  @first += 1
+  @halves.clear_tops(@distances, @first)
+  @halves.balance(@distances, @first)
 }
 
-fn Ranking.move_nearer(edit self) {
-  if @farther.pop(ranks_before) is some(score) { @nearer.push(score, ranks_after) }
-  @clear_tops()
+data Rank { distance: Int, index: Size }
+
+fn ranks_before(a: Rank, b: Rank) -> Bool {
+  a.distance < b.distance or (a.distance == b.distance and a.index < b.index)
 }
 
-fn Ranking.move_farther(edit self) {
-  if @nearer.pop(ranks_after) is some(score) { @farther.push(score, ranks_before) }
-  @clear_tops()
+fn ranks_after(a: Rank, b: Rank) -> Bool { ranks_before(b, a) }
+
+// The tops of the two heaps meet in the middle, and that of `farther` is the typical one. One that
+// has been removed stays in its heap until it reaches the top, but isn't counted.
+type Halves { nearer: Heap<Rank> = Heap(), farther: Heap<Rank> = Heap(), nearer_count: Size = 0 }
+
+fn Halves.is_nearer(self, rank: Rank) -> Bool {
+  @farther.peek() is some(top) and ranks_before(rank, top)
 }
 
-fn Ranking.clear_tops(edit self) {
-  while @nearer.peek() is some(top) and top.spoken.number <= @last_removed {
+// Restores the balance after one has been added or removed.
+fn Halves.balance(edit self, distances: [Int], first: Size) {
+  proved require @holds(distances, first), @has_clear_tops(first)
+  proved require (@nearer_count - (distances.size - first) / 2).abs() <= 1
+  claim @holds(distances, first) and @has_clear_tops(first)
+  claim @nearer_count == (distances.size - first) / 2
+
+  spec before = self
+  half = (distances.size - first) / 2
+  if @nearer_count < half {
+    rank = @farther.pop(ranks_before) else panic("it has more than half")
+    @nearer.push(rank, ranks_after)
+    @nearer_count += 1
+    proof {
+      counts_follow(before.farther.items(), @farther.items(), rank)
+      counts_follow(@nearer.items(), before.nearer.items(), rank)
+    }
+  } else if @nearer_count > half {
+    rank = @nearer.pop(ranks_after) else panic("it has more than half")
+    @farther.push(rank, ranks_before)
+    @nearer_count -= 1
+    proof {
+      counts_follow(before.nearer.items(), @nearer.items(), rank)
+      counts_follow(@farther.items(), before.farther.items(), rank)
+    }
+  }
+
+  @clear_tops(distances, first)
+}
+
+fn Halves.clear_tops(edit self, distances: [Int], first: Size) {
+  proved require @holds(distances, first)
+  claim @holds(distances, first) and @has_clear_tops(first) and @nearer_count == old @nearer_count
+
+  while @nearer.peek() is some(top) and top.index < first {
+    invariant @holds(distances, first)
+    decreases @nearer.size
+
+    spec before = @nearer.items()
     @nearer.pop(ranks_after)
+    proof counts_follow(before, @nearer.items(), before[0])
   }
 
-  while @farther.peek() is some(top) and top.spoken.number <= @last_removed {
+  while @farther.peek() is some(top) and top.index < first {
+    invariant @holds(distances, first)
+    decreases @farther.size
+
+    spec before = @farther.items()
     @farther.pop(ranks_before)
+    proof counts_follow(before, @farther.items(), before[0])
   }
 }

@@ -1,22 +1,17 @@
-fn score(number: Size, distance: Int) -> Score {
-  spoken = Try { number, start: 0, end: 0, verdict: :unclear(:not_held), progress: none }
-  Score { spoken, formants: Formants { f1: 500, f2: 1500 }, distance: F64(distance) }
-}
-
 fn typical_of(distances: [Int]) -> Int? {
   var ranking = Ranking.new()
-  for i, distance in distances { ranking.add(score(i + 1, distance)) }
-  ranking.typical()?.spoken.number
+  for distance in distances { ranking.add(distance) }
+  ranking.typical()
 }
 
 test typical_of {
   []           => none
-  [7]          => 1
-  [7, 3]       => 1
-  [7, 3, 5]    => 3
-  [7, 3, 5, 9] => 1
-  [4, 4, 4]    => 2
-  [4, 4, 4, 4] => 3
+  [7]          => 0
+  [7, 3]       => 0
+  [7, 3, 5]    => 2
+  [7, 3, 5, 9] => 0
+  [4, 4, 4]    => 1
+  [4, 4, 4, 4] => 2
 }
 
 // There are few distances, so that many tries tie.
@@ -24,7 +19,7 @@ type Distance = Int where 0 <= it <= 5
 type Step = add(Distance) | add_two(Distance, Distance) | remove
 
 test "the typical try is the middle of a sorted list, as tries come and go" (steps: List<Step>) {
-  var ranking = Ranking.new(), left = List<Score>(), number = 0
+  var ranking = Ranking.new(), left = List<(Int, Int)>(), index = 0
   for step in steps {
     distances: List<Distance> = match step {
       :add(a) => [a]
@@ -33,12 +28,16 @@ test "the typical try is the middle of a sorted list, as tries come and go" (ste
     }
 
     for distance in distances {
-      number += 1
-      left.push(score(number, distance))
-      ranking.add(score(number, distance))
+      left.push((distance, index))
+      ranking.add(distance)
+      index += 1
     }
 
-    if step is :remove and not left.is_empty() { ranking.remove(left.remove(0)) }
-    expect ranking.typical() == left.sorted_by(each => each.distance).get(left.size / 2)
+    if step is :remove and not left.is_empty() {
+      left.remove(0)
+      ranking.remove_earliest()
+    }
+
+    expect ranking.typical() == left.sorted().get(left.size / 2)?.1
   }
 }

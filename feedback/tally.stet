@@ -1,6 +1,7 @@
 // Numbers a drill's tries, compares each with the last that was scored, and sums them up.
-import ./ranking { Ranking, Score }
-import ./target { Progress, Target }
+import ../signal/formants { Formants }
+import ./ranking { Ranking }
+import ./target as targets { Progress, Target }
 import ./verdict { Verdict }
 
 // One try of a drill. Its positions, and those of its stretch, count from the drill's first sample.
@@ -44,8 +45,8 @@ pub fn Tally.record(edit self, start: Size, end: Size, verdict: Verdict) -> Try 
     spoken.progress = @target.progress(last.formants, found.formants)
   }
 
-  score = Score { spoken, formants: found.formants, distance: comparison.distance }
-  @scores.add(score, comparison.is_on_target)
+  distance = targets.remoteness(@target, found.formants)
+  @scores.add(Score { spoken, formants: found.formants, distance, is_hit: comparison.is_on_target })
   spoken
 }
 
@@ -55,11 +56,14 @@ pub fn Tally.summary(self) -> Summary {
     scored_count: @scores.in_order.size,
     hit_count: @scores.hit_count,
     longest_run: @scores.longest_run,
-    best: @scores.best?.spoken,
-    typical: @scores.all.typical()?.spoken,
+    best: @scores.best.map(index => @scores.in_order[index].spoken),
+    typical: @scores.all.typical().map(index => @scores.in_order[index].spoken),
     trend: @scores.trend(@target),
   }
 }
+
+// A scored try, with the parts of its verdict that it's compared by. Its distance is squared.
+data Score { spoken: Try, formants: Formants, distance: Int, is_hit: Bool }
 
 // All that's known of the scored tries. An unclear one never gets here.
 type Scores {
@@ -68,29 +72,34 @@ type Scores {
   // The number of hits since the last miss.
   run: Size = 0,
   longest_run: Size = 0,
-  best: Score? = none,
+  // This and the rankings give indexes of `in_order`.
+  best: Size? = none,
   all: Ranking = Ranking.new(),
   first_half: Ranking = Ranking.new(),
   second_half: Ranking = Ranking.new(),
 }
 
-fn Scores.add(edit self, score: Score, is_hit: Bool) {
+fn Scores.add(edit self, score: Score) {
+  index = @in_order.size
   @in_order.push(score)
-  @hit_count += Int(is_hit)
-  @run = if is_hit { @run + 1 } else { 0 }
+  @hit_count += Int(score.is_hit)
+  @run = if score.is_hit { @run + 1 } else { 0 }
   @longest_run = max(@longest_run, @run)
-  if @best is not some(best) or ranking.ranks_before(score, best) { @best = score }
-  @all.add(score)
-  @second_half.add(score)
+  if @best is not some(best) or score.distance < @in_order[best].distance { @best = index }
+  @all.add(score.distance)
+  @second_half.add(score.distance)
 
   // The middle one of an odd number is in neither half, and joins the first with the next score.
-  middle = @in_order[(@in_order.size - 1) / 2]
-  if @in_order.size % 2 == 1 { @second_half.remove(middle) } else { @first_half.add(middle) }
+  if @in_order.size % 2 == 1 {
+    @second_half.remove_earliest()
+  } else {
+    @first_half.add(@in_order[index / 2].distance)
+  }
 }
 
 fn Scores.trend(self, target: Target) -> Progress? {
   if @in_order.size < fewest_scores_for_trend { return none }
 
   (earlier, later) = (try @first_half.typical(), try @second_half.typical())
-  target.progress(earlier.formants, later.formants)
+  target.progress(@in_order[earlier].formants, @in_order[later].formants)
 }

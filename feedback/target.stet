@@ -85,6 +85,14 @@ pub spec fn Target.squared_distance(self, spoken: Formants) -> Int {
   squared_gap(spoken.f1, @formants.f1) + squared_gap(spoken.f2, @formants.f2)
 }
 
+// Puts attempts in the order of their distances, with no rounding.
+pub fn remoteness(target: Target, spoken: Formants) -> Int {
+  claim result == target.squared_distance(spoken)
+
+  (f1_gap, f2_gap) = target.gaps(spoken)
+  f1_gap * f1_gap + f2_gap * f2_gap
+}
+
 pub fn Target.compare(self, spoken: Formants) -> Comparison {
   spec f1_error = squared_gap(spoken.f1, @formants.f1)
   spec f2_error = squared_gap(spoken.f2, @formants.f2)
