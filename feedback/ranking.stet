@@ -16,12 +16,12 @@ pub spec fn place_of(distances: [Int], first: Int, index: Int) -> Int {
   Int(is_before) + place_of(distances, first + 1, index)
 }
 
-// Says whether this is the index of the middle one by rank, or the second of two middles, of the
-// distances from `first` on.
-pub spec fn is_typical(found: Int?, distances: [Int], first: Int) -> Bool {
-  index = found else return first == distances.size
-  0 <= first <= index < distances.size
-    and place_of(distances, first, index) == (distances.size - first) / 2
+// Returns the index of the one that has this many before it by rank, of those from `first` on.
+pub spec fn ranked(distances: [Int], first: Int, place: Int) -> Int? {
+  require 0 <= first
+
+  range_list(0, distances.size)
+    .find_where(i => i >= first and place_of(distances, first, i) == place)
 }
 
 pub type Ranking {
@@ -35,12 +35,14 @@ pub type Ranking {
 
 pub fn Ranking.new() -> Ranking { Ranking {} }
 
-// Returns the index of the typical distance, among all that were ever added.
+// Returns the index in `distances` of the middle one by rank, or the second of two middles.
 pub fn Ranking.typical(self) -> Size? {
-  claim is_typical(result, @distances, @first)
+  claim result == ranked(@distances, @first, (@distances.size - @first) / 2)
+  claim (result is none) == (@first == @distances.size)
 
   proof if @halves.farther.peek() is some(top) {
     nearer_ones_rank_before(@halves, @distances, @first, @first)
+    place_is_unique(@distances, @first, top.index)
   }
 
   @halves.farther.peek()?.index

@@ -88,3 +88,38 @@ proof fn nearer_ones_rank_before(halves: Halves, distances: [Int], first: Size, 
     nearer_ones_rank_before(halves, distances, first, from + 1)
   }
 }
+
+pub proof fn place_is_unique(distances: [Int], first: Size, index: Size) {
+  require first <= index < distances.size
+  claim ranked(distances, first, place_of(distances, first, index)) == index
+
+  prove every other in first..index {
+    place_of(distances, first, other) != place_of(distances, first, index)
+  } by {
+    if distances[other] <= distances[index] {
+      places_are_in_order(distances, first, other, index)
+    } else {
+      places_are_in_order(distances, first, index, other)
+    }
+  }
+}
+
+proof fn places_are_in_order(distances: [Int], first: Size, a: Size, b: Size) {
+  require a < distances.size, b < distances.size
+  require distances[a] < distances[b] or (distances[a] == distances[b] and a < b)
+  claim place_of(distances, first, a) + Int(first <= a) <= place_of(distances, first, b)
+  decreases distances.size - first
+
+  if first < distances.size { places_are_in_order(distances, first + 1, a, b) }
+}
+
+// Says whether none is nearer than the one at `index`, and no earlier one is as near.
+pub spec fn is_nearest(distances: [Int], index: Int) -> Bool {
+  0 <= index < distances.size
+    and every i, other in distances { distances[index] + Int(i < index) <= other }
+}
+
+pub proof fn nearest_ranks_first(distances: [Int], first: Size, index: Size) {
+  require is_nearest(distances, index)
+  claim place_of(distances, first, index) == 0
+}

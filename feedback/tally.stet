@@ -1,6 +1,6 @@
 // Numbers a drill's tries, compares each with the last that was scored, and sums them up.
 import ../signal/formants { Formants }
-import ./ranking { Ranking }
+import ./ranking { Ranking, ranked }
 import ./target as targets { Progress, Target }
 import ./verdict { Verdict }
 
@@ -31,26 +31,122 @@ pub data Summary {
 
 const fewest_scores_for_trend = 4
 
-pub type Tally { pub readonly target: Target, try_count: Size = 0, scores: Scores }
+// Says whether this is the summary of the tries. All but its first part go by their scores alone.
+pub spec fn is_summary(summary: Summary, tries: [Try], target: Target) -> Bool {
+  scores = scores_of(tries, target)
+  summary.try_count == tries.size
+    and summary.scored_count == scores.size
+    and summary.hit_count == scores.count(score => score.is_hit)
+    and summary.longest_run == longest_run_of(scores)
+    and identical(summary.best, score_at(scores, 0, 0)?.spoken)
+    and identical(summary.typical, score_at(scores, 0, scores.size / 2)?.spoken)
+    and summary.trend == trend_of(scores, target)
+}
+
+spec fn scores_of(tries: [Try], target: Target) -> [Score] {
+  claim result.size <= tries.size
+
+  spoken = tries.last() else return []
+  earlier = scores_of(tries[..tries.size - 1], target)
+  :scored(found, comparison) = spoken.verdict else return earlier
+  score = Score {
+    spoken,
+    formants: found.formants,
+    distance: target.squared_distance(found.formants),
+    is_hit: comparison.is_on_target,
+  }
+
+  earlier + [score]
+}
+
+spec fn last_run_of(scores: [Score]) -> Int {
+  claim 0 <= result <= scores.size
+
+  last = scores.last() else return 0
+  if last.is_hit { last_run_of(scores[..scores.size - 1]) + 1 } else { 0 }
+}
+
+spec fn longest_run_of(scores: [Score]) -> Int {
+  if scores.is_empty() { return 0 }
+
+  max(longest_run_of(scores[..scores.size - 1]), last_run_of(scores))
+}
+
+spec fn distances_of(scores: [Score]) -> [Int] { scores.map(score => score.distance) }
+
+// Returns the score that has this many before it by rank, of those from `first` on.
+spec fn score_at(scores: [Score], first: Int, place: Int) -> Score? {
+  require 0 <= first
+
+  scores[try ranked(distances_of(scores), first, place)]
+}
+
+spec fn trend_of(scores: [Score], target: Target) -> Progress? {
+  if scores.size < 4 { return none }
+
+  half = scores.size / 2
+  earlier = try score_at(scores[..half], 0, half / 2)
+  later = try score_at(scores, scores.size - half, half / 2)
+  target.progress(earlier.formants, later.formants)
+}
+
+// Says whether the try has the number and the progress that it should, after the earlier ones.
+pub spec fn follows(spoken: Try, earlier: [Try], target: Target) -> Bool {
+  spoken.number == earlier.size + 1
+    and spoken.progress == progress_of(spoken.verdict, earlier, target)
+}
+
+spec fn progress_of(verdict: Verdict, earlier: [Try], target: Target) -> Progress? {
+  :scored(found, _) = verdict else return none
+  last = try scores_of(earlier, target).last()
+  target.progress(last.formants, found.formants)
+}
+
+pub type Tally {
+  pub readonly target: Target,
+  try_count: Size = 0,
+  scores: Scores,
+  // All that it has recorded.
+  pub readonly tries: ProofOnly<List<Try>> = proof_only([]),
+}
+  claim @try_count == @tries.size and identical(@scores.in_order, scores_of(@tries, @target))
+  claim every i, spoken in @tries { follows(spoken, @tries[..i], @target) }
 
 pub fn Tally.new(target: Target) -> Tally { Tally { target, scores: Scores {} } }
 
 // Counts the next try, and returns it.
 pub fn Tally.record(edit self, start: Size, end: Size, verdict: Verdict) -> Try {
-  @try_count += 1
-  var spoken = Try { number: @try_count, start, end, verdict, progress: none }
-  :scored(found, comparison) = verdict else return spoken
+  proved require @tries.size <= 1 << 48
+  claim result.start == start and result.end == end and identical(result.verdict, verdict)
+  claim identical(@tries, old @tries + [result]) and @target == old @target
 
-  if @scores.in_order.last() is some(last) {
-    spoken.progress = @target.progress(last.formants, found.formants)
+  // An unclear try has no part in anyone's hits, run, best, typical or trend.
+  claim if verdict is :unclear(_) {
+    identical(@summary(), Summary { ..(old self).summary(), try_count: result.number })
   }
 
-  distance = targets.remoteness(@target, found.formants)
-  @scores.add(Score { spoken, formants: found.formants, distance, is_hit: comparison.is_on_target })
+  @try_count += 1
+  var spoken = Try { number: @try_count, start, end, verdict, progress: none }
+  if verdict is :scored(found, comparison) {
+    formants = found.formants
+    spoken.progress = @scores.in_order.last().map(last => @target.progress(last.formants, formants))
+    distance = targets.remoteness(@target, formants)
+    @scores.add(Score { spoken, formants, distance, is_hit: comparison.is_on_target })
+  }
+
+  prove follows(spoken, @tries, @target)
+  @tries = proof_only(@tries + [spoken])
   spoken
 }
 
 pub fn Tally.summary(self) -> Summary {
+  claim is_summary(result, @tries, @target)
+
+  proof if @scores.best is some(best) {
+    ranking.nearest_ranks_first(@scores.all.distances, 0, best)
+    ranking.place_is_unique(@scores.all.distances, 0, best)
+  }
+
   Summary {
     try_count: @try_count,
     scored_count: @scores.in_order.size,
@@ -78,8 +174,21 @@ type Scores {
   first_half: Ranking = Ranking.new(),
   second_half: Ranking = Ranking.new(),
 }
+  claim @hit_count == @in_order.count(score => score.is_hit)
+  claim @run == last_run_of(@in_order) and @longest_run == longest_run_of(@in_order)
+  claim if @best is some(best) {
+    ranking.is_nearest(@all.distances, best)
+  } else {
+    @in_order.is_empty()
+  }
+  claim @all.distances == distances_of(@in_order) and @all.first == 0
+  claim @first_half.distances == distances_of(@in_order[..@in_order.size / 2])
+    and @first_half.first == 0
+  claim @second_half.distances == @all.distances and @second_half.first == (@in_order.size + 1) / 2
 
 fn Scores.add(edit self, score: Score) {
+  claim identical(@in_order, old @in_order + [score])
+
   index = @in_order.size
   @in_order.push(score)
   @hit_count += Int(score.is_hit)
@@ -98,6 +207,8 @@ fn Scores.add(edit self, score: Score) {
 }
 
 fn Scores.trend(self, target: Target) -> Progress? {
+  claim result == trend_of(@in_order, target)
+
   if @in_order.size < fewest_scores_for_trend { return none }
 
   (earlier, later) = (try @first_half.typical(), try @second_half.typical())
