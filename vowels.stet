@@ -5,9 +5,9 @@ pub module
 // No call of this package can crash the app, whatever the recording or the target.
 must not panic
 
-part drill
+part drill, drill_lemmas
 
-import ./feedback/sounds { Sound, Splitter }
+import ./feedback/sounds { Sound, Span, Splitter }
 import ./feedback/stretch
 import ./feedback/tally { Tally }
 import ./feedback/target as targets
@@ -157,6 +157,9 @@ pub fn Analyzer.assess(self, samples: [i16], target: Target) -> Attempt {
     @settings.wobble_limit, target,
   )
 
+  // A drill's tries are judged by the same function.
+  claim identical(result.verdict, @verdict_on(result.frames, loudness, target))
+
   // Whatever is scored can be played back, and not one sample of it is clipped.
   claim if result.verdict is :scored(found, _) {
     found.start < found.end <= samples.size
@@ -190,4 +193,17 @@ pub fn Analyzer.assess(self, samples: [i16], target: Target) -> Attempt {
 spec fn Analyzer.is_screened(self, frames: [Frame], samples: [i16]) -> Bool {
   limits = Limits { silence: @settings.silence_level, clipping: @settings.clipping_level }
   solver.is_screened(frames, samples, @hop_size, limits)
+}
+
+spec fn Analyzer.verdict_on(
+  self,
+  frames: [Frame],
+  powers: [framing.Power],
+  target: Target,
+) -> Verdict {
+  require powers.size == frames.size, frames.size * @hop_size <= 1 << 48
+
+  verdicts.judge(
+    frames, powers, @hop_size, @settings.stretch_frames, @settings.wobble_limit, target,
+  )
 }

@@ -29,7 +29,7 @@ pub type Gate {
   run: Run = Run {},
   // All that it has heard.
   pub readonly frames: ProofOnly<List<Frame>> = proof_only([]),
-  pub readonly powers: ProofOnly<List<Int>> = proof_only([]),
+  pub readonly powers: ProofOnly<List<Power>> = proof_only([]),
 }
   claim @powers.size == @frames.size and @last == (@frames.last() else :silent)
   claim is_loudest(@loudest, @frames, @powers, @stretch_frames)

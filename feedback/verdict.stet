@@ -35,8 +35,24 @@ Unclear is Shown {
 
 pub type Verdict = scored(Stretch, Comparison) | unclear(Unclear)
 
+// Says whether the two verdicts are the same, but for the first's stretch being `offset` later.
+pub spec fn is_delayed(later: Verdict, verdict: Verdict, offset: Int) -> Bool {
+  :scored(found, comparison) = verdict else return identical(later, verdict)
+  later is :scored(moved, same)
+    and moved.start == found.start + offset
+    and moved.end == found.end + offset
+    and identical(Stretch { ..moved, start: found.start, end: found.end }, found)
+    and identical(same, comparison)
+}
+
 // Returns the same verdict, with its stretch this many samples later.
 pub fn delayed(verdict: Verdict, offset: Size) -> Verdict {
+  proved require if verdict is :scored(found, _) {
+    found.start <= found.end <= (1 << 56) - 1 - offset
+  }
+
+  claim is_delayed(result, verdict, offset)
+
   :scored(found, comparison) = verdict else return verdict
   :scored(Stretch { ..found, start: found.start + offset, end: found.end + offset }, comparison)
 }
@@ -135,6 +151,8 @@ pub fn judge(
 ) -> Verdict {
   require powers.size == frames.size
   proved require frames.size * hop_size <= 1 << 55
+  claim never panics
+  claim terminates
   claim is_fair(result, frames, powers, hop_size, size, limit, target)
   claim if result is :scored(found, _) { found.wobble <= F64(limit.units) / 1000.0 + 1e-8 }
 
