@@ -13,7 +13,7 @@ spec fn Analyzer.are_frames_of(self, frames: [Frame], powers: [Int], sound: [i16
 
 // Says whether the tally has a try for each that the splitter has found, and no others.
 spec fn Analyzer.has_reported(self, log: Tally, splitter: Splitter, is_ended: Bool) -> Bool {
-  spans = splitter.closed_spans() + if is_ended { splitter.open_spans() } else { [] }
+  spans = splitter.spans(is_ended)
   splitter.gate.stretch_frames == @settings.stretch_frames
     and splitter.pause_frames == @settings.pause_frames
     and @are_reports(log.tries, spans, splitter.gate.frames, splitter.gate.powers, log.target)
@@ -98,4 +98,48 @@ proof fn frames_go_on(
     framing.frame_samples(whole, hop_size, i)
       == framing.frame_samples(rest, hop_size, i - frames.size)
   }
+}
+
+// The samples that some frames cover would make just those frames by themselves.
+proof fn part_has_same_frames(
+  analyzer: Analyzer,
+  frames: [Frame],
+  powers: [Int],
+  sound: [i16],
+  first: Size,
+  end: Size,
+) {
+  spec hop_size = analyzer.hop_size
+
+  require analyzer.are_frames_of(frames, powers, sound), first < end <= frames.size
+
+  claim (end + 2) * hop_size <= sound.size
+  claim analyzer.are_frames_of(
+    frames[first..end],
+    powers[first..end],
+    sound[first * hop_size..(end + 2) * hop_size],
+  )
+
+  spec alone = sound[first * hop_size..(end + 2) * hop_size]
+  prove framing.frame_count(alone.size, hop_size) == end - first
+  prove every i in 0..end - first {
+    framing.frame_samples(alone, hop_size, i) == framing.frame_samples(sound, hop_size, first + i)
+  }
+}
+
+proof fn assess_goes_by_frames(
+  analyzer: Analyzer,
+  frames: [Frame],
+  powers: [framing.Power],
+  samples: [i16],
+  target: Target,
+) {
+  require analyzer.are_frames_of(frames, powers, samples)
+  claim identical(
+    analyzer.assess(samples, target).verdict,
+    analyzer.verdict_on(frames, powers, target),
+  )
+
+  prove analyzer.frames(samples) == frames
+  prove analyzer.assess(samples, target).frames == frames
 }

@@ -5,7 +5,7 @@ pub module
 // No call of this package can crash the app, whatever the recording or the target.
 must not panic
 
-part drill, drill_lemmas
+part drill, drill_lemmas, drill_promises
 
 import ./feedback/sounds { Sound, Span, Splitter }
 import ./feedback/stretch
@@ -149,6 +149,7 @@ pub data Attempt { frames: List<Frame>, verdict: Verdict }
 pub fn Analyzer.assess(self, samples: [i16], target: Target) -> Attempt {
   spec loudness = framing.frame_powers(samples, @hop_size)
 
+  claim never panics
   claim terminates
   claim @is_screened(result.frames, samples)
   claim result.frames == @frames(samples)

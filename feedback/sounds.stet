@@ -113,6 +113,11 @@ pub spec fn Splitter.open_spans(self) -> [Span] {
   open_tries(@marks(), @gate.stretch_frames, @pause_frames)
 }
 
+// Lists the tries that a drill should have reported by now.
+pub spec fn Splitter.spans(self, is_ended: Bool) -> [Span] {
+  @closed_spans() + if is_ended { @open_spans() } else { [] }
+}
+
 pub fn Splitter.new(stretch_frames: StretchFrames, pause_frames: PauseFrames) -> Splitter {
   Splitter { gate: Gate.new(stretch_frames), pause_frames }
 }
@@ -229,4 +234,39 @@ proof fn try_is_found(open: OpenSound, marks: [Bool], size: Int, pause: PauseFra
   }
 
   prove is_try(marks, first, end, size, pause) == (2 * open.loud_count >= size)
+}
+
+// Says whether the tries are in order, with a pause between any two.
+pub spec fn are_apart(spans: [Span], pause: Int) -> Bool {
+  every j in 0..spans.size {
+    every i in 0..j { spans[i].end + pause <= spans[j].first }
+  }
+}
+
+pub proof fn tries_are_apart(splitter: Splitter, is_ended: Bool) {
+  claim are_apart(splitter.spans(is_ended), splitter.pause_frames)
+
+  spec marks = splitter.marks()
+  closed_tries_are_apart(marks, splitter.gate.stretch_frames, splitter.pause_frames)
+  if splitter.open_spans() is [open] {
+    prove every span in splitter.closed_spans() { span.end + splitter.pause_frames <= open.first }
+  }
+}
+
+proof fn closed_tries_are_apart(marks: [Bool], size: Int, pause: PauseFrames) {
+  spec spans = closed_tries(marks, size, pause)
+
+  claim every span in spans {
+    0 < span.end
+      and span.end + pause <= marks.size
+      and not marks[span.end - 1]
+      and is_hush(marks, span.end, span.end + pause)
+  }
+
+  claim are_apart(spans, pause)
+
+  if not marks.is_empty() {
+    spec earlier = marks[..marks.size - 1]
+    closed_tries_are_apart(earlier, size, pause)
+  }
 }

@@ -214,3 +214,19 @@ fn Scores.trend(self, target: Target) -> Progress? {
   (earlier, later) = (try @first_half.typical(), try @second_half.typical())
   target.progress(@in_order[earlier].formants, @in_order[later].formants)
 }
+
+// A try's number and progress follow from the verdicts up to its own.
+pub proof fn verdicts_decide_tries(a: Tally, b: Tally, count: Size) {
+  require a.target == b.target, count <= a.tries.size == b.tries.size
+  require every i, one in a.tries {
+    other = b.tries[i]
+    one.start == other.start and one.end == other.end and identical(one.verdict, other.verdict)
+  }
+
+  claim identical(a.tries[..count], b.tries[..count])
+
+  if count > 0 {
+    verdicts_decide_tries(a, b, count - 1)
+    prove identical(a.tries[count - 1], b.tries[count - 1])
+  }
+}

@@ -1,0 +1,59 @@
+// What a speaker can count on, in any drill that an app can have.
+
+part of vowels
+
+// My tries and summary are the same however the sound is cut into pieces.
+pub proof fn pieces_make_no_difference(a: Drill, b: Drill) {
+  require identical(a.analyzer, b.analyzer), a.tally.target == b.tally.target
+  require a.sound == b.sound, a.is_ended == b.is_ended
+  claim identical(a.tally.tries, b.tally.tries)
+  claim identical(a.summary(), b.summary())
+
+  prove a.splitter.gate.frames == b.splitter.gate.frames
+  prove a.splitter.gate.powers == b.splitter.gate.powers
+  prove a.splitter.spans(a.is_ended) == b.splitter.spans(b.is_ended)
+  prove every i, one in a.tally.tries {
+    other = b.tally.tries[i]
+    one.start == other.start and one.end == other.end and identical(one.verdict, other.verdict)
+  }
+
+  tally.verdicts_decide_tries(a.tally, b.tally, a.tally.tries.size)
+}
+
+// Each try is judged exactly as its samples would be alone.
+pub proof fn try_is_judged_alone(drill: Drill, index: Size) {
+  require index < drill.tally.tries.size
+
+  spec spoken = drill.tally.tries[index]
+  claim spoken.start < spoken.end <= drill.sound.size
+  claim verdicts.is_delayed(
+    spoken.verdict,
+    drill.analyzer.assess(drill.sound[spoken.start..spoken.end], drill.tally.target).verdict,
+    spoken.start,
+  )
+
+  spec span = drill.splitter.spans(drill.is_ended)[index]
+  spec gate = drill.splitter.gate
+  part_has_same_frames(drill.analyzer, gate.frames, gate.powers, drill.sound, span.first, span.end)
+  spec frames = gate.frames[span.first..span.end]
+  spec powers = gate.powers[span.first..span.end]
+  prove drill.analyzer.is_report(spoken, span.first, frames, powers, drill.tally.target)
+  prove drill.analyzer.are_frames_of(frames, powers, drill.sound[spoken.start..spoken.end])
+  assess_goes_by_frames(
+    drill.analyzer,
+    frames,
+    powers,
+    drill.sound[spoken.start..spoken.end],
+    drill.tally.target,
+  )
+}
+
+// No sample is in two tries.
+pub proof fn tries_share_no_sample(drill: Drill, earlier: Size, later: Size) {
+  require earlier < later < drill.tally.tries.size
+  claim drill.tally.tries[earlier].end <= drill.tally.tries[later].start
+
+  spec spans = drill.splitter.spans(drill.is_ended)
+  sounds.tries_are_apart(drill.splitter, drill.is_ended)
+  prove spans[earlier].end + 2 <= spans[later].first
+}
