@@ -144,23 +144,9 @@ fn Analyzer.follow(
   var tries = List<Try>()
   for i, frame in frames {
     invariant splitter.gate.frames == old splitter.gate.frames + frames[..i]
-    invariant splitter.gate.powers == old splitter.gate.powers + powers[..i]
     invariant identical(log.tries, old log.tries + tries) and log.target == old log.target
-    invariant @has_reported(log, splitter, false)
 
-    spec before = splitter
-    spec earlier = log.tries
     found = splitter.hear(frame, powers[i])
-    proof reports_stay(
-      self,
-      earlier,
-      before.closed_spans(),
-      before.gate.frames,
-      before.gate.powers,
-      frame,
-      powers[i],
-      log.target,
-    )
     if found is some(sound) { tries.push(@report(sound, edit log)) }
   }
 

@@ -56,20 +56,6 @@ spec fn Analyzer.is_report(
     and verdicts.is_delayed(spoken.verdict, @verdict_on(frames, powers, target), spoken.start)
 }
 
-proof fn reports_stay(
-  analyzer: Analyzer,
-  tries: [Try],
-  spans: [Span],
-  frames: [Frame],
-  powers: [framing.Power],
-  frame: Frame,
-  power: framing.Power,
-  target: Target,
-) {
-  require analyzer.are_reports(tries, spans, frames, powers, target)
-  claim analyzer.are_reports(tries, spans, frames + [frame], powers + [power], target)
-}
-
 // The frames of a longer sound are those so far, and then those from the next one's start on.
 proof fn frames_go_on(
   analyzer: Analyzer,
@@ -121,7 +107,6 @@ proof fn part_has_same_frames(
   )
 
   spec alone = sound[first * hop_size..(end + 2) * hop_size]
-  prove framing.frame_count(alone.size, hop_size) == end - first
   prove every i in 0..end - first {
     framing.frame_samples(alone, hop_size, i) == framing.frame_samples(sound, hop_size, first + i)
   }
@@ -141,5 +126,4 @@ proof fn assess_goes_by_frames(
   )
 
   prove analyzer.frames(samples) == frames
-  prove analyzer.assess(samples, target).frames == frames
 }

@@ -38,7 +38,6 @@ pub proof fn try_is_judged_alone(drill: Drill, index: Size) {
   spec frames = gate.frames[span.first..span.end]
   spec powers = gate.powers[span.first..span.end]
   prove drill.analyzer.is_report(spoken, span.first, frames, powers, drill.tally.target)
-  prove drill.analyzer.are_frames_of(frames, powers, drill.sound[spoken.start..spoken.end])
   assess_goes_by_frames(
     drill.analyzer,
     frames,
@@ -53,7 +52,5 @@ pub proof fn tries_share_no_sample(drill: Drill, earlier: Size, later: Size) {
   require earlier < later < drill.tally.tries.size
   claim drill.tally.tries[earlier].end <= drill.tally.tries[later].start
 
-  spec spans = drill.splitter.spans(drill.is_ended)
   sounds.tries_are_apart(drill.splitter, drill.is_ended)
-  prove spans[earlier].end + 2 <= spans[later].first
 }

@@ -159,13 +159,13 @@ fn Run.advance(edit self) -> Power {
   if @older.is_empty() {
     var least: Power = Int.max_value()
     for at, power in reverse @newer {
-      invariant @older.size == @newer.size - at
       invariant if at == @newer.size {
         least == Int.max_value()
       } else {
         is_least(least, @newer[at..])
       }
 
+      // The newest frame ends up at the bottom of the stack.
       invariant every k, each in @older { is_least(each, @newer[@newer.size - 1 - k..]) }
 
       least = min(least, power)

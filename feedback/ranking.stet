@@ -66,7 +66,7 @@ pub fn Ranking.add(edit self, distance: Int) {
 
   proof {
     tops_are_innermost(before)
-    one_is_added(before, @halves, earlier, @first, distance)
+    none_is_later(before, earlier, @first)
   }
 
   @halves.balance(@distances, @first)
@@ -76,6 +76,7 @@ pub fn Ranking.remove_earliest(edit self) {
   require @first < @distances.size
   claim @distances == old @distances and @first == old @first + 1
 
+  // The heaps needn't be searched, since its rank says which of them it's in.
   proof side_follows_rank(@halves, @distances, @first, @first)
   rank = Rank { distance: @distances[@first], index: @first }
   if @halves.is_nearer(rank) { @halves.nearer_count -= 1 }
@@ -135,7 +136,6 @@ fn Halves.clear_tops(edit self, distances: [Int], first: Size) {
   claim @holds(distances, first) and @has_clear_tops(first) and @nearer_count == old @nearer_count
 
   while @nearer.peek() is some(top) and top.index < first {
-    invariant @holds(distances, first)
     decreases @nearer.size
 
     spec before = @nearer.items()
@@ -144,11 +144,8 @@ fn Halves.clear_tops(edit self, distances: [Int], first: Size) {
   }
 
   while @farther.peek() is some(top) and top.index < first {
-    invariant @holds(distances, first)
     decreases @farther.size
 
-    spec before = @farther.items()
     @farther.pop(ranks_before)
-    proof counts_follow(before, @farther.items(), before[0])
   }
 }

@@ -46,19 +46,12 @@ proof fn tops_are_innermost(halves: Halves) {
   require is_heap(far, ranks_before)
 
   claim every rank in far { not ranks_before(rank, far[0]) }
-
-  heap_root_is_minimum(far, ranks_before)
 }
 
-proof fn one_is_added(before: Halves, after: Halves, distances: [Int], first: Size, distance: Int) {
-  require before.holds(distances, first)
-  claim count_from(before.nearer.items(), distances.size + 1) == 0
-  claim count_from(before.farther.items(), distances.size + 1) == 0
-}
-
-proof fn count_steps(ranks: [Rank], k: Int) {
-  claim count_from(ranks, k) >= count_from(ranks, k + 1)
-  claim (count_from(ranks, k) > count_from(ranks, k + 1)) == any rank in ranks { rank.index == k }
+proof fn none_is_later(halves: Halves, distances: [Int], first: Size) {
+  require halves.holds(distances, first)
+  claim count_from(halves.nearer.items(), distances.size + 1) == 0
+  claim count_from(halves.farther.items(), distances.size + 1) == 0
 }
 
 // A distance is in `nearer` exactly when it ranks before the top of `farther`.
@@ -71,8 +64,6 @@ proof fn side_follows_rank(halves: Halves, distances: [Int], first: Size, index:
   claim count_from(near, index) - count_from(near, index + 1)
     == Int(halves.is_nearer(Rank { distance: distances[index], index }))
 
-  count_steps(near, index)
-  count_steps(halves.farther.items(), index)
   tops_are_innermost(halves)
 }
 
@@ -83,10 +74,7 @@ proof fn nearer_ones_rank_before(halves: Halves, distances: [Int], first: Size, 
     == count_from(halves.nearer.items(), from)
   decreases distances.size - from
 
-  if from < distances.size {
-    side_follows_rank(halves, distances, first, from)
-    nearer_ones_rank_before(halves, distances, first, from + 1)
-  }
+  if from < distances.size { nearer_ones_rank_before(halves, distances, first, from + 1) }
 }
 
 pub proof fn place_is_unique(distances: [Int], first: Size, index: Size) {
@@ -95,22 +83,7 @@ pub proof fn place_is_unique(distances: [Int], first: Size, index: Size) {
 
   prove every other in first..index {
     place_of(distances, first, other) != place_of(distances, first, index)
-  } by {
-    if distances[other] <= distances[index] {
-      places_are_in_order(distances, first, other, index)
-    } else {
-      places_are_in_order(distances, first, index, other)
-    }
   }
-}
-
-proof fn places_are_in_order(distances: [Int], first: Size, a: Size, b: Size) {
-  require a < distances.size, b < distances.size
-  require distances[a] < distances[b] or (distances[a] == distances[b] and a < b)
-  claim place_of(distances, first, a) + Int(first <= a) <= place_of(distances, first, b)
-  decreases distances.size - first
-
-  if first < distances.size { places_are_in_order(distances, first + 1, a, b) }
 }
 
 // Says whether none is nearer than the one at `index`, and no earlier one is as near.

@@ -147,10 +147,7 @@ pub fn Splitter.hear(edit self, frame: Frame, power: Power) -> Sound? {
   spec was_open = @open
   @open.push(frame, power, mark)
   proof sound_goes_on(was_open, @open, before, mark, @pause_frames)
-  if @open.quiet_run < @pause_frames {
-    prove ending_at(marks, marks.size - @pause_frames, size, @pause_frames).is_empty()
-    return none
-  }
+  if @open.quiet_run < @pause_frames { return none }
 
   proof try_is_found(@open, marks, size, @pause_frames)
   closed = replace(edit @open, OpenSound {})
@@ -161,10 +158,6 @@ pub fn Splitter.hear(edit self, frame: Frame, power: Power) -> Sound? {
 pub fn Splitter.open_try(self) -> Sound? {
   claim spans_of(result) == @open_spans()
   claim if result is some(sound) { sound.is_part_of(@gate.frames, @gate.powers) }
-
-  proof if not @open.frames.is_empty() {
-    try_is_found(@open, @marks(), @gate.stretch_frames, @pause_frames)
-  }
 
   @open.as_try(@frame_count, @gate.stretch_frames)
 }

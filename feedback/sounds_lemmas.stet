@@ -23,12 +23,6 @@ proof fn try_is_found(open: OpenSound, marks: [Bool], size: Int, pause: PauseFra
 
   claim ending_at(marks, end, size, pause)
     == if 2 * open.loud_count >= size { [Span { first, end }] } else { [] }
-
-  prove every other in 0..end {
-    if is_sound(marks, other, end, pause) { other == first }
-  }
-
-  prove is_try(marks, first, end, size, pause) == (2 * open.loud_count >= size)
 }
 
 // Says whether the tries are in order, with a pause between any two.
@@ -43,9 +37,6 @@ pub proof fn tries_are_apart(splitter: Splitter, is_ended: Bool) {
 
   spec marks = splitter.marks()
   closed_tries_are_apart(marks, splitter.gate.stretch_frames, splitter.pause_frames)
-  if splitter.open_spans() is [open] {
-    prove every span in splitter.closed_spans() { span.end + splitter.pause_frames <= open.first }
-  }
 }
 
 proof fn closed_tries_are_apart(marks: [Bool], size: Int, pause: PauseFrames) {

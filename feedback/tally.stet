@@ -134,7 +134,6 @@ pub fn Tally.record(edit self, start: Size, end: Size, verdict: Verdict) -> Try 
     @scores.add(Score { spoken, formants, distance, is_hit: comparison.is_on_target })
   }
 
-  prove follows(spoken, @tries, @target)
   @tries = proof_only(@tries + [spoken])
   spoken
 }
@@ -225,8 +224,5 @@ pub proof fn verdicts_decide_tries(a: Tally, b: Tally, count: Size) {
 
   claim identical(a.tries[..count], b.tries[..count])
 
-  if count > 0 {
-    verdicts_decide_tries(a, b, count - 1)
-    prove identical(a.tries[count - 1], b.tries[count - 1])
-  }
+  if count > 0 { verdicts_decide_tries(a, b, count - 1) }
 }
