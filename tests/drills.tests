@@ -144,6 +144,13 @@ test "a buzz is a pause once the speaker has been heard over it" {
   expect outcome.last is none
 }
 
+test "a buzz that's at least an eighth as loud as the speaker joins their tries" {
+  buzz = miss(500)
+  outcome = outcome_of(buzz + hit() + buzz + hit() + buzz)
+  expect outcome.tries == []
+  expect outcome.last is some(last) and (last.start, last.end) == (0, 40_000) and is_hit(last)
+}
+
 test "progress and the summary pass over the unclear tries" {
   sounds = [miss(), miss(), miss(32_000), hit(), hit(size: 1600), hit(), hit(), miss(), hit()]
   outcome = outcome_of(sounds.flat_map(sound => sound + gap()))
