@@ -33,14 +33,12 @@
 - Tuning may not move a resonance, since a change of 1 Hz in one frame can change which stretch is scored. A fix may, if it keeps the tolerance.
 
 ## Other rules of a drill
-- Its frames are those of all the pieces joined, and every position, including a stretch's, counts from its first sample.
-- A frame is quiet if it's silent, or under an eighth as loud as the loudest stretch that ended before it, anywhere in the drill and whatever its wobble. Exactly an eighth isn't quiet, and a clipped frame never is.
-- A pause is `pause_frames` quiet frames in a row, and pauses divide the other frames into sounds. A sound runs from the first sample of its first frame that isn't quiet to the last sample of its last.
-- A sound is a try if its frames that aren't quiet number at least half of `stretch_frames`, so 11 are needed for 21. Anything less is a knock, and is ignored.
-- A try is reported once, by the piece that completes its pause's last frame, or else by ending the drill.
+- Its frames are those of all the pieces joined.
+- A frame's loudness is compared with the loudest stretch that ended before it, anywhere in the drill and whatever its wobble. Exactly an eighth isn't quiet.
+- A sound runs from the first sample of its first frame that isn't quiet to the last sample of its last.
+- Half of an odd `stretch_frames` isn't rounded down, so a try needs 11 frames if it's 21.
 - Once a drill has ended, any piece is refused, even an empty one. Ending it again reports nothing, and its summary can still be asked for.
 - A scored try's progress is from the last scored one, whatever unclear ones came between. The first scored try has none, and nor has an unclear one.
-- The summary covers the tries reported so far. An unclear try neither adds to a run of hits nor breaks it.
+- An unclear try neither adds to a run of hits nor breaks it.
 - Scored tries are ranked by distance, nearest first, and the earlier of equals first. The best is the first, and the typical is the middle one, or the second of two middles.
 - There's a trend once four tries are scored. It's the progress from the typical try of their first half to that of their second, in the order spoken, leaving out the middle one of an odd number.
-- A drill's work grows only in line with its sound, and it keeps no samples that it has finished with.
