@@ -1,7 +1,7 @@
 # Notes
 
 ## Open questions about the spec
-1. In a drill, a frame is compared with the loudest stretch that "ended before it", but frames overlap. Has a stretch ended once its last frame is an earlier one, or only once its last sample is? The package goes by frames. The other reading would make a try up to two frames longer, if the loudest stretch so far is at its very end and a faint sound follows. The ticket's cases don't tell them apart.
+1. What should the cue be when a drill's misses cancel out? Misses on opposite sides can have an average that's on target, as the ticket's waves 13 and 20 do, at 509 and 1528 Hz. The ticket's cue would then be "keep it just like that", even for a speaker who never hit, which breaks rule 5. So on just those drills the package keeps rule 5, and gives the cue in the last line of these notes. Such misses show little or no habit, so would you rather it said that, and gave no cue? Rule 5 would then need an exception.
 
 ## Rules that must always hold
 1. I'm never scored on sound that was silent, clipped or couldn't be solved.
@@ -14,6 +14,7 @@
 8. My tries and summary are the same however the sound is cut into pieces, and a reported try never changes.
 9. Each try is judged exactly as its samples would be alone, and no sample is in two tries. So rules 1 to 5 hold within each try.
 10. An unclear try has no part in my hits, run, best, typical or trend.
+11. A hit or an unclear try never changes my average miss or its cue. They're part of the summary, so rule 8 covers them.
 
 ## Other rules
 - A frame starts every `sample_rate / 100` samples, rounded down, and is three times that long. Samples after the last whole frame are ignored.
@@ -34,7 +35,7 @@
 
 ## Other rules of a drill
 - Its frames are those of all the pieces joined.
-- A frame's loudness is compared with the loudest stretch that ended before it, anywhere in the drill and whatever its wobble. Exactly an eighth isn't quiet.
+- A frame's loudness is compared with the loudest stretch that ended before it, anywhere in the drill and whatever its wobble. A stretch has ended before a frame if its last frame is an earlier one, even if the two overlap. Exactly an eighth isn't quiet.
 - A sound runs from the first sample of its first frame that isn't quiet to the last sample of its last.
 - Half of an odd `stretch_frames` isn't rounded down, so a try needs 11 frames if it's 21.
 - Once a drill has ended, any piece is refused, even an empty one. Ending it again reports nothing, and its summary can still be asked for.
@@ -42,3 +43,6 @@
 - An unclear try neither adds to a run of hits nor breaks it.
 - Scored tries are ranked by distance, nearest first, and the earlier of equals first. The best is the first, and the typical is the middle one, or the second of two middles.
 - There's a trend once four tries are scored. It's the progress from the typical try of their first half to that of their second, in the order spoken, leaving out the middle one of an odd number.
+- There's an average miss once a reported try has been scored and missed. Its F1 and F2 are the means of those tries' F1s and F2s, each to the nearest Hz, and a half rounds up. Every miss counts once, however long, loud or far off it was.
+- If the average miss is off target, its cue is the direction that an attempt with its formants would get.
+- If it's on target, its cue moves whichever of its formants is farther from the target's center in Bark, or both if they tie, toward that center. If it's at the very center, its cue is that of the latest miss.
