@@ -136,6 +136,16 @@ test "a loud try doesn't put out a soft one that came before it" {
   expect outcome.tries.all(is_hit)
 }
 
+test "a stretch has ended before the very next frame, though they overlap" {
+  sound = hit(size: 3200) + hit(200)
+  outcome = outcome_of(sound)
+  expect outcome.tries.map(describe) == ["1: 0..3520, hit on 0..3520"] and outcome.last is none
+
+  var drill = start_drill()
+  expect drill.add(sound[..9919]) == []
+  expect drill.add(sound[9919..9920]) == outcome.tries
+}
+
 test "a buzz is a pause once the speaker has been heard over it" {
   buzz = miss(300)
   outcome = outcome_of(buzz + hit() + buzz + hit() + buzz)
