@@ -7,6 +7,7 @@ must not panic
 
 part drill, drill_lemmas, drill_promises
 
+import ./feedback/misses
 import ./feedback/sounds { Sound, Span, Splitter }
 import ./feedback/stretch
 import ./feedback/tally { Tally }
@@ -41,6 +42,7 @@ pub type Unclear = verdicts.Unclear
 
 pub type Try = tally.Try
 pub type Summary = tally.Summary
+pub type AverageMiss = misses.AverageMiss
 
 // A shorter throat spreads its resonances over a wider band, in Hz. `low` suits most men, and
 // `high` most women.

@@ -1,5 +1,6 @@
 // Numbers a drill's tries, compares each with the last that was scored, and sums them up.
 import ../signal/formants { Formants }
+import ./misses { AverageMiss, Misses }
 import ./ranking { Ranking, ranked }
 import ./target as targets { Progress, Target }
 import ./verdict { Verdict }
@@ -27,6 +28,8 @@ pub data Summary {
   typical: Try?,
   // The progress from the typical try of the first half of the scored ones to that of the second.
   trend: Progress?,
+  // There's none until a scored try has missed.
+  average_miss: AverageMiss?,
 }
 
 const fewest_scores_for_trend = 4
@@ -106,6 +109,7 @@ pub type Tally {
   pub readonly target: Target,
   try_count: Size = 0,
   scores: Scores,
+  misses: Misses = Misses.new(),
   // All that it has recorded.
   pub readonly tries: ProofOnly<List<Try>> = proof_only([]),
 }
@@ -132,6 +136,7 @@ pub fn Tally.record(edit self, start: Size, end: Size, verdict: Verdict) -> Try 
     spoken.progress = @scores.in_order.last().map(last => @target.progress(last.formants, formants))
     distance = targets.remoteness(@target, formants)
     @scores.add(Score { spoken, formants, distance, is_hit: comparison.is_on_target })
+    if not comparison.is_on_target { @misses.add(formants) }
   }
 
   @tries = proof_only(@tries + [spoken])
@@ -154,6 +159,7 @@ pub fn Tally.summary(self) -> Summary {
     best: @scores.best.map(index => @scores.in_order[index].spoken),
     typical: @scores.all.typical().map(index => @scores.in_order[index].spoken),
     trend: @scores.trend(@target),
+    average_miss: @misses.average,
   }
 }
 

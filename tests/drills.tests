@@ -1,5 +1,7 @@
 // The tries and the summary of a drill, on sounds whose answers are known.
-import vowels { Analyzer, Drill, Formants, PauseFrames, Progress, Settings, Summary, Target, Try }
+import vowels {
+  Analyzer, AverageMiss, Drill, Formants, PauseFrames, Progress, Settings, Summary, Target, Try,
+}
 
 fn square(half_period: Int, amplitude: Int, size: Size) -> List<i16> {
   List.filled_by(size, i => i16(if i / half_period % 2 == 0 { -amplitude } else { amplitude }))
@@ -58,8 +60,11 @@ fn unscored(try_count: Size) -> Summary {
     best: none,
     typical: none,
     trend: none,
+    average_miss: none,
   }
 }
+
+const average_of_miss = AverageMiss { formants: Formants { f1: 403, f2: 1210 } }
 
 test "a miss and then a hit are two tries, and the second is closer" {
   outcome = outcome_of(miss() + gap() + hit() + gap())
@@ -80,6 +85,7 @@ test "a miss and then a hit are two tries, and the second is closer" {
     best: outcome.tries[1],
     typical: outcome.tries[0],
     trend: none,
+    average_miss: average_of_miss,
   }
 }
 
@@ -140,6 +146,7 @@ test "a stretch has ended before the very next frame, though they overlap" {
   sound = hit(size: 3200) + hit(200)
   outcome = outcome_of(sound)
   expect outcome.tries.map(describe) == ["1: 0..3520, hit on 0..3520"] and outcome.last is none
+  expect outcome.summary.average_miss is none
 
   var drill = start_drill()
   expect drill.add(sound[..9919]) == []
@@ -178,6 +185,7 @@ test "progress and the summary pass over the unclear tries" {
     best: outcome.tries[3],
     typical: outcome.tries[8],
     trend: :closer,
+    average_miss: average_of_miss,
   }
 }
 
@@ -203,4 +211,71 @@ test "nothing can be added to a drill that has ended, and nothing is reported tw
 
 test "a pause from a user can be checked, and is from 2 to 10,000 frames" {
   expect [1, 2, 10_000, 10_001].map(n => PauseFrames.of(n)) == [none, 2, 10_000, none]
+}
+
+// A square wave and the pause after it.
+fn wave(half_period: Int, amplitude: Int = 4000, size: Size = 8000) -> List<i16> {
+  square(half_period, amplitude, size) + gap()
+}
+
+// Returns the average miss after each sound, and then after the end. It checks that they're the
+// same in pieces of any size.
+fn averages(sounds: [List<i16>], tolerance: F64 = 1.0) -> List<Text> {
+  target = Target.new(500, 1500, tolerance)
+  whole = averages_in_pieces(sounds, Int.max_value(), target)
+  for size in [1, 160, 4097] { expect averages_in_pieces(sounds, size, target) == whole }
+
+  // The pieces may also run from one sound into the next.
+  for size in [4097, Int.max_value()] {
+    expect averages_in_pieces([sounds.flat_map(sound => sound)], size, target).last()
+      == whole.last()
+  }
+
+  whole
+}
+
+fn averages_in_pieces(sounds: [List<i16>], size: Int, target: Target) -> List<Text> {
+  var drill = Drill.new(Analyzer.new(16_000, :low), target), seen = List<Text>()
+  for sound in sounds {
+    for piece in sound.chunks(size) { _ = drill.add(piece) }
+    seen.push(describe_average(drill.summary()))
+  }
+
+  _ = drill.end()
+  seen + [describe_average(drill.summary())]
+}
+
+fn describe_average(summary: Summary) -> Text {
+  average = summary.average_miss else return "none"
+  "{average.formants.f1} and {average.formants.f2}"
+}
+
+test "the average of two misses is midway between them" {
+  expect averages([wave(20), wave(19)]).last() == "412 and 1237"
+}
+
+test "a hit or an unclear try doesn't change the average miss" {
+  average = "571 and 1715"
+  expect averages([wave(16), wave(14), wave(20, 32_000), wave(15), wave(16)])
+    == ["none", average, average, average, average, average]
+}
+
+test "the average miss follows the misses so far" {
+  expect averages([wave(13), wave(14), wave(14), wave(14)])[1..4]
+    == ["593 and 1781", "586 and 1759", "582 and 1748"]
+}
+
+test "there's no average miss until a try has missed" {
+  expect averages([wave(16), wave(18)]) == ["none", "none", "none"]
+  expect averages([wave(20, 32_000)]) == ["none", "none"]
+  expect averages([]) == ["none"]
+  expect averages([wave(16), wave(18)], tolerance: 0.5).last() == "444 and 1333"
+}
+
+test "a miss that's still open only joins the average when the drill ends" {
+  expect averages([wave(20), square(19, 4000, 8000)])[1..] == ["403 and 1210", "412 and 1237"]
+}
+
+test "a long, loud miss counts no more than a short, soft one" {
+  expect averages([wave(14, 1000, 4000), wave(13, 16_000, 24_000)]).last() == "593 and 1781"
 }

@@ -1,6 +1,6 @@
 // A slow and obvious version of a drill, which has the whole recording at once. It only asks the
 // package for frames, and about single attempts.
-import vowels { Analyzer, Comparison, Formants, Frame, Stretch, Summary, Target, Try }
+import vowels { Analyzer, AverageMiss, Comparison, Formants, Frame, Stretch, Summary, Target, Try }
 import ./plain_choice { is_linked, place_of, variance }
 
 // `due` is the number of samples that completes the try's pause, which may be more than there are.
@@ -84,7 +84,23 @@ pub fn summary(tries: [Try], target: Target) -> Summary {
     best: ranked(scored).first()?.spoken,
     typical: typical(scored)?.spoken,
     trend,
+    average_miss: average_miss(scored.filter(each => not each.comparison.is_on_target)),
   }
+}
+
+fn average_miss(misses: [Scored]) -> AverageMiss? {
+  if misses.is_empty() { return none }
+
+  formants = Formants {
+    f1: rounded_mean(misses.map(each => Int(each.formants.f1))),
+    f2: rounded_mean(misses.map(each => Int(each.formants.f2))),
+  }
+
+  AverageMiss { formants }
+}
+
+fn rounded_mean(hertz: [Int]) -> Int {
+  (F64(hertz.sum()) / F64(hertz.size) + 0.5).floor().to_int() else panic("there's a miss")
 }
 
 fn ranked(scored: [Scored]) -> List<Scored> {
