@@ -136,7 +136,7 @@ pub fn Tally.record(edit self, start: Size, end: Size, verdict: Verdict) -> Try 
     spoken.progress = @scores.in_order.last().map(last => @target.progress(last.formants, formants))
     distance = targets.remoteness(@target, formants)
     @scores.add(Score { spoken, formants, distance, is_hit: comparison.is_on_target })
-    if not comparison.is_on_target { @misses.add(formants) }
+    if not comparison.is_on_target { @misses.add(formants, @target) }
   }
 
   @tries = proof_only(@tries + [spoken])

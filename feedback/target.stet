@@ -150,6 +150,20 @@ inline fn Target.move_across(self, gap: Int) -> Move {
   if 2 * gap * gap <= @radius * @radius { :keep } else if gap > 0 { :raise } else { :lower }
 }
 
+// Moves the formant that's farther from the target's center, or both if they tie, however near they
+// are. Returns none at the very center.
+pub fn nudge(target: Target, spoken: Formants) -> Direction? {
+  (f1_rise, f2_rise) = target.gaps(spoken)
+  widest = max(f1_rise.abs(), f2_rise.abs())
+  if widest == 0 { return none }
+
+  Direction { f1: move_if_widest(f1_rise, widest), f2: move_if_widest(f2_rise, widest) }
+}
+
+fn move_if_widest(gap: Int, widest: Int) -> Move {
+  if gap.abs() < widest { :keep } else if gap > 0 { :raise } else { :lower }
+}
+
 // Returns how far each formant has to rise, in millibarks.
 fn Target.gaps(self, spoken: Formants) -> (Int, Int) {
   (bark.of(@formants.f1) - bark.of(spoken.f1), bark.of(@formants.f2) - bark.of(spoken.f2))

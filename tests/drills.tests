@@ -1,6 +1,7 @@
 // The tries and the summary of a drill, on sounds whose answers are known.
 import vowels {
-  Analyzer, AverageMiss, Drill, Formants, PauseFrames, Progress, Settings, Summary, Target, Try,
+  Analyzer, AverageMiss, Direction, Drill, Formants, PauseFrames, Progress, Settings, Summary,
+  Target, Try,
 }
 
 fn square(half_period: Int, amplitude: Int, size: Size) -> List<i16> {
@@ -64,7 +65,10 @@ fn unscored(try_count: Size) -> Summary {
   }
 }
 
-const average_of_miss = AverageMiss { formants: Formants { f1: 403, f2: 1210 } }
+const average_of_miss = AverageMiss {
+  formants: Formants { f1: 403, f2: 1210 },
+  cue: Direction { f1: :raise, f2: :raise },
+}
 
 test "a miss and then a hit are two tries, and the second is closer" {
   outcome = outcome_of(miss() + gap() + hit() + gap())
@@ -247,35 +251,50 @@ fn averages_in_pieces(sounds: [List<i16>], size: Int, target: Target) -> List<Te
 
 fn describe_average(summary: Summary) -> Text {
   average = summary.average_miss else return "none"
-  "{average.formants.f1} and {average.formants.f2}"
+  "{average.formants.f1} and {average.formants.f2}: {average.cue}"
 }
 
+const raise_both = "open your mouth more and bring your tongue forward"
+const lower_both = "open your mouth less and pull your tongue back"
+
 test "the average of two misses is midway between them" {
-  expect averages([wave(20), wave(19)]).last() == "412 and 1237"
+  expect averages([wave(20), wave(19)]).last() == "412 and 1237: {raise_both}"
 }
 
 test "a hit or an unclear try doesn't change the average miss" {
-  average = "571 and 1715"
+  average = "571 and 1715: pull your tongue back"
   expect averages([wave(16), wave(14), wave(20, 32_000), wave(15), wave(16)])
     == ["none", average, average, average, average, average]
 }
 
-test "the average miss follows the misses so far" {
-  expect averages([wave(13), wave(14), wave(14), wave(14)])[1..4]
-    == ["593 and 1781", "586 and 1759", "582 and 1748"]
+test "the cue is the average miss's own, and follows the misses so far" {
+  expect averages([wave(13), wave(14), wave(14), wave(14)])[1..4] == [
+    "593 and 1781: {lower_both}",
+    "586 and 1759: {lower_both}",
+    "582 and 1748: pull your tongue back",
+  ]
 }
 
 test "there's no average miss until a try has missed" {
   expect averages([wave(16), wave(18)]) == ["none", "none", "none"]
   expect averages([wave(20, 32_000)]) == ["none", "none"]
   expect averages([]) == ["none"]
-  expect averages([wave(16), wave(18)], tolerance: 0.5).last() == "444 and 1333"
+  expect averages([wave(16), wave(18)], tolerance: 0.5).last() == "444 and 1333: {raise_both}"
 }
 
 test "a miss that's still open only joins the average when the drill ends" {
-  expect averages([wave(20), square(19, 4000, 8000)])[1..] == ["403 and 1210", "412 and 1237"]
+  expect averages([wave(20), square(19, 4000, 8000)])[1..]
+    == ["403 and 1210: {raise_both}", "412 and 1237: {raise_both}"]
 }
 
 test "a long, loud miss counts no more than a short, soft one" {
-  expect averages([wave(14, 1000, 4000), wave(13, 16_000, 24_000)]).last() == "593 and 1781"
+  expect averages([wave(14, 1000, 4000), wave(13, 16_000, 24_000)]).last()
+    == "593 and 1781: {lower_both}"
+}
+
+test "a speaker who misses on both sides isn't told to keep it just like that" {
+  sounds = each([wave(13), wave(20)], [wave(20), wave(13)])
+  average = "509 and 1528: pull your tongue back"
+  expect averages(sounds + [wave(16), wave(20, 32_000)])[1..]
+    == [average, average, average, average]
 }

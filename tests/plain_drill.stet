@@ -1,6 +1,9 @@
 // A slow and obvious version of a drill, which has the whole recording at once. It only asks the
 // package for frames, and about single attempts.
-import vowels { Analyzer, AverageMiss, Comparison, Formants, Frame, Stretch, Summary, Target, Try }
+import vowels {
+  Analyzer, AverageMiss, Comparison, Direction, Formants, Frame, Move, Stretch, Summary, Target,
+  Try,
+}
 import ./plain_choice { is_linked, place_of, variance }
 
 // `due` is the number of samples that completes the try's pause, which may be more than there are.
@@ -84,19 +87,42 @@ pub fn summary(tries: [Try], target: Target) -> Summary {
     best: ranked(scored).first()?.spoken,
     typical: typical(scored)?.spoken,
     trend,
-    average_miss: average_miss(scored.filter(each => not each.comparison.is_on_target)),
+    average_miss: average_miss(scored.filter(each => not each.comparison.is_on_target), target),
   }
 }
 
-fn average_miss(misses: [Scored]) -> AverageMiss? {
-  if misses.is_empty() { return none }
-
+fn average_miss(misses: [Scored], target: Target) -> AverageMiss? {
+  latest = try misses.last()
   formants = Formants {
     f1: rounded_mean(misses.map(each => Int(each.formants.f1))),
     f2: rounded_mean(misses.map(each => Int(each.formants.f2))),
   }
 
-  AverageMiss { formants }
+  comparison = target.compare(formants)
+  cue = if formants == target.formants {
+    latest.comparison.direction
+  } else if comparison.is_on_target {
+    toward_center(formants, target)
+  } else {
+    comparison.direction
+  }
+
+  AverageMiss { formants, cue }
+}
+
+// Each formant's distance is measured with the other one at the center.
+fn toward_center(spoken: Formants, target: Target) -> Direction {
+  center = target.formants
+  f1_off = target.compare(Formants { ..center, f1: spoken.f1 }).distance
+  f2_off = target.compare(Formants { ..center, f2: spoken.f2 }).distance
+  Direction {
+    f1: if f1_off >= f2_off { toward(spoken.f1, center.f1) } else { :keep },
+    f2: if f2_off >= f1_off { toward(spoken.f2, center.f2) } else { :keep },
+  }
+}
+
+fn toward(spoken: Int, wanted: Int) -> Move {
+  if spoken < wanted { :raise } else { :lower }
 }
 
 fn rounded_mean(hertz: [Int]) -> Int {
