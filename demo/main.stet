@@ -81,6 +81,12 @@ fn show_summary(summary: Summary) {
   }
 
   if summary.trend is some(trend) { Console.print("  The second half was {words(trend)}.") }
+  if summary.average_miss is some(average) {
+    Console.print(
+      "  The average miss had F1 {average.formants.f1} Hz, F2 {average.formants.f2} Hz."
+    )
+    Console.print("  To take away: {average.cue}.")
+  }
 }
 
 table symbol(frame: Frame) -> Str {

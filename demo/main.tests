@@ -22,7 +22,7 @@ test "the session skips a clipped attempt, and ends on target" {
   expect printed.count("closer than before") == 2
 }
 
-test "the drill ignores a knock, and gives feedback on each try" {
+test "the drill ignores a knock, gives feedback on each try, and ends with one cue" {
   (_, printed) = output()
   expect printed.lines()[1..] == [
     "  Try 1, 0.78 to 1.42 s: a miss at 2.5 Bark.",
@@ -35,5 +35,7 @@ test "the drill ignores a knock, and gives feedback on each try" {
     "  Hits: 2, with 2 in a row.",
     "  Try 5 was the best, and try 3 was typical.",
     "  The second half was closer than before.",
+    "  The average miss had F1 425 Hz, F2 2013 Hz.",
+    "  To take away: open your mouth less and bring your tongue forward.",
   ]
 }
