@@ -1,6 +1,6 @@
 fn average_of(pairs: [(Int, Int)]) -> AverageMiss {
-  var misses = Misses.new()
-  for (f1, f2) in pairs { misses.add(Formants { f1, f2 }, Target.new(500, 1500)) }
+  var misses = Misses.new(Target.new(500, 1500))
+  for (f1, f2) in pairs { misses.add(Formants { f1, f2 }) }
   misses.average else panic("there was a miss")
 }
 

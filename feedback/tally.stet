@@ -44,6 +44,17 @@ pub spec fn is_summary(summary: Summary, tries: [Try], target: Target) -> Bool {
     and identical(summary.best, score_at(scores, 0, 0)?.spoken)
     and identical(summary.typical, score_at(scores, 0, scores.size / 2)?.spoken)
     and summary.trend == trend_of(scores, target)
+    and misses.is_average(summary.average_miss, misses_of(tries), target)
+}
+
+// Returns the formants of the tries that were scored and missed.
+pub spec fn misses_of(tries: [Try]) -> [Formants] {
+  claim result.size <= tries.size
+
+  spoken = tries.last() else return []
+  earlier = misses_of(tries[..tries.size - 1])
+  :scored(found, comparison) = spoken.verdict else return earlier
+  if comparison.is_on_target { earlier } else { earlier + [found.formants] }
 }
 
 spec fn scores_of(tries: [Try], target: Target) -> [Score] {
@@ -109,14 +120,17 @@ pub type Tally {
   pub readonly target: Target,
   try_count: Size = 0,
   scores: Scores,
-  misses: Misses = Misses.new(),
+  misses: Misses,
   // All that it has recorded.
   pub readonly tries: ProofOnly<List<Try>> = proof_only([]),
 }
   claim @try_count == @tries.size and identical(@scores.in_order, scores_of(@tries, @target))
   claim every i, spoken in @tries { follows(spoken, @tries[..i], @target) }
+  claim @misses.target == @target and @misses.in_order == misses_of(@tries)
 
-pub fn Tally.new(target: Target) -> Tally { Tally { target, scores: Scores {} } }
+pub fn Tally.new(target: Target) -> Tally {
+  Tally { target, scores: Scores {}, misses: Misses.new(target) }
+}
 
 // Counts the next try, and returns it.
 pub fn Tally.record(edit self, start: Size, end: Size, verdict: Verdict) -> Try {
@@ -124,9 +138,14 @@ pub fn Tally.record(edit self, start: Size, end: Size, verdict: Verdict) -> Try 
   claim result.start == start and result.end == end and identical(result.verdict, verdict)
   claim identical(@tries, old @tries + [result]) and @target == old @target
 
-  // An unclear try has no part in anyone's hits, run, best, typical or trend.
+  // An unclear try has no part in anyone's hits, run, best, typical, trend or average miss.
   claim if verdict is :unclear(_) {
     identical(@summary(), Summary { ..(old self).summary(), try_count: result.number })
+  }
+
+  // Nor does a hit change their average miss.
+  claim if verdict is :scored(_, comparison) and comparison.is_on_target {
+    @summary().average_miss == (old self).summary().average_miss
   }
 
   @try_count += 1
@@ -136,7 +155,7 @@ pub fn Tally.record(edit self, start: Size, end: Size, verdict: Verdict) -> Try 
     spoken.progress = @scores.in_order.last().map(last => @target.progress(last.formants, formants))
     distance = targets.remoteness(@target, formants)
     @scores.add(Score { spoken, formants, distance, is_hit: comparison.is_on_target })
-    if not comparison.is_on_target { @misses.add(formants, @target) }
+    if not comparison.is_on_target { @misses.add(formants) }
   }
 
   @tries = proof_only(@tries + [spoken])

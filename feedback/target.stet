@@ -150,18 +150,30 @@ inline fn Target.move_across(self, gap: Int) -> Move {
   if 2 * gap * gap <= @radius * @radius { :keep } else if gap > 0 { :raise } else { :lower }
 }
 
+// Says whether the direction moves just the formants that are farthest off, toward the center.
+pub spec fn is_nudge(direction: Direction, spoken: Formants, target: Target) -> Bool {
+  f1_error = squared_gap(spoken.f1, target.formants.f1)
+  f2_error = squared_gap(spoken.f2, target.formants.f2)
+  (direction.f1 is :keep) == (f1_error < f2_error)
+    and (direction.f2 is :keep) == (f2_error < f1_error)
+    and leads_toward(direction.f1, spoken.f1, target.formants.f1)
+    and leads_toward(direction.f2, spoken.f2, target.formants.f2)
+}
+
 // Moves the formant that's farther from the target's center, or both if they tie, however near they
 // are. Returns none at the very center.
 pub fn nudge(target: Target, spoken: Formants) -> Direction? {
+  claim (result is none) == (spoken == target.formants)
+  claim if result is some(direction) { is_nudge(direction, spoken, target) }
+
   (f1_rise, f2_rise) = target.gaps(spoken)
-  widest = max(f1_rise.abs(), f2_rise.abs())
-  if widest == 0 { return none }
+  if f1_rise == 0 and f2_rise == 0 { return none }
 
-  Direction { f1: move_if_widest(f1_rise, widest), f2: move_if_widest(f2_rise, widest) }
-}
-
-fn move_if_widest(gap: Int, widest: Int) -> Move {
-  if gap.abs() < widest { :keep } else if gap > 0 { :raise } else { :lower }
+  (f1_error, f2_error) = (f1_rise * f1_rise, f2_rise * f2_rise)
+  Direction {
+    f1: if f1_error < f2_error { :keep } else if f1_rise > 0 { :raise } else { :lower },
+    f2: if f2_error < f1_error { :keep } else if f2_rise > 0 { :raise } else { :lower },
+  }
 }
 
 // Returns how far each formant has to rise, in millibarks.
