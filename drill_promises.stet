@@ -54,3 +54,33 @@ pub proof fn tries_share_no_sample(drill: Drill, earlier: Size, later: Size) {
 
   sounds.tries_are_apart(drill.splitter, drill.is_ended)
 }
+
+// A hit or an unclear try never changes my average miss or its cue, whenever I ask for them.
+pub proof fn only_misses_count(before: Drill, after: Drill, more: [Try]) {
+  require after.tally.target == before.tally.target
+  require identical(after.tally.tries, before.tally.tries + more)
+  require every spoken in more { not tally.is_miss(spoken) }
+  claim after.summary().average_miss == before.summary().average_miss
+
+  tally.others_add_no_miss(before.tally.tries, more)
+  misses.average_is_unique(
+    before.summary().average_miss,
+    after.summary().average_miss,
+    tally.misses_of(before.tally.tries),
+    before.tally.target,
+  )
+}
+
+// Once I've missed, I have a cue, which is never to keep it just like that. It never sends my
+// average miss away from the target, unless that's at the very center, where any move would.
+pub proof fn a_miss_leaves_advice(drill: Drill) {
+  spec average = drill.summary().average_miss
+  spec center = drill.tally.target.formants
+
+  claim (average is not none) == any spoken in drill.tally.tries { tally.is_miss(spoken) }
+  claim if average is some(found) { found.cue != Direction { f1: :keep, f2: :keep } }
+  claim if average is some(found) and found.formants != center {
+    targets.leads_toward(found.cue.f1, found.formants.f1, center.f1)
+      and targets.leads_toward(found.cue.f2, found.formants.f2, center.f2)
+  }
+}

@@ -46,10 +46,13 @@ pub type Misses {
   claim @f1_sum == @in_order.sum(miss => miss.f1) and @f2_sum == @in_order.sum(miss => miss.f2)
   claim is_average(@average, @in_order, @target)
 
+  // Nobody is told to keep missing.
+  claim if @average is some(found) { found.cue != Direction { f1: :keep, f2: :keep } }
+
 pub fn Misses.new(target: Target) -> Misses { Misses { target } }
 
 pub fn Misses.add(edit self, miss: Formants) {
-  proved require @in_order.size <= 1 << 48
+  proved require @in_order.size <= 1 << 48, not @target.compare(miss).is_on_target
   claim @in_order == old @in_order + [miss] and @target == old @target
 
   @count += 1
@@ -69,4 +72,14 @@ fn cue_for(mean: Formants, latest: Formants, target: Target) -> Direction {
   // Misses on opposite sides have canceled out. A hit's direction would tell the speaker to keep it
   // just like that, though they may never have hit.
   targets.nudge(target, mean) else target.compare(latest).direction
+}
+
+pub proof fn average_is_unique(
+  a: AverageMiss?,
+  b: AverageMiss?,
+  misses: [Formants],
+  target: Target,
+) {
+  require is_average(a, misses, target), is_average(b, misses, target)
+  claim a == b
 }

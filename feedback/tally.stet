@@ -47,9 +47,14 @@ pub spec fn is_summary(summary: Summary, tries: [Try], target: Target) -> Bool {
     and misses.is_average(summary.average_miss, misses_of(tries), target)
 }
 
+pub spec fn is_miss(spoken: Try) -> Bool {
+  spoken.verdict is :scored(_, comparison) and not comparison.is_on_target
+}
+
 // Returns the formants of the tries that were scored and missed.
 pub spec fn misses_of(tries: [Try]) -> [Formants] {
   claim result.size <= tries.size
+  claim result.is_empty() == every each in tries { not is_miss(each) }
 
   spoken = tries.last() else return []
   earlier = misses_of(tries[..tries.size - 1])
@@ -135,6 +140,10 @@ pub fn Tally.new(target: Target) -> Tally {
 // Counts the next try, and returns it.
 pub fn Tally.record(edit self, start: Size, end: Size, verdict: Verdict) -> Try {
   proved require @tries.size <= 1 << 48
+  proved require if verdict is :scored(found, comparison) {
+    comparison.is_on_target == @target.compare(found.formants).is_on_target
+  }
+
   claim result.start == start and result.end == end and identical(result.verdict, verdict)
   claim identical(@tries, old @tries + [result]) and @target == old @target
 
@@ -250,4 +259,11 @@ pub proof fn verdicts_decide_tries(a: Tally, b: Tally, count: Size) {
   claim identical(a.tries[..count], b.tries[..count])
 
   if count > 0 { verdicts_decide_tries(a, b, count - 1) }
+}
+
+pub proof fn others_add_no_miss(tries: [Try], more: [Try]) {
+  require every spoken in more { not is_miss(spoken) }
+  claim misses_of(tries + more) == misses_of(tries)
+
+  if not more.is_empty() { others_add_no_miss(tries, more[..more.size - 1]) }
 }
