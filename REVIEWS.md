@@ -36,3 +36,42 @@ These follow the rules as written, but could hurt a speaker.
 - 2,100 sounds above the voice's band, at rates up to 384 kHz, of which none had a good frame. Also dropouts, full-scale samples, and refused targets and rates.
 - Hours of clicks and of equal frames, an hour in pieces of one sample, 40,000 tied tries, and `stretch_frames` from 2 to 10,000. None took 2 seconds.
 - The demo, and both of README.md's examples in a project that adds the package.
+
+## 2027-01-09, a second review, of commit 8b858a9
+One new bug was found. The faint tone above is still open, and gives the same answer. This review looked at what lies between the mouth and the samples, at vowels beyond the usual ten, and at other builds and callers. The defaults and names are those above, and all the sound was synthesized. "Man 3" is `man(3)` in tests/speakers.stet, said for 1,000 ms.
+
+### The bug: with one strong reflection, as from a desk, F3 is reported as F2
+**Input.** Take a "hood", `x = synth.say(Vowel { f1: 440, f2: 1020, f3: 2240 }, 16_000, 1000)`, and add its reflection, so that sample i is `x[i] + 0.7 * x[i - 8]`, rounded. That's about what a hard desk adds if the microphone is 40 cm from the mouth, and 57 cm by way of the desk. It weakens the sound at F2 by 10 dB. Nothing is clipped, and there's no other sound. Each target's F1 is 440 Hz.
+
+| Target's F2 | The vowel alone, found at 462 and 1017 Hz | With the reflection, found at 446 and 2231 Hz |
+|-|-|-|
+| 1020 Hz | A hit at 0.20 Bark | A miss at 5.10 Bark, "pull your tongue back" |
+| 1500 Hz | A miss, "bring your tongue forward" | A miss, "pull your tongue back" |
+| 2200 Hz | A miss at 5.02 Bark, "bring your tongue forward" | A hit at 0.11 Bark, "keep it just like that" |
+
+**The right answer** is about that of the vowel alone, or else unclear, since the mouth is the same. Rule 5 in NOTES.md says that the advice never sends me away from my target. README.md's limits give 0.6 Bark for a synthesized voice at this pitch, and don't mention reflections.
+
+**What it did** is the last column, with all 98 frames good and a wobble of 0.10. The plain version agrees on every frame. Three such vowels in a drill are three misses, and the cue to take away is "pull your tongue back".
+
+It's rare, and takes a strong reflection. At 48 kHz, 6,880 perfect attempts were tried at each strength: men's and women's ten vowels, at eight pitches, with delays from 0.125 to 1 ms.
+
+| The reflection's strength | 0.5 | 0.6 | 0.7 | 0.8 |
+|-|-|-|-|-|
+| Unclear | 273 | 612 | 1,214 | 1,566 |
+| Scored as misses | 0 | 13 | 99 | 272 |
+| Of those, over 2 Bark off | 0 | 0 | 7, by up to 6.4 | 88, by up to 7.3 |
+
+### For the owner to decide
+These follow the rules as written, or lie in a gap that README.md names, but could hurt a speaker.
+
+1. **A nasal voice can get backward advice,** and a stroke can leave a voice nasal. README.md says only that disordered speech wasn't tried. Pass man 3, "had" at 660 and 1720 Hz, through a resonance at 270 Hz and an antiresonance at 550 Hz, each 100 Hz wide. It's found at 332 and 1716 Hz, and misses its own vowel by 2.87 Bark. For a target of 500 and 1720 Hz, "open your mouth less" becomes "open your mouth more". Of the 20 men's and women's vowels through that filter, 8 missed and 8 were unclear. A bass boost of about 12 dB put some women's vowels up to 2.7 Bark off too.
+2. **Sound that was clipped and then turned down is scored,** as when an app averages a stereo input that has one dead channel. A man's "who'd", `synth.say(Vowel { f1: 300, f2: 870, f3: 2240, peak: 50_000 }, 16_000, 1000)`, is clipped and unclear. With every sample halved, no frame is clipped, and it's found at 346 and 1513 Hz, 3.47 Bark off. A woman's "hawed" was 5.33 off. A `clipping_level` of 16,000 makes both unclear, but README.md doesn't tell an app to set it. Rule 1 holds only if the app does.
+3. **A drill can score a buzz that it has already taken for a pause.** Take `Vowel { f1: 500, f2: 1500 }` for 600 ms, and after a second two false starts of it, each of 100 ms and 300 ms apart. Add a second of zeros. That's a hit and an unclear try. Mix in `pulses.buzz([700, 1200], 150.0, 3100)` throughout, and the second try is a miss, scored on the quiet frames between the false starts. So a speaker who was always on target takes away "open your mouth less and bring your tongue forward". Two coughs or two clipped vowels do the same. Rule 9 calls for this, and the buzz is above the silence level.
+4. **A knock isn't ignored if it splits a pause.** Take that 600 ms vowel and then two of `Vowel { f1: 700, f2: 1200 }`, each followed by 805 ms of zeros. They're a hit and two misses. Make the middle 5 ms of each pause a click, `synth.hiss(2000, 16_000, 5)`, like a smack of the lips. The summary then has one try, one hit and no average miss. README.md says that a knock "is ignored".
+
+### What else was tried, and held
+- 31,700 vowels with known formants, at pitches from 80 to 249 Hz. They included cardinal and rounded vowels at six sample rates and in hiss, and F1 and F2 as little as 100 Hz apart. None that was scored was over 1.03 Bark off.
+- 1,200 vowels in echoing rooms, of which the worst was 1.13 Bark off. Creaky voices down to 30 Hz, 8-bit samples and the wrong `voice` were all within 0.7.
+- The verdicts on 11,712 vowels were the same with AVX-512, without it, and in a development build on one core.
+- From a project that adds the package: 64 attempts at once on one analyzer at 384 kHz, by tasks and by threads, a drill that's copied in the middle of a try, and odd text for a wobble limit.
+- A minute each of sweeps, slow square waves and other awkward sounds, whole and in 10 ms pieces. None took 0.2 seconds.
