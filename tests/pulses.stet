@@ -2,7 +2,7 @@
 // can be rough, glide or be as regular as a machine, and their loudness is a standard deviation.
 import math { pi, tau }
 import random
-import ../demo/synth
+import ../demo/synth { Vowel }
 
 const sample_rate = 16_000
 const higher_formants: List<Int> = [3500, 4500]
@@ -21,6 +21,22 @@ pub fn rough(formants: [Int], deviation: F64, ms: Size, seed: Int = 0) -> List<i
 // A vowel whose formants move evenly from its first sample to its last.
 pub fn glide(from: [Int], to: [Int], deviation: F64, ms: Size) -> List<i16> {
   resonate(train(120, 0.0, ms, 0), from + higher_formants, to + higher_formants, deviation)
+}
+
+// Any speaker's rough vowel. `breath` is the share of its power that comes from noise and not from
+// pulses, which is 1 for a whisper.
+pub fn breathe(
+  vowel: Vowel,
+  breath: F64,
+  deviation: F64,
+  ms: Size,
+  edit rng: random.Rng,
+) -> List<i16> {
+  noise = (breath * F64(vowel.pitch) / F64(sample_rate)).sqrt()
+  source = train(vowel.pitch, 0.05, ms, rng.below(1_000_000))
+    .map(pulse => (1.0 - breath).sqrt() * pulse + noise * rng.normal())
+  all = [vowel.f1, vowel.f2, vowel.f3, 7 * vowel.spacing / 2, 9 * vowel.spacing / 2]
+  resonate(source, all, all, deviation)
 }
 
 fn train(pitch: Int, waver: F64, ms: Size, seed: Int) -> List<F64> {
