@@ -14,18 +14,27 @@ const least_imaginary = 1e-6
 
 type Complex { re: F64, im: F64 }
 
-// Takes the coefficients after the leading 1, and returns a factor for each pair of complex roots.
-// Real roots aren't resonances, so the other factors are NaNs.
+// Takes the coefficients after the leading 1, and returns a factor for each pair of complex roots,
+// and then for each pair of real ones.
 pub fn factorize(filter: [F64; order]) -> Factorization? {
   claim terminates
 
   var factors = no_factorization
-  pairs = (try find(filter)).filter(root => root.im > least_imaginary)
+  var found = try find(filter)
+  found.sort_with((a, b) => a.im > b.im)
+  pair_count = found.count(root => root.im > least_imaginary)
 
   // Rounding can scatter many equal real roots, so that more than half are above the axis.
-  if pairs.size > factors.size { return none }
+  if pair_count > factors.size { return none }
 
-  for i, root in pairs { factors[i] = (F32(-2.0 * root.re), F32(root.norm())) }
+  for i in 0..pair_count { factors[i] = (F32(-2.0 * found[i].re), F32(found[i].norm())) }
+
+  // The real roots come between those above the axis and their mirror images.
+  for i in pair_count..factors.size {
+    (a, b) = (found[2 * i - pair_count].re, found[2 * i - pair_count + 1].re)
+    factors[i] = (F32(-a - b), F32(a * b))
+  }
+
   factors
 }
 

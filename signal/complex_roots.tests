@@ -5,6 +5,11 @@ fn has_factor(factors: Factorization, p: F64, q: F64) -> Bool {
   factors.any(factor => F64(factor.0).is_near(p, 1e-6) and F64(factor.1).is_near(q, 1e-6))
 }
 
+fn expect_product(factors: Factorization, filter: [F64]) {
+  product = aimed.product(factors.map(factor => (F64(factor.0), F64(factor.1))))
+  for i, coefficient in filter { expect product[i + 1].is_near(coefficient, 1e-5) }
+}
+
 // The lanes' search gets stuck on each of these, from all of its guesses.
 test "the resonances of a stubborn filter are the plain version's" {
   filter: [F64; order] = each(
@@ -24,13 +29,13 @@ test "the resonances of a stubborn filter are the plain version's" {
   found = factorize(filter) else panic("its roots are found")
   all = plain.roots([1.0] + copy filter[..]) else panic("its roots are found")
   pairs = all.filter(root => root.im > 1e-6)
-  expect found.count(factor => not factor.1.is_nan()) == pairs.size
+  expect_product(found, filter)
   for root in pairs {
     expect has_factor(found, -2.0 * root.re, root.size().powi(2))
   }
 }
 
-test "real roots are left out, even if two are the same" {
+test "real roots are paired, even if two are the same" {
   (first, second) = (resonance(500.0, 100.0), resonance(1500.0, 200.0))
   reals = [
     real_roots(-0.9, 0.9),
@@ -42,7 +47,7 @@ test "real roots are left out, even if two are the same" {
   filter.copy_from(aimed.product([first, second] + reals)[1..])
   found = factorize(filter) else panic("its roots are found")
   expect has_factor(found, first.0, first.1) and has_factor(found, second.0, second.1)
-  expect found.count(factor => not factor.1.is_nan()) == 2
+  expect_product(found, filter)
 }
 
 expect factorize([F64.nan(); order]) is none

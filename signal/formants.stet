@@ -25,6 +25,14 @@ const broadest_candidate = 700.0
 // turn one pair of formants into another.
 const broadest_formant = 400.0
 
+// A mouth has three resonances in the lowest 63% of the band. A root there is low, and has a larger
+// cosine than `low_cosine`.
+const low_count = 3
+const low_cosine = F32((0.63 * pi).cos())
+
+// So if that many low candidates peak at this many times F2's power, F2 may be a faint tone.
+const stronger_ratio: F32 = 1.5
+
 // Holds those limits in terms of a factor z^2 + p z + q, whose roots have a size of sqrt(q), and an
 // angle whose cosine is -p / 2 sqrt(q).
 pub type Picker { hertz_per_radian: F32, max_cosine: F32, min_candidate_q: F32, min_formant_q: F32 }
@@ -40,7 +48,7 @@ pub fn Picker.new(rate: F64) -> Picker {
 }
 
 // The lowest two resonances in each lane, in Hz. Both are 0 unless it has two that are sharp
-// enough.
+// enough, and aren't in doubt.
 pub data Peaks {
   f1: [u16; lanes.count] = [0; lanes.count],
   f2: [u16; lanes.count] = [0; lanes.count],
@@ -57,12 +65,14 @@ pub simd fn Picker.pick(self, factors: Factors) -> Peaks {
   claim every k in 0..lanes.count { result.formants(k) == @formants_in(factors.in_lane(k)) }
 
   (first, second) = @lowest_two(factors)
+  stronger = @count_stronger(factors, second.cosine)
   var peaks = Peaks {}
   for k in 0..lanes.count {
     is_sharp = (first.q[k] > @min_formant_q) & (second.q[k] > @min_formant_q)
+    is_sure = is_sharp & (stronger[k] < low_count)
     (f1, f2) = (@hertz(first.cosine[k]), @hertz(second.cosine[k]))
-    peaks.f1[k] = if is_sharp { f1 } else { 0 }
-    peaks.f2[k] = if is_sharp { f2 } else { 0 }
+    peaks.f1[k] = if is_sure { f1 } else { 0 }
+    peaks.f2[k] = if is_sure { f2 } else { 0 }
   }
 
   peaks
@@ -77,6 +87,16 @@ pub fn formants_of(f1: Int, f2: Int) -> Formants? {
 // No root is clamped, but the prover can't bound an arccosine. Neither end could be a formant.
 inline fn Picker.hertz(self, cosine: F32) -> u16 {
   u16((cosine.acos() * @hertz_per_radian + 0.5).to_int_clamped(0, 65_535))
+}
+
+inline fn cosine_of(p: F32, q: F32) -> F32 { -0.5 * p / q.sqrt() }
+
+inline fn Picker.is_candidate(self, cosine: F32, q: F32) -> Bool {
+  (q > @min_candidate_q) & (cosine < @max_cosine)
+}
+
+inline fn Picker.is_low(self, cosine: F32, q: F32) -> Bool {
+  @is_candidate(cosine, q) & (cosine > low_cosine)
 }
 
 // One root in each lane. A lane that has none has a q of 0.
@@ -97,8 +117,8 @@ inline fn Picker.lowest_two(self, factors: Factors) -> (Candidates, Candidates) 
   for i in 0..factor_count {
     for k in 0..lanes.count {
       q = factors.q[i][k]
-      cosine = -0.5 * factors.p[i][k] / q.sqrt()
-      is_candidate = (q > @min_candidate_q) & (cosine < @max_cosine)
+      cosine = cosine_of(factors.p[i][k], q)
+      is_candidate = @is_candidate(cosine, q)
       is_first = is_candidate & (cosine > first.cosine[k])
       is_in_two = is_candidate & (cosine > second.cosine[k])
       second.cosine[k] = if is_first {
@@ -116,4 +136,56 @@ inline fn Picker.lowest_two(self, factors: Factors) -> (Candidates, Candidates) 
   }
 
   (first, second)
+}
+
+// Counts each lane's low candidates that are stronger than F2, which has this cosine.
+inline fn Picker.count_stronger(self, factors: Factors, f2: Row) -> [u32; lanes.count] {
+  claim every k in 0..lanes.count {
+    result[k] == @stronger_count(factors.in_lane(k), f2[k], factor_count)
+  }
+
+  f2_loss = losses(factors, f2)
+  var stronger = [u32(0); lanes.count]
+  for i in 0..factor_count {
+    invariant every k in 0..lanes.count {
+      stronger[k] == @stronger_count(factors.in_lane(k), f2[k], i)
+    }
+
+    var cosines = lanes.zeros
+    for k in 0..lanes.count { cosines[k] = cosine_of(factors.p[i][k], factors.q[i][k]) }
+    loss = losses(factors, cosines)
+    for k in 0..lanes.count {
+      stronger[k] += u32(
+        @is_low(cosines[k], factors.q[i][k]) & (stronger_ratio * loss[k] < f2_loss[k])
+      )
+    }
+  }
+
+  stronger
+}
+
+// Returns what each lane's filter divides a tone's power by, at the angle that has this cosine.
+inline fn losses(factors: Factors, cosines: Row) -> Row {
+  claim every k in 0..lanes.count {
+    identical(result[k], loss_of(factors.in_lane(k), cosines[k], factor_count))
+  }
+
+  var loss = lanes.ones
+  for i in 0..factor_count {
+    invariant every k in 0..lanes.count {
+      identical(loss[k], loss_of(factors.in_lane(k), cosines[k], i))
+    }
+
+    for k in 0..lanes.count {
+      loss[k] *= factor_loss(factors.p[i][k], factors.q[i][k], cosines[k])
+    }
+  }
+
+  loss
+}
+
+// The square of the size of z^2 + p z + q, where z is on the unit circle.
+inline fn factor_loss(p: F32, q: F32, cosine: F32) -> F32 {
+  real = (1.0 + q).mul_add(cosine, p)
+  real.mul_add(real, (1.0 - q) * (1.0 - q) * (-cosine).mul_add(cosine, 1.0))
 }

@@ -40,6 +40,20 @@ test "a root that may or may not be a formant leaves the frame unsolved" {
   expect pick_from([(500, 70), doubtful, (1500, 90)]) is none
 }
 
+// These are the roots of a "heed", with one more at 1400 Hz.
+fn pick_with_extra(bandwidth: Int, f3: Int = 3010) -> Formants? {
+  pick_from([(270, 50), (1400, bandwidth), (2290, 80), (f3, 100), (3500, 150), (4500, 300)])
+}
+
+test "an F2 that's weaker than three other low resonances leaves the frame unsolved" {
+  expect pick_with_extra(200) is none
+  expect pick_with_extra(200, f3: 3140) is none
+
+  kept = Formants { f1: 270, f2: 1400 }
+  expect pick_with_extra(20) == kept
+  expect pick_with_extra(200, f3: 3160) == kept
+}
+
 expect pick_from([]) is none
 expect pick_from([(500, 390), (1500, 390)]) == neutral
 

@@ -4,6 +4,7 @@ part of formants
 pub spec fn Picker.formants_in(self, factors: Quadratics) -> Formants? {
   (first, second) = @lowest_of(factors, factor_count)
   if not (first.q > @min_formant_q and second.q > @min_formant_q) { return none }
+  if @stronger_count(factors, second.cosine, factor_count) >= low_count { return none }
   formants_of(@hertz(first.cosine), @hertz(second.cosine))
 }
 
@@ -26,6 +27,29 @@ spec fn Picker.lowest_of(self, factors: Quadratics, count: Int) -> (Candidate, C
   if not (q > @min_candidate_q and root.cosine < @max_cosine) { return (first, second) }
   if root.cosine > first.cosine { return (root, first) }
   (first, if root.cosine > second.cosine { root } else { second })
+}
+
+// How many of the first `count` factors are low candidates that are stronger than F2.
+spec fn Picker.stronger_count(self, factors: Quadratics, f2: F32, count: Int) -> Int {
+  claim 0 <= result <= max(count, 0)
+  decreases count
+
+  if not (0 < count <= factor_count and factors.is_complete()) { return 0 }
+
+  (p, q) = (factors.p[count - 1], factors.q[count - 1])
+  loss = loss_of(factors, cosine_of(p, q), factor_count)
+  is_stronger = stronger_ratio * loss < loss_of(factors, f2, factor_count)
+  @stronger_count(factors, f2, count - 1) + Int(@is_low(cosine_of(p, q), q) and is_stronger)
+}
+
+// The loss of the first `count` factors.
+spec fn loss_of(factors: Quadratics, cosine: F32, count: Int) -> F32 {
+  decreases count
+
+  if not (0 < count <= factor_count and factors.is_complete()) { return 1.0 }
+
+  loss_of(factors, cosine, count - 1)
+    * factor_loss(factors.p[count - 1], factors.q[count - 1], cosine)
 }
 
 // A frame whose roots weren't found never has formants.

@@ -44,7 +44,13 @@ pub fn Model.formants(self, frame: [i16], silence_level: Int) -> (Int, Int)? {
 
   // These are so near the true roots that the way they're found makes no difference.
   roots = try plain.roots([1.0] + try @precise_fit(frame, silence_level))
-  @pick(roots.filter(z => z.im > 1e-6).map(z => (F32(-2.0 * z.re), F32(z.re * z.re + z.im * z.im))))
+  var factors = roots.filter(z => z.im > 1e-6).map(z => (-2.0 * z.re, z.re * z.re + z.im * z.im))
+  reals = roots.sorted_by(z => z.im.abs()).map(z => z.re)
+  for i in 0..6 - factors.size {
+    factors.push((-reals[2 * i] - reals[2 * i + 1], reals[2 * i] * reals[2 * i + 1]))
+  }
+
+  @pick(factors.map(((p, q)) => (F32(p), F32(q))))
 }
 
 fn Model.fit(self, frame: [i16], silence_level: Int) -> List<F32>? {
@@ -249,8 +255,23 @@ fn Model.pick(self, factors: [(F32, F32)]) -> (Int, Int)? {
   [first, second, ..] = candidates else return none
   if first.1 <= @q_of(400.0) or second.1 <= @q_of(400.0) { return none }
 
+  low = candidates.filter(((cosine, _)) => cosine > F32((0.63 * pi).cos()))
+  if low.count(((cosine, _)) => 1.5 * loss(factors, cosine) < loss(factors, second.0)) >= 3 {
+    return none
+  }
+
   (f1, f2) = (try @hertz(first.0), try @hertz(second.0))
   if 180 <= f1 <= 1200 and 500 <= f2 <= 3400 and f2 - f1 >= 100 { (f1, f2) } else { none }
+}
+
+fn loss(factors: [(F32, F32)], cosine: F32) -> F32 {
+  var product = F32(1)
+  for (p, q) in factors {
+    real = (1.0 + q).mul_add(cosine, p)
+    product *= real.mul_add(real, (1.0 - q) * (1.0 - q) * (-cosine).mul_add(cosine, 1.0))
+  }
+
+  product
 }
 
 fn Model.q_of(self, bandwidth: F64) -> F32 { F32((-tau * bandwidth / @rate).exp()) }

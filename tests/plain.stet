@@ -8,8 +8,14 @@ const order = 12
 pub data Resonance { frequency: F64, bandwidth: F64 }
 
 // `share` says how much of a frame's sound is in the voice's band, and `power` how loud that part
-// is.
-pub data Analysis { share: F64, power: F64, resonances: List<Resonance> }
+// is. `poles` has all of the filter's roots, and `rate` is its sample rate.
+pub data Analysis {
+  share: F64,
+  power: F64,
+  resonances: List<Resonance>,
+  poles: List<Complex> = [],
+  rate: F64 = 10_000.0,
+}
 
 // Returns the lowest two resonances of a frame, which is three hops long. `steps_per_hop` is how
 // many samples a hop is resampled to.
@@ -34,6 +40,8 @@ pub fn analyze(frame: [i16], sample_rate: Int, steps_per_hop: Int) -> Analysis {
       frequency: root.im.atan2(root.re) * rate / tau,
       bandwidth: -root.size().ln() * rate / pi,
     }),
+    poles,
+    rate,
   }
 }
 
@@ -56,7 +64,34 @@ pub fn Analysis.formants(self, leeway: F64 = 0.0, silence_level: Int = 1) -> (F6
   if not (180.0 - leeway <= f1 <= 1200.0 + leeway) { return none }
   if not (500.0 - leeway <= f2 <= 3400.0 + leeway) { return none }
   if f2 - f1 < 100.0 - leeway { return none }
+  if @may_be_tone(second, leeway) { return none }
   (first.frequency, second.frequency)
+}
+
+// A mouth has three resonances in the lowest 63% of the band, so a weaker fourth may not be its
+// own.
+fn Analysis.may_be_tone(self, second: Resonance, leeway: F64) -> Bool {
+  height = @height(second, leeway)
+  @low_resonances(-leeway).count(each => @height(each, -leeway) > 1.5 * height) >= 3
+}
+
+fn Analysis.low_resonances(self, leeway: F64) -> List<Resonance> {
+  @resonances.filter(each => {
+    150.0 - leeway < each.frequency < 0.63 * @rate / 2.0 + leeway
+      and each.bandwidth < 700.0 + 2.0 * leeway
+  })
+}
+
+// The filter's gain in power at a resonance, if each root were `leeway` Hz nearer to it.
+fn Analysis.height(self, peak: Resonance, leeway: F64) -> F64 {
+  angle = tau * peak.frequency / @rate
+  var gain = 1.0
+  for pole in @poles {
+    distance = pole.minus(Complex { re: angle.cos(), im: angle.sin() }).size()
+    gain /= max(distance - tau * leeway / @rate, 0.0).powi(2)
+  }
+
+  gain
 }
 
 fn variance(frame: [i16]) -> F64 {

@@ -25,3 +25,24 @@ test "a faint buzz isn't taken for F2" {
   heed = pulses.rough([270, 2290, 3010], 3000.0, 1000, each(0..10))
   expect_unclear_or_like(mix(heed, pulses.buzz([1300], 300.0, 1000)), heed)
 }
+
+// Their harmonics crowd together as a tone and a vowel do, but none of them is faint.
+test "a square wave keeps its formants, wherever it starts" {
+  (half_period, f1, f2) = each(
+    (13, 615, 1846),
+    (14, 571, 1715),
+    (15, 533, 1600),
+    (16, 500, 1500),
+    (17, 470, 1411),
+    (18, 444, 1333),
+    (19, 421, 1263),
+    (20, 403, 1210),
+  )
+  wave = List.filled_by(8000, i => i16(if i / half_period % 2 == 0 { -4000 } else { 4000 }))
+  expect formants_in(wave) == Formants { f1, f2 }
+
+  analyzer = Analyzer.new(16_000, :low)
+  for start in 0..2 * half_period {
+    expect analyzer.frames(wave[start..start + 480]) is [:good(_)]
+  }
+}
