@@ -12,3 +12,10 @@ pub fn mix(first: [i16], second: [i16]) -> List<i16> {
 pub fn loudness(samples: [i16]) -> F64 {
   (math.sum(samples.map(sample => F64(sample).powi(2))) / F64(samples.size)).sqrt()
 }
+
+// Adds a copy that's `delay` samples later, as a hard desk does.
+pub fn reflect(samples: [i16], delay: Size, strength: F64) -> List<i16> {
+  List.filled_by(samples.size, i => {
+    synth.record(F64(samples[i]) + if i < delay { 0.0 } else { strength * F64(samples[i - delay]) })
+  })
+}

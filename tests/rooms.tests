@@ -26,6 +26,12 @@ test "a faint buzz isn't taken for F2" {
   expect_unclear_or_like(mix(heed, pulses.buzz([1300], 300.0, 1000)), heed)
 }
 
+test "over a hard desk, F3 isn't taken for F2" {
+  hood = synth.say(Vowel { f1: 440, f2: 1020, f3: 2240 }, 16_000, 1000)
+  expect formants_in(hood) == Formants { f1: 462, f2: 1017 }
+  expect_unclear_or_like(reflect(hood, 8, 0.7), hood)
+}
+
 // Their harmonics crowd together as a tone and a vowel do, but none of them is faint.
 test "a square wave keeps its formants, wherever it starts" {
   (half_period, f1, f2) = each(
