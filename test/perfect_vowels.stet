@@ -20,6 +20,7 @@ table Condition | least_scored: Int | most_far_off: Int {
   in_hiss       | 785               | 0
   with_tone     | 850               | 10
   with_buzz     | 850               | 10
+  reflected     | 750               | 3
 }
 
 fn main() {
@@ -57,7 +58,8 @@ fn distance_of(condition: Condition, seed: Int) -> F64? {
   comparison.distance
 }
 
-// Hiss is a tenth as loud as the voice, and a tone or a buzz is from a 20th to a tenth.
+// Hiss is a tenth as loud as the voice, and a tone or a buzz is from a 20th to a tenth. A
+// reflection comes up to 1 ms late.
 fn record(vowel: Vowel, condition: Condition, edit rng: random.Rng) -> List<i16> {
   clean = synth.say(vowel, 16_000, 1000, rng.below(1000))
   rough = pulses.breathe(vowel, 0.0, 2000.0, 1000, edit rng)
@@ -73,5 +75,7 @@ fn record(vowel: Vowel, condition: Condition, edit rng: random.Rng) -> List<i16>
       rooms.mix(either, List.filled_by(either.size, _ => synth.record(tenth * rng.normal())))
     :with_tone => rooms.mix(either, synth.tones([(F64(hertz), faint * 2.0.sqrt())], 16_000, 1000))
     :with_buzz => rooms.mix(either, pulses.buzz([hertz], faint, 1000))
+    :reflected =>
+      rooms.reflect(either, rng.between(2, 16), if rng.below(2) == 0 { 0.7 } else { 0.8 })
   }
 }
