@@ -23,6 +23,7 @@
 - A frame is also unsolved if its sound from about 100 Hz to the top of the band is below half the silence level. That counts the middle of the frame most. The edges of the band are gradual: a hum of 50 Hz counts for a quarter of its size, and a rumble of 20 Hz for a 25th.
 - F1 and F2 are the lowest two roots above 150 Hz with a bandwidth under 700 Hz. The frame is unsolved unless both bandwidths are under 400 Hz, F1 is 180 to 1200 Hz, and F2 is 500 to 3400 Hz and at least 100 Hz above F1. A target's formants have the same ranges.
 - Such a root is low if it's in the lowest 63% of the band, which is below about 3150 Hz for `:low` and 3465 Hz for `:high`. A mouth has three low roots. A frame is unsolved if three of them each peak at over 1.5 times F2's power, in the filter's response, since F2 may then be a faint tone.
+- A frame is also unsolved if it has fewer than three low roots, and a root between 150 Hz and F2 has a bandwidth of 700 to 1200 Hz. That may be the true F2, which a reflection has flattened.
 - Neighboring frames are linked if neither formant moves by more than 1 Bark. Only a jump, or a frame that isn't good, breaks a stretch.
 - A stretch is `stretch_frames` good, linked frames in a row, which is 20 by default (about 220 ms). It's as loud as its quietest frame, by the standard deviation of the frame's samples. Sound that makes no stretch, because it's clipped, unsolved or too short, puts no other sound out, however loud it is.
 - An unclear attempt has `:too_few_good_frames` if the whole recording has fewer than `stretch_frames`, and is otherwise `:not_held`.

@@ -33,15 +33,26 @@ const low_cosine = F32((0.63 * pi).cos())
 // So if that many low candidates peak at this many times F2's power, F2 may be a faint tone.
 const stronger_ratio: F32 = 1.5
 
+// And if there are fewer low candidates, a root below F2 that's too broad to be one may be the true
+// F2, which a reflection has flattened. One that's broader than this is usual in a clean vowel.
+const broadest_flattened = 1200.0
+
 // Holds those limits in terms of a factor z^2 + p z + q, whose roots have a size of sqrt(q), and an
 // angle whose cosine is -p / 2 sqrt(q).
-pub type Picker { hertz_per_radian: F32, max_cosine: F32, min_candidate_q: F32, min_formant_q: F32 }
+pub type Picker {
+  hertz_per_radian: F32,
+  max_cosine: F32,
+  min_flattened_q: F32,
+  min_candidate_q: F32,
+  min_formant_q: F32,
+}
 
 // `rate` is the filter's sample rate.
 pub fn Picker.new(rate: F64) -> Picker {
   Picker {
     hertz_per_radian: F32(rate / tau),
     max_cosine: F32((tau * lowest_candidate / rate).cos()),
+    min_flattened_q: F32((-tau * broadest_flattened / rate).exp()),
     min_candidate_q: F32((-tau * broadest_candidate / rate).exp()),
     min_formant_q: F32((-tau * broadest_formant / rate).exp()),
   }
@@ -66,10 +77,11 @@ pub simd fn Picker.pick(self, factors: Factors) -> Peaks {
 
   (first, second) = @lowest_two(factors)
   stronger = @count_stronger(factors, second.cosine)
+  (low, flattened) = @count_low_and_flattened(factors, second.cosine)
   var peaks = Peaks {}
   for k in 0..lanes.count {
     is_sharp = (first.q[k] > @min_formant_q) & (second.q[k] > @min_formant_q)
-    is_sure = is_sharp & (stronger[k] < low_count)
+    is_sure = is_sharp & (stronger[k] < low_count) & ((low[k] >= low_count) | (flattened[k] == 0))
     (f1, f2) = (@hertz(first.cosine[k]), @hertz(second.cosine[k]))
     peaks.f1[k] = if is_sure { f1 } else { 0 }
     peaks.f2[k] = if is_sure { f2 } else { 0 }
@@ -98,6 +110,12 @@ inline fn Picker.is_candidate(self, cosine: F32, q: F32) -> Bool {
 inline fn Picker.is_low(self, cosine: F32, q: F32) -> Bool {
   @is_candidate(cosine, q) & (cosine > low_cosine)
 }
+
+inline fn Picker.is_flattened(self, cosine: F32, q: F32, f2: F32) -> Bool {
+  (q > @min_flattened_q) & (q <= @min_candidate_q) & (cosine < @max_cosine) & (cosine > f2)
+}
+
+type Counts = [u32; lanes.count]
 
 // One root in each lane. A lane that has none has a q of 0.
 type Candidates { cosine: Row, q: Row }
@@ -138,14 +156,38 @@ inline fn Picker.lowest_two(self, factors: Factors) -> (Candidates, Candidates) 
   (first, second)
 }
 
+// Counts each lane's low candidates, and its flattened roots below F2, which has this cosine.
+inline fn Picker.count_low_and_flattened(self, factors: Factors, f2: Row) -> (Counts, Counts) {
+  claim every k in 0..lanes.count {
+    (Int(result.0[k]), Int(result.1[k]))
+      == @low_and_flattened(factors.in_lane(k), f2[k], factor_count)
+  }
+
+  var low: Counts = [0; lanes.count], flattened = low
+  for i in 0..factor_count {
+    invariant every k in 0..lanes.count {
+      (Int(low[k]), Int(flattened[k])) == @low_and_flattened(factors.in_lane(k), f2[k], i)
+    }
+
+    for k in 0..lanes.count {
+      q = factors.q[i][k]
+      cosine = cosine_of(factors.p[i][k], q)
+      low[k] += u32(@is_low(cosine, q))
+      flattened[k] += u32(@is_flattened(cosine, q, f2[k]))
+    }
+  }
+
+  (low, flattened)
+}
+
 // Counts each lane's low candidates that are stronger than F2, which has this cosine.
-inline fn Picker.count_stronger(self, factors: Factors, f2: Row) -> [u32; lanes.count] {
+inline fn Picker.count_stronger(self, factors: Factors, f2: Row) -> Counts {
   claim every k in 0..lanes.count {
     result[k] == @stronger_count(factors.in_lane(k), f2[k], factor_count)
   }
 
   f2_loss = losses(factors, f2)
-  var stronger = [u32(0); lanes.count]
+  var stronger: Counts = [0; lanes.count]
   for i in 0..factor_count {
     invariant every k in 0..lanes.count {
       stronger[k] == @stronger_count(factors.in_lane(k), f2[k], i)

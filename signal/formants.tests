@@ -26,7 +26,20 @@ test "the lowest two are picked, in whatever order they come" {
 }
 
 test "a very low or very broad root is passed over" {
-  expect pick_from([(500, 70), each((145, 50), (1000, 710)), (1500, 90)]) == neutral
+  expect pick_from([(500, 70), each((145, 50), (1000, 710)), (1500, 90), (2500, 150)]) == neutral
+}
+
+test "a broad root below F2 leaves the frame unsolved if there's no third low resonance" {
+  missing = each((3160, 150), (2500, 710))
+  expect pick_from([(500, 70), each((155, 900), (1000, 710), (1495, 1190)), (1500, 90), missing])
+    is none
+  expect pick_from([
+    (500, 70),
+    each((145, 50), (145, 900), (1000, 1210), (1505, 900)),
+    (1500, 90),
+    missing,
+  ]) == neutral
+  expect pick_from([(500, 70), (1000, 900), (1500, 90), (3140, 690)]) == neutral
 }
 
 test "real roots are passed over" {

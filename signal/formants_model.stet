@@ -5,6 +5,9 @@ pub spec fn Picker.formants_in(self, factors: Quadratics) -> Formants? {
   (first, second) = @lowest_of(factors, factor_count)
   if not (first.q > @min_formant_q and second.q > @min_formant_q) { return none }
   if @stronger_count(factors, second.cosine, factor_count) >= low_count { return none }
+
+  (low, flattened) = @low_and_flattened(factors, second.cosine, factor_count)
+  if low < low_count and flattened > 0 { return none }
   formants_of(@hertz(first.cosine), @hertz(second.cosine))
 }
 
@@ -27,6 +30,19 @@ spec fn Picker.lowest_of(self, factors: Quadratics, count: Int) -> (Candidate, C
   if not (q > @min_candidate_q and root.cosine < @max_cosine) { return (first, second) }
   if root.cosine > first.cosine { return (root, first) }
   (first, if root.cosine > second.cosine { root } else { second })
+}
+
+// How many of the first `count` factors are low candidates, and how many are flattened below F2.
+spec fn Picker.low_and_flattened(self, factors: Quadratics, f2: F32, count: Int) -> (Int, Int) {
+  claim 0 <= result.0 <= max(count, 0) and 0 <= result.1 <= max(count, 0)
+  decreases count
+
+  if not (0 < count <= factor_count and factors.is_complete()) { return (0, 0) }
+
+  (low, flattened) = @low_and_flattened(factors, f2, count - 1)
+  q = factors.q[count - 1]
+  cosine = cosine_of(factors.p[count - 1], q)
+  (low + Int(@is_low(cosine, q)), flattened + Int(@is_flattened(cosine, q, f2)))
 }
 
 // How many of the first `count` factors are low candidates that are stronger than F2.

@@ -247,8 +247,8 @@ fn is_crowded(factors: [(F32, F32)]) -> Bool {
 
 fn Model.pick(self, factors: [(F32, F32)]) -> (Int, Int)? {
   max_cosine = F32((tau * 150.0 / @rate).cos())
-  candidates = factors
-    .map(((p, q)) => (-0.5 * p / q.sqrt(), q))
+  all = factors.map(((p, q)) => (-0.5 * p / q.sqrt(), q))
+  candidates = all
     .filter(((cosine, q)) => q > @q_of(700.0) and -1.0 < cosine < max_cosine)
     .sorted_by(((cosine, _)) => -cosine)
 
@@ -257,6 +257,13 @@ fn Model.pick(self, factors: [(F32, F32)]) -> (Int, Int)? {
 
   low = candidates.filter(((cosine, _)) => cosine > F32((0.63 * pi).cos()))
   if low.count(((cosine, _)) => 1.5 * loss(factors, cosine) < loss(factors, second.0)) >= 3 {
+    return none
+  }
+
+  if low.size < 3
+      and all.any(
+        ((cosine, q)) => second.0 < cosine < max_cosine and @q_of(1200.0) < q <= @q_of(700.0)
+      ) {
     return none
   }
 

@@ -64,7 +64,7 @@ pub fn Analysis.formants(self, leeway: F64 = 0.0, silence_level: Int = 1) -> (F6
   if not (180.0 - leeway <= f1 <= 1200.0 + leeway) { return none }
   if not (500.0 - leeway <= f2 <= 3400.0 + leeway) { return none }
   if f2 - f1 < 100.0 - leeway { return none }
-  if @may_be_tone(second, leeway) { return none }
+  if @may_be_tone(second, leeway) or @may_be_f3(second, leeway) { return none }
   (first.frequency, second.frequency)
 }
 
@@ -73,6 +73,14 @@ pub fn Analysis.formants(self, leeway: F64 = 0.0, silence_level: Int = 1) -> (F6
 fn Analysis.may_be_tone(self, second: Resonance, leeway: F64) -> Bool {
   height = @height(second, leeway)
   @low_resonances(-leeway).count(each => @height(each, -leeway) > 1.5 * height) >= 3
+}
+
+// If one of the three is missing, it may be a broad root that was passed over.
+fn Analysis.may_be_f3(self, second: Resonance, leeway: F64) -> Bool {
+  @low_resonances(leeway).size < 3 and @resonances.any(each => {
+    150.0 + leeway < each.frequency < second.frequency - leeway
+      and 700.0 - 2.0 * leeway <= each.bandwidth < 1200.0 - 2.0 * leeway
+  })
 }
 
 fn Analysis.low_resonances(self, leeway: F64) -> List<Resonance> {
