@@ -127,6 +127,72 @@ test "nine frames are a knock, and ten are an unclear try" {
   expect short.summary == unscored(1)
 }
 
+// It's in three frames.
+fn click() -> List<i16> { hit(size: 80) }
+
+// Says of each try where it is, what it earned and when it was reported.
+fn timeline(sound: [i16]) -> List<Text> {
+  var drill = start_drill(), tries = List<Try>(), lines = List<Text>()
+  for i, sample in sound {
+    for spoken in drill.add([sample]) {
+      tries.push(spoken)
+      lines.push("{outline(spoken)} after {i + 1}")
+    }
+  }
+
+  outcome = outcome_of(sound)
+  expect outcome.tries == tries
+  if outcome.last is some(last) { lines.push("{outline(last)} at the end") }
+  lines
+}
+
+fn outline(spoken: Try) -> Text {
+  verdict = if spoken.verdict is :unclear(_) {
+    "unclear"
+  } else if is_hit(spoken) {
+    "hit"
+  } else {
+    "miss"
+  }
+
+  "{verdict} at {spoken.start}..{spoken.end}"
+}
+
+test "a click in a pause doesn't join two tries" {
+  pause = gap(6400) + click() + gap(6320)
+  sound = hit() + pause + miss() + pause + square(19, 4000, 8000) + gap()
+  expect timeline(sound) == [
+    "hit at 0..8320 after 15200",
+    "miss at 20480..29120 after 36000",
+    "miss at 41280..49920 after 56320",
+  ]
+  expect outcome_of(sound).summary.average_miss?.formants == Formants { f1: 412, f2: 1237 }
+}
+
+test "nine frames in a pause are a knock, and ten break it" {
+  expect timeline(hit() + gap(4800) + hit(size: 1120) + gap(4800) + miss())
+    == ["hit at 0..8320 after 16160", "miss at 18400..26720 at the end"]
+  expect timeline(hit() + gap(4800) + hit(size: 1280) + gap(4800) + miss())
+    == ["hit at 0..26880 at the end"]
+}
+
+test "a knock's frames neither count toward a pause nor restart it" {
+  expect timeline(hit() + gap(3520) + click() + gap(3600) + miss())
+    == ["hit at 0..8320 after 15200", "miss at 14880..23200 at the end"]
+  expect timeline(hit() + gap(3520) + click() + gap(3440) + miss())
+    == ["hit at 0..23040 at the end"]
+}
+
+test "a knock before or after a try isn't part of it" {
+  expect timeline(gap() + click() + gap(1520) + hit() + gap(1600) + click() + gap(1520))
+    == ["hit at 9280..17920 at the end"]
+  expect timeline(hit() + gap(1600) + click()) == ["hit at 0..8320 at the end"]
+}
+
+test "knocks never add up to a try" {
+  expect timeline(gap() + hit(size: 1120) + gap(1600) + hit(size: 1120) + gap()) == []
+}
+
 test "a drill with no samples has no tries" {
   expect outcome_of([]) == Outcome { tries: [], last: none, summary: unscored(0) }
 }
