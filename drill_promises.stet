@@ -55,6 +55,18 @@ pub proof fn tries_share_no_sample(drill: Drill, earlier: Size, later: Size) {
   sounds.tries_are_apart(drill.splitter, drill.is_ended)
 }
 
+// A knock in a pause never joins two of my tries: no try holds the frames `from..to` of a pause.
+pub proof fn no_try_holds_a_pause(drill: Drill, index: Size, from: Size, to: Size) {
+  spec settings = drill.analyzer.settings
+  spec hop_size = drill.analyzer.hop_size
+
+  require index < drill.tally.tries.size
+  require sounds.is_pause(drill.splitter.marks(), from, to, settings.stretch_frames, settings.pause_frames)
+
+  spec spoken = drill.tally.tries[index]
+  claim from * hop_size < spoken.start or spoken.end < (to + 2) * hop_size
+}
+
 // A hit or an unclear try never changes my average miss or its cue, whenever I ask for them.
 pub proof fn only_misses_count(before: Drill, after: Drill, more: [Try]) {
   require after.tally.target == before.tally.target

@@ -23,6 +23,23 @@ pub spec fn marks_of(frames: [Frame], powers: [Int], size: Int) -> [Bool] {
     + [is_quiet(frames[last], powers[last], frames[..last], powers[..last], size)]
 }
 
+// Says whether there are frames in all of `from..to`, and none of them is quiet.
+spec fn is_loud(marks: [Bool], from: Int, to: Int) -> Bool {
+  0 <= from <= to <= marks.size and every i in from..to { not marks[i] }
+}
+
+// Says whether the frames in `from..to` are enough quiet ones, with nothing among them but knocks.
+pub spec fn is_pause(marks: [Bool], from: Int, to: Int, size: Int, pause: Int) -> Bool {
+  opaque
+  0 <= from < to <= marks.size
+    and marks[from]
+    and marks[to - 1]
+    and marks[from..to].count(mark => mark) >= pause
+    and every first in from..to {
+      every end in first..to { if is_loud(marks, first, end) { 2 * (end - first) < size } }
+    }
+}
+
 // Says whether all the frames that there are in `from..to` are quiet.
 spec fn is_hush(marks: [Bool], from: Int, to: Int) -> Bool {
   every i in max(from, 0)..min(to, marks.size) { marks[i] }

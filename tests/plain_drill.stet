@@ -12,17 +12,26 @@ pub data Report { spoken: Try, due: Int }
 pub fn reports(analyzer: Analyzer, target: Target, samples: [i16]) -> List<Report> {
   (hop_size, settings) = (analyzer.hop_size, analyzer.settings)
 
-  // A sound is a list of the frames in it that aren't quiet.
-  var sounds = List<List<Int>>()
-  for i in loud_frames(analyzer, samples) {
-    previous = sounds.last()?.last()
-    if previous is not some(at) or i - at - 1 >= settings.pause_frames { sounds.push([]) }
-    sounds[sounds.size - 1].push(i)
+  is_quiet = quiet_marks(analyzer, samples)
+
+  // Each try is its first frame and the one after its last.
+  var tries = List<(Int, Int)>(), at = 0
+  for run in is_quiet.chunks_by(mark => mark) {
+    (first, end) = (at, at + run.size)
+    at = end
+    if run[0] or F64(run.size) < F64(settings.stretch_frames) / 2.0 { continue }
+
+    if tries.last() is some((_, last_end))
+        and is_quiet[last_end..first].count(mark => mark) < settings.pause_frames {
+      tries[tries.size - 1].1 = end
+    } else {
+      tries.push((first, end))
+    }
   }
 
   var found = List<Report>(), last_scored: Formants? = none
-  for sound in sounds.filter(sound => F64(sound.size) >= F64(settings.stretch_frames) / 2.0) {
-    (start, end) = (sound[0] * hop_size, (sound[sound.size - 1] + 3) * hop_size)
+  for (first_frame, end_frame) in tries {
+    (start, end) = (first_frame * hop_size, (end_frame + 2) * hop_size)
     alone = analyzer.assess(samples[start..end], target).verdict
     var spoken = Try { number: found.size + 1, start, end, verdict: alone, progress: none }
     if alone is :scored(stretch, comparison) {
@@ -32,28 +41,30 @@ pub fn reports(analyzer: Analyzer, target: Target, samples: [i16]) -> List<Repor
       last_scored = stretch.formants
     }
 
-    found.push(Report { spoken, due: end + settings.pause_frames * hop_size })
+    later_quiet = List.filled_by(is_quiet.size, i => i).filter(i => i >= end_frame and is_quiet[i])
+    due = later_quiet.get(settings.pause_frames - 1).map(i => (i + 3) * hop_size)
+    found.push(Report { spoken, due: due else samples.size + 1 })
   }
 
   found
 }
 
-fn loud_frames(analyzer: Analyzer, samples: [i16]) -> List<Int> {
+fn quiet_marks(analyzer: Analyzer, samples: [i16]) -> List<Bool> {
   (hop_size, size) = (analyzer.hop_size, analyzer.settings.stretch_frames)
   frames = analyzer.frames(samples)
   variances = List.filled_by(frames.size, i => variance(samples[i * hop_size..(i + 3) * hop_size]))
 
-  var loud = List<Int>(), stretches = List<Int>()
+  var marks = List<Bool>(), stretches = List<Int>()
   for i, frame in frames {
     if i >= size and is_stretch(frames[i - size..i]) {
       stretches.push(variances[i - size..i].min() else panic("a stretch has frames"))
     }
 
     is_faint = stretches.any(stretch => 8 * 8 * i128(variances[i]) < stretch)
-    if frame is :clipped or not (frame is :silent or is_faint) { loud.push(i) }
+    marks.push(frame is not :clipped and (frame is :silent or is_faint))
   }
 
-  loud
+  marks
 }
 
 fn is_stretch(frames: [Frame]) -> Bool {

@@ -5,7 +5,7 @@ import ./pulses
 import ./speakers
 
 // Sounds and gaps of any length, which may glide, swell, fade or be clipped. Some are exactly eight
-// times as loud as others, and the square waves often tie for distance.
+// times as loud as others, and the square waves often tie for distance. A gap may have clicks.
 fn session(edit rng: random.Rng) -> List<i16> {
   var samples = List<i16>()
   for _ in 0..rng.between(1, 24) {
@@ -29,6 +29,10 @@ fn session(edit rng: random.Rng) -> List<i16> {
     }
 
     if rng.below(4) > 0 { samples.grow_by(rng.below(2000), 0) }
+    while rng.below(3) == 0 {
+      samples += synth.hiss(8000, 16_000, rng.between(1, 30), rng.below(1000))
+      samples.grow_by(rng.below(1500), 0)
+    }
   }
 
   samples
@@ -39,7 +43,7 @@ test "after every piece, a drill has reported just what the plain version has" (
   samples = session(edit rng)
   settings = Settings {
     silence_level: rng.between(20, 200),
-    stretch_frames: rng.between(2, 9),
+    stretch_frames: rng.between(2, 13),
     wobble_limit: Barks.units(rng.between(1, 30).pow(2)),
     pause_frames: rng.between(2, 8),
   }
