@@ -15,6 +15,7 @@
 9. Each try is judged exactly as its samples would be alone, and no sample is in two tries. So rules 1 to 5 hold within each try.
 10. An unclear try has no part in my hits, run, best, typical or trend.
 11. A hit or an unclear try never changes my average miss or its cue. They're part of the summary, so rule 8 covers them.
+12. A knock in a pause never joins two of my tries.
 
 ## Other rules
 - A frame starts every `sample_rate / 100` samples, rounded down, and is three times that long. Samples after the last whole frame are ignored.
@@ -38,8 +39,8 @@
 ## Other rules of a drill
 - Its frames are those of all the pieces joined.
 - A frame's loudness is compared with the loudest stretch that ended before it, anywhere in the drill and whatever its wobble. A stretch has ended before a frame if its last frame is an earlier one, even if the two overlap. Exactly an eighth isn't quiet.
-- A sound runs from the first sample of its first frame that isn't quiet to the last sample of its last.
-- Half of an odd `stretch_frames` isn't rounded down, so a try needs 11 frames if it's 21.
+- Half of an odd `stretch_frames` isn't rounded down, so a burst of 10 frames is a knock if it's 21.
+- A burst that's cut short by the end of the drill is a knock if it's too short so far.
 - Once a drill has ended, any piece is refused, even an empty one. Ending it again reports nothing, and its summary can still be asked for.
 - A scored try's progress is from the last scored one, whatever unclear ones came between. The first scored try has none, and nor has an unclear one.
 - An unclear try neither adds to a run of hits nor breaks it.

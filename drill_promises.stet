@@ -61,10 +61,18 @@ pub proof fn no_try_holds_a_pause(drill: Drill, index: Size, from: Size, to: Siz
   spec hop_size = drill.analyzer.hop_size
 
   require index < drill.tally.tries.size
-  require sounds.is_pause(drill.splitter.marks(), from, to, settings.stretch_frames, settings.pause_frames)
+  require sounds.is_pause(
+    drill.splitter.marks(),
+    from,
+    to,
+    settings.stretch_frames,
+    settings.pause_frames,
+  )
 
   spec spoken = drill.tally.tries[index]
   claim from * hop_size < spoken.start or spoken.end < (to + 2) * hop_size
+
+  sounds.tries_are_unbroken(drill.splitter, drill.is_ended)
 }
 
 // A hit or an unclear try never changes my average miss or its cue, whenever I ask for them.

@@ -36,45 +36,72 @@ pub spec fn is_pause(marks: [Bool], from: Int, to: Int, size: Int, pause: Int) -
     and marks[to - 1]
     and marks[from..to].count(mark => mark) >= pause
     and every first in from..to {
-      every end in first..to { if is_loud(marks, first, end) { 2 * (end - first) < size } }
+      every end in first..to {
+        if is_loud(marks, first, end) { 2 * (end - first) < size }
+      }
     }
 }
 
-// Says whether all the frames that there are in `from..to` are quiet.
-spec fn is_hush(marks: [Bool], from: Int, to: Int) -> Bool {
-  every i in max(from, 0)..min(to, marks.size) { marks[i] }
+// A burst is an unbroken run of frames that aren't quiet. One that's shorter than this is a knock.
+spec fn shortest(size: Int) -> Int { (size + 1) / 2 }
+
+// Says whether the frame before `end` is in a burst that's already too long to be a knock.
+spec fn is_voiced(marks: [Bool], end: Int, size: Int) -> Bool {
+  opaque
+  is_loud(marks, end - shortest(size), end)
 }
 
-// Says whether the frames in `first..end` start and end with one that isn't quiet, and have a pause
-// or an end of the drill on each side, and no pause among them.
-spec fn is_sound(marks: [Bool], first: Int, end: Int, pause: Int) -> Bool {
+// The number of quiet frames before frame `end`.
+spec fn quiet_before(marks: [Bool], end: Int) -> Int {
+  opaque
+  marks[..end.clamp(0, marks.size)].count(mark => mark)
+}
+
+spec fn quiet_in(marks: [Bool], from: Int, to: Int) -> Int {
+  quiet_before(marks, to) - quiet_before(marks, from)
+}
+
+// Says whether a burst that isn't a knock starts at `first`, with a pause after any earlier one.
+spec fn starts_try(marks: [Bool], first: Int, size: Int, pause: Int) -> Bool {
+  opaque
+  is_voiced(marks, first + shortest(size), size) and every end in 0..first + shortest(size) {
+    if is_voiced(marks, end, size) { quiet_in(marks, end, first) >= pause }
+  }
+}
+
+// Says whether `first..end` runs from the last try's start to the end of the last burst that isn't
+// a knock.
+spec fn is_latest_try(marks: [Bool], first: Int, end: Int, size: Int, pause: Int) -> Bool {
   0 <= first < end <= marks.size
-    and not marks[first]
-    and not marks[end - 1]
-    and is_hush(marks, first - pause, first)
-    and is_hush(marks, end, end + pause)
-    and every i in first..end { not is_hush(marks, i, i + pause) }
-}
-
-spec fn is_try(marks: [Bool], first: Int, end: Int, size: Int, pause: Int) -> Bool {
-  is_sound(marks, first, end, pause) and 2 * marks[first..end].count(mark => not mark) >= size
+    and starts_try(marks, first, size, pause)
+    and is_voiced(marks, end, size)
+    and (every later in first + 1..marks.size { not starts_try(marks, later, size, pause) })
+    and every later in end + 1..marks.size + 1 { not is_voiced(marks, later, size) }
 }
 
 // The frames in `first..end`.
 pub spec data Span { first: Int, end: Int }
 
-// Lists the try that ends just before frame `end`, if there is one.
-spec fn ending_at(marks: [Bool], end: Int, size: Int, pause: Int) -> [Span] {
+spec fn latest_try(marks: [Bool], size: Int, pause: Int) -> Span? {
   opaque
 
-  claim if result is [span] {
-    span.end == end and is_try(marks, span.first, end, size, pause)
+  claim if result is some(span) {
+    is_latest_try(marks, span.first, span.end, size, pause)
   } else {
-    result.is_empty() and every first in 0..end { not is_try(marks, first, end, size, pause) }
+    every first in 0..marks.size {
+      every end in 0..marks.size + 1 { not is_latest_try(marks, first, end, size, pause) }
+    }
   }
 
-  first = range_list(0, end).find_where(i => is_try(marks, i, end, size, pause)) else return []
-  [Span { first, end }]
+  first = try range_list(0, marks.size).find_last_where(i => starts_try(marks, i, size, pause))
+  end = try range_list(0, marks.size + 1).find_last_where(i => is_voiced(marks, i, size))
+  if first < end { Span { first, end } } else { none }
+}
+
+// Lists the try whose pause is completed by the last frame, if there is one.
+spec fn just_closed(marks: [Bool], size: Int, pause: Int) -> [Span] {
+  span = latest_try(marks, size, pause) else return []
+  if marks[marks.size - 1] and quiet_in(marks, span.end, marks.size) == pause { [span] } else { [] }
 }
 
 // Lists the tries whose pauses are complete, in order.
@@ -83,14 +110,13 @@ pub spec fn closed_tries(marks: [Bool], size: Int, pause: Int) -> [Span] {
 
   if marks.is_empty() { return [] }
 
-  closed_tries(marks[..marks.size - 1], size, pause)
-    + ending_at(marks, marks.size - pause, size, pause)
+  closed_tries(marks[..marks.size - 1], size, pause) + just_closed(marks, size, pause)
 }
 
 // Lists the try whose pause isn't complete, if there is one.
 pub spec fn open_tries(marks: [Bool], size: Int, pause: Int) -> [Span] {
-  last = marks.find_last_where(mark => not mark) else return []
-  if marks.size - (last + 1) < pause { ending_at(marks, last + 1, size, pause) } else { [] }
+  span = latest_try(marks, size, pause) else return []
+  if quiet_in(marks, span.end, marks.size) < pause { [span] } else { [] }
 }
 
 // The frames from the drill's frame `first` on. The first and the last of them aren't quiet.
@@ -119,7 +145,27 @@ pub type Splitter {
   claim @open.frames.size <= @frame_count
     and @open.frames == @gate.frames[@frame_count - @open.frames.size..]
     and @open.powers == @gate.powers[@frame_count - @open.frames.size..]
-  claim @open.fits(marks_of(@gate.frames, @gate.powers, @gate.stretch_frames), @pause_frames)
+  claim @open.fits(
+    marks_of(@gate.frames, @gate.powers, @gate.stretch_frames),
+    @gate.stretch_frames,
+    @pause_frames,
+  )
+  claim @open.quiet_count < @pause_frames
+
+  // There's a pause between any two tries, and none within one, even if it's still open.
+  claim are_apart(@closed_spans(), @pause_frames)
+  claim every span in @closed_spans() {
+    0 <= span.first
+      and span.end + @pause_frames <= @frame_count - @open.frames.size
+      and is_unbroken(@marks(), span.first, span.end, @gate.stretch_frames, @pause_frames)
+  }
+  claim is_unbroken(
+    @marks(),
+    @frame_count - @open.frames.size,
+    @frame_count,
+    @gate.stretch_frames,
+    @pause_frames,
+  )
 
 pub spec fn Splitter.marks(self) -> [Bool] {
   marks_of(@gate.frames, @gate.powers, @gate.stretch_frames)
@@ -157,63 +203,97 @@ pub fn Splitter.hear(edit self, frame: Frame, power: Power) -> Sound? {
   spec marks = before + [mark]
   prove marks_of(@gate.frames, @gate.powers, size) == marks
   prove closed_tries(marks, size, @pause_frames)
-    == closed_tries(before, size, @pause_frames)
-      + ending_at(marks, marks.size - @pause_frames, size, @pause_frames)
-  if mark and @open.frames.is_empty() { return none }
+    == closed_tries(before, size, @pause_frames) + just_closed(marks, size, @pause_frames)
 
   spec was_open = @open
-  @open.push(frame, power, mark)
-  proof sound_goes_on(was_open, @open, before, mark, @pause_frames)
-  if @open.quiet_run < @pause_frames { return none }
+  @open.push(frame, power, mark, @gate.stretch_frames)
+  proof sound_goes_on(was_open, @open, before, mark, size, @pause_frames)
+  proof closing_is_found(was_open, @open, before, mark, size, @pause_frames)
+  proof pauses_are_kept(before, mark, size, @pause_frames)
+  if @open.quiet_count < @pause_frames {
+    prove every from in marks.size - @open.frames.size..marks.size {
+      not is_pause(marks, from, marks.size, size, @pause_frames)
+    } by {
+      no_pause_ends_here(@open, marks, from, size, @pause_frames)
+    }
 
-  proof try_is_found(@open, marks, size, @pause_frames)
+    return none
+  }
+
+  proof try_is_closed(@open, marks, size, @pause_frames)
   closed = replace(edit @open, OpenSound {})
-  closed.as_try(@frame_count, @gate.stretch_frames)
+  closed.as_try(@frame_count)
 }
 
-// Returns the sound that no pause has followed yet, unless it's a knock.
+// Returns the try that no pause has followed yet, if there is one.
 pub fn Splitter.open_try(self) -> Sound? {
   claim spans_of(result) == @open_spans()
   claim if result is some(sound) { sound.is_part_of(@gate.frames, @gate.powers) }
 
-  @open.as_try(@frame_count, @gate.stretch_frames)
+  @open.as_try(@frame_count)
 }
 
-// The latest sound, and the quiet frames that have followed it. It's empty during a pause.
+// The latest try, and the quiet frames and knocks that have followed it. Between tries, it only has
+// a burst that may yet start one.
 type OpenSound {
   frames: List<Frame> = [],
   powers: List<Power> = [],
-  // How many of those frames aren't quiet, and how many at their end are.
-  loud_count: Size = 0,
-  quiet_run: Size = 0,
+  // How many of those frames are the try's, and how many of the rest are quiet.
+  try_size: Size = 0,
+  quiet_count: Size = 0,
+  // How many frames at their end aren't quiet.
+  burst_size: Size = 0,
 }
-  claim @powers.size == @frames.size and @loud_count + @quiet_run <= @frames.size
+  claim @powers.size == @frames.size and @try_size + @quiet_count <= @frames.size
+  claim @burst_size <= @frames.size
 
-fn OpenSound.push(edit self, frame: Frame, power: Power, is_hushed: Bool) {
+fn OpenSound.push(
+  edit self,
+  frame: Frame,
+  power: Power,
+  is_hushed: Bool,
+  stretch_frames: StretchFrames,
+) {
+  if is_hushed and @try_size == 0 {
+    self = OpenSound {}
+    return
+  }
+
   @frames.push(frame)
   @powers.push(power)
-  @loud_count += Int(not is_hushed)
-  @quiet_run = if is_hushed { @quiet_run + 1 } else { 0 }
+  @quiet_count += Int(is_hushed)
+  @burst_size = if is_hushed { 0 } else { @burst_size + 1 }
+  if 2 * @burst_size >= stretch_frames { (@try_size, @quiet_count) = (@frames.size, 0) }
 }
 
-// Returns none for a knock. `frame_count` is the whole drill's.
-fn OpenSound.as_try(self, frame_count: Size, stretch_frames: StretchFrames) -> Sound? {
+// `frame_count` is the whole drill's.
+fn OpenSound.as_try(self, frame_count: Size) -> Sound? {
   require @frames.size <= frame_count
 
-  if 2 * @loud_count < stretch_frames { return none }
+  if @try_size == 0 { return none }
 
-  size = @frames.size - @quiet_run
-  Sound { first: frame_count - @frames.size, frames: @frames[..size], powers: @powers[..size] }
+  Sound {
+    first: frame_count - @frames.size,
+    frames: @frames[..@try_size],
+    powers: @powers[..@try_size],
+  }
 }
 
 // Says whether this is the sound that's open after these frames.
-spec fn OpenSound.fits(self, marks: [Bool], pause: Int) -> Bool {
-  if @frames.is_empty() { return is_hush(marks, marks.size - pause, marks.size) }
-
-  @quiet_run < pause and @is_last_sound(marks, pause)
-}
-
-spec fn OpenSound.is_last_sound(self, marks: [Bool], pause: Int) -> Bool {
-  (first, end) = (marks.size - @frames.size, marks.size - @quiet_run)
-  is_sound(marks, first, end, pause) and @loud_count == marks[first..end].count(mark => not mark)
+spec fn OpenSound.fits(self, marks: [Bool], size: Int, pause: Int) -> Bool {
+  first = marks.size - @frames.size
+  burst_start = marks.size - @burst_size
+  is_loud(marks, burst_start, marks.size)
+    and (burst_start == 0 or marks[burst_start - 1])
+    and if @try_size == 0 {
+      first == burst_start
+        and @quiet_count == 0
+        and @burst_size < shortest(size)
+        and every end in 0..marks.size + 1 {
+          if is_voiced(marks, end, size) { quiet_in(marks, end, marks.size) >= pause }
+        }
+    } else {
+      is_latest_try(marks, first, first + @try_size, size, pause)
+        and @quiet_count == quiet_in(marks, first + @try_size, marks.size)
+    }
 }

@@ -26,7 +26,12 @@ test tries_in {
   "!...!", 2, 3       => ["0..1 after 4", "4..5 at the end"]
 }
 
-test "a sound with under half a stretch of frames that aren't quiet is a knock" {
-  expect tries_in("!...!!...!..!...!", 4, 3) == ["4..6 after 9", "9..13 after 16"]
+test "a burst of under half a stretch is a knock, and knocks never add up" {
+  expect tries_in("!...!!...!..!...!", 4, 3) == ["4..6 after 9"]
   expect tries_in("!!...!.!...!!!", 5, 3) == ["11..14 at the end"]
+}
+
+test "a knock is in a try only if it's between two of its longer bursts" {
+  expect tries_in("!.!!.!.!!.!", 4, 3) == ["2..9 at the end"]
+  expect tries_in("!!.!.!.!!", 4, 3) == ["0..2 after 7", "7..9 at the end"]
 }

@@ -1,28 +1,151 @@
 part of sounds
 
+proof fn quiet_is_counted(marks: [Bool], from: Int, to: Int) {
+  require 0 <= from <= to <= marks.size
+  claim quiet_in(marks, from, to) == marks[from..to].count(mark => mark)
+  claim 0 <= quiet_in(marks, from, to) <= to - from
+  claim if is_loud(marks, from, to) { quiet_in(marks, from, to) == 0 }
+
+  prove marks[..to] == marks[..from] + marks[from..to]
+}
+
+// A new frame changes nothing that was said of the earlier ones.
+proof fn past_is_kept(marks: [Bool], mark: Bool, size: StretchFrames, pause: Int) {
+  spec more = marks + [mark]
+
+  claim quiet_before(more, more.size) == quiet_before(marks, marks.size) + Int(mark)
+  claim every end in 0..more.size { quiet_before(more, end) == quiet_before(marks, end) }
+  claim every end in 0..more.size { is_voiced(more, end, size) == is_voiced(marks, end, size) }
+  claim every first in 0..more.size - shortest(size) {
+    starts_try(more, first, size, pause) == starts_try(marks, first, size, pause)
+  }
+
+  prove every end in 0..more.size { more[..end] == marks[..end] }
+  prove every end in 0..more.size { quiet_before(more, end) == quiet_before(marks, end) }
+  prove every end in 0..more.size { is_voiced(more, end, size) == is_voiced(marks, end, size) }
+}
+
 proof fn sound_goes_on(
   before: OpenSound,
   after: OpenSound,
   marks: [Bool],
   mark: Bool,
+  size: StretchFrames,
   pause: PauseFrames,
 ) {
-  require before.fits(marks, pause), not (mark and before.frames.is_empty())
-  require after.frames.size == before.frames.size + 1
-  require after.loud_count == before.loud_count + Int(not mark)
-  require after.quiet_run == if mark { before.quiet_run + 1 } else { 0 }
-  claim after.is_last_sound(marks + [mark], pause)
+  spec more = marks + [mark]
+
+  require before.fits(marks, size, pause), before.quiet_count < pause
+  require before.leads_to(after, mark, size)
+
+  claim after.fits(more, size, pause)
+
+  past_is_kept(marks, mark, size, pause)
+  spec last_start = more.size - shortest(size)
+  prove is_voiced(more, more.size, size) == (after.burst_size >= shortest(size))
+  prove every later in last_start + 1..more.size { not starts_try(more, later, size, pause) }
+  if after.burst_size < shortest(size) {
+    prove not starts_try(more, last_start, size, pause)
+  } else {
+    quiet_is_counted(more, last_start, more.size)
+    if before.try_size == 0 {
+      prove starts_try(more, last_start, size, pause)
+    } else {
+      spec end = marks.size - before.frames.size + before.try_size
+      prove is_voiced(more, end, size) and quiet_in(more, end, last_start) < pause
+      prove not starts_try(more, last_start, size, pause)
+    }
+  }
 }
 
-// No other sound ends where this one does.
-proof fn try_is_found(open: OpenSound, marks: [Bool], size: Int, pause: PauseFrames) {
-  spec first = marks.size - open.frames.size
-  spec end = marks.size - open.quiet_run
+spec fn OpenSound.leads_to(self, after: OpenSound, mark: Bool, size: Int) -> Bool {
+  after.burst_size == (if mark { 0 } else { @burst_size + 1 })
+    and after.frames.size == (if mark and @try_size == 0 { 0 } else { @frames.size + 1 })
+    and if after.burst_size >= shortest(size) {
+      after.try_size == after.frames.size and after.quiet_count == 0
+    } else {
+      after.try_size == @try_size
+        and after.quiet_count == @quiet_count + Int(mark and @try_size > 0)
+    }
+}
 
-  require open.is_last_sound(marks, pause)
+// The rule closes a try just when the open one has had enough quiet frames.
+proof fn closing_is_found(
+  before: OpenSound,
+  after: OpenSound,
+  marks: [Bool],
+  mark: Bool,
+  size: StretchFrames,
+  pause: PauseFrames,
+) {
+  spec more = marks + [mark]
+  spec first = more.size - after.frames.size
 
-  claim ending_at(marks, end, size, pause)
-    == if 2 * open.loud_count >= size { [Span { first, end }] } else { [] }
+  require before.fits(marks, size, pause), before.quiet_count < pause
+  require before.leads_to(after, mark, size), after.fits(more, size, pause)
+
+  claim just_closed(more, size, pause)
+    == if after.quiet_count < pause { [] } else { [Span { first, end: first + after.try_size }] }
+
+  past_is_kept(marks, mark, size, pause)
+}
+
+// Once the open try has its pause, so has every burst before it.
+proof fn try_is_closed(open: OpenSound, marks: [Bool], size: StretchFrames, pause: PauseFrames) {
+  require open.fits(marks, size, pause), open.quiet_count >= pause
+  claim every end in 0..marks.size + 1 {
+    if is_voiced(marks, end, size) { quiet_in(marks, end, marks.size) >= pause }
+  }
+
+  spec last = marks.size - open.frames.size + open.try_size
+  prove every end in 0..last + 1 { quiet_in(marks, end, last) >= 0 } by {
+    quiet_is_counted(marks, end, last)
+  }
+}
+
+// Says whether no pause lies within `first..end`.
+pub spec fn is_unbroken(marks: [Bool], first: Int, end: Int, size: Int, pause: Int) -> Bool {
+  every from in first..end {
+    every to in from..end + 1 { not is_pause(marks, from, to, size, pause) }
+  }
+}
+
+proof fn pauses_are_kept(marks: [Bool], mark: Bool, size: Int, pause: Int) {
+  claim every from in 0..marks.size {
+    every to in from..marks.size + 1 {
+      is_pause(marks + [mark], from, to, size, pause) == is_pause(marks, from, to, size, pause)
+    }
+  }
+
+  prove every from in 0..marks.size {
+    every to in from..marks.size + 1 {
+      is_pause(marks + [mark], from, to, size, pause) == is_pause(marks, from, to, size, pause)
+    }
+  } by {
+    prove (marks + [mark])[from..to] == marks[from..to]
+  }
+}
+
+// A pause that ended now would have to lie after the open try, where too few frames are quiet.
+proof fn no_pause_ends_here(
+  open: OpenSound,
+  marks: [Bool],
+  from: Int,
+  size: StretchFrames,
+  pause: PauseFrames,
+) {
+  require open.fits(marks, size, pause), open.quiet_count < pause
+  require marks.size - open.frames.size <= from < marks.size
+  claim not is_pause(marks, from, marks.size, size, pause)
+
+  spec end = marks.size - open.frames.size + open.try_size
+  if open.try_size > 0 {
+    prove is_loud(marks, end - shortest(size), end)
+    if end <= from {
+      quiet_is_counted(marks, end, from)
+      quiet_is_counted(marks, from, marks.size)
+    }
+  }
 }
 
 // Says whether the tries are in order, with a pause between any two.
@@ -34,25 +157,16 @@ pub spec fn are_apart(spans: [Span], pause: Int) -> Bool {
 
 pub proof fn tries_are_apart(splitter: Splitter, is_ended: Bool) {
   claim are_apart(splitter.spans(is_ended), splitter.pause_frames)
-
-  spec marks = splitter.marks()
-  closed_tries_are_apart(marks, splitter.gate.stretch_frames, splitter.pause_frames)
 }
 
-proof fn closed_tries_are_apart(marks: [Bool], size: Int, pause: PauseFrames) {
-  spec spans = closed_tries(marks, size, pause)
-
-  claim every span in spans {
-    0 < span.end
-      and span.end + pause <= marks.size
-      and not marks[span.end - 1]
-      and is_hush(marks, span.end, span.end + pause)
-  }
-
-  claim are_apart(spans, pause)
-
-  if not marks.is_empty() {
-    spec earlier = marks[..marks.size - 1]
-    closed_tries_are_apart(earlier, size, pause)
+pub proof fn tries_are_unbroken(splitter: Splitter, is_ended: Bool) {
+  claim every span in splitter.spans(is_ended) {
+    is_unbroken(
+      splitter.marks(),
+      span.first,
+      span.end,
+      splitter.gate.stretch_frames,
+      splitter.pause_frames,
+    )
   }
 }
