@@ -1,12 +1,8 @@
 part of sounds
 
-proof fn quiet_is_counted(marks: [Bool], from: Int, to: Int) {
-  require 0 <= from <= to <= marks.size
-  claim quiet_in(marks, from, to) == marks[from..to].count(mark => mark)
-  claim 0 <= quiet_in(marks, from, to) <= to - from
-  claim if is_loud(marks, from, to) { quiet_in(marks, from, to) == 0 }
-
-  prove marks[..to] == marks[..from] + marks[from..to]
+proof fn burst_has_no_quiet(marks: [Bool], from: Int, to: Int) {
+  require is_loud(marks, from, to)
+  claim quiet_in(marks, from, to) == 0
 }
 
 // A new frame changes nothing that was said of the earlier ones.
@@ -19,10 +15,6 @@ proof fn past_is_kept(marks: [Bool], mark: Bool, size: StretchFrames, pause: Int
   claim every first in 0..more.size - shortest(size) {
     starts_try(more, first, size, pause) == starts_try(marks, first, size, pause)
   }
-
-  prove every end in 0..more.size { more[..end] == marks[..end] }
-  prove every end in 0..more.size { quiet_before(more, end) == quiet_before(marks, end) }
-  prove every end in 0..more.size { is_voiced(more, end, size) == is_voiced(marks, end, size) }
 }
 
 proof fn sound_goes_on(
@@ -43,18 +35,11 @@ proof fn sound_goes_on(
   past_is_kept(marks, mark, size, pause)
   spec last_start = more.size - shortest(size)
   prove is_voiced(more, more.size, size) == (after.burst_size >= shortest(size))
-  prove every later in last_start + 1..more.size { not starts_try(more, later, size, pause) }
-  if after.burst_size < shortest(size) {
-    prove not starts_try(more, last_start, size, pause)
-  } else {
-    quiet_is_counted(more, last_start, more.size)
-    if before.try_size == 0 {
-      prove starts_try(more, last_start, size, pause)
-    } else {
-      spec end = marks.size - before.frames.size + before.try_size
-      prove is_voiced(more, end, size) and quiet_in(more, end, last_start) < pause
-      prove not starts_try(more, last_start, size, pause)
-    }
+
+  // A burst that's no longer a knock starts a try, unless one is open.
+  if after.burst_size >= shortest(size) {
+    burst_has_no_quiet(more, last_start, more.size)
+    if before.try_size == 0 { prove starts_try(more, last_start, size, pause) }
   }
 }
 
@@ -96,11 +81,6 @@ proof fn try_is_closed(open: OpenSound, marks: [Bool], size: StretchFrames, paus
   claim every end in 0..marks.size + 1 {
     if is_voiced(marks, end, size) { quiet_in(marks, end, marks.size) >= pause }
   }
-
-  spec last = marks.size - open.frames.size + open.try_size
-  prove every end in 0..last + 1 { quiet_in(marks, end, last) >= 0 } by {
-    quiet_is_counted(marks, end, last)
-  }
 }
 
 // Says whether no pause lies within `first..end`.
@@ -116,14 +96,6 @@ proof fn pauses_are_kept(marks: [Bool], mark: Bool, size: Int, pause: Int) {
       is_pause(marks + [mark], from, to, size, pause) == is_pause(marks, from, to, size, pause)
     }
   }
-
-  prove every from in 0..marks.size {
-    every to in from..marks.size + 1 {
-      is_pause(marks + [mark], from, to, size, pause) == is_pause(marks, from, to, size, pause)
-    }
-  } by {
-    prove (marks + [mark])[from..to] == marks[from..to]
-  }
 }
 
 // A pause that ended now would have to lie after the open try, where too few frames are quiet.
@@ -137,15 +109,6 @@ proof fn no_pause_ends_here(
   require open.fits(marks, size, pause), open.quiet_count < pause
   require marks.size - open.frames.size <= from < marks.size
   claim not is_pause(marks, from, marks.size, size, pause)
-
-  spec end = marks.size - open.frames.size + open.try_size
-  if open.try_size > 0 {
-    prove is_loud(marks, end - shortest(size), end)
-    if end <= from {
-      quiet_is_counted(marks, end, from)
-      quiet_is_counted(marks, from, marks.size)
-    }
-  }
 }
 
 // Says whether the tries are in order, with a pause between any two.

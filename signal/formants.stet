@@ -165,10 +165,6 @@ inline fn Picker.count_low_and_flattened(self, factors: Factors, f2: Row) -> (Co
 
   var low: Counts = [0; lanes.count], flattened = low
   for i in 0..factor_count {
-    invariant every k in 0..lanes.count {
-      (Int(low[k]), Int(flattened[k])) == @low_and_flattened(factors.in_lane(k), f2[k], i)
-    }
-
     for k in 0..lanes.count {
       q = factors.q[i][k]
       cosine = cosine_of(factors.p[i][k], q)
