@@ -1,10 +1,11 @@
-// Vowels that a room has spoiled, which should be found as they'd be alone, or else be unclear.
-import vowels { Analyzer, Formants, Target }
+// Vowels that were spoiled on their way to the package.
+import vowels { Analyzer, Formants, Settings, Target, Voice }
 import ../demo/synth { Vowel }
 import ./pulses
+import ./speakers
 
-fn formants_in(samples: [i16]) -> Formants? {
-  verdict = Analyzer.new(16_000, :low).assess(samples, Target.new(500, 1500)).verdict
+fn formants_in(samples: [i16], voice: Voice = :low, settings: Settings = Settings {}) -> Formants? {
+  verdict = Analyzer.new(16_000, voice, settings).assess(samples, Target.new(500, 1500)).verdict
   :scored(stretch, _) = verdict else return none
   stretch.formants
 }
@@ -51,4 +52,31 @@ test "a square wave keeps its formants, wherever it starts" {
   for start in 0..2 * half_period {
     expect analyzer.frames(wave[start..start + 480]) is [:good(_)]
   }
+}
+
+// These two show limits that README.md warns of.
+test "a nasal voice's F1 is found too low, which reverses the cue" {
+  hud = synth.say(Vowel { f1: 640, f2: 1190, f3: 2390, peak: 6000 }, 16_000, 1000)
+  target = Target.new(480, 1190)
+  oral = formants_in(hud) else panic("it's unclear")
+  nasal = formants_in(nasalize(hud)) else panic("it's unclear")
+  expect Target.new(630, 1188).compare(oral).distance < 0.1
+  expect Target.new(320, 1185).compare(nasal).distance < 0.1
+  expect "{target.compare(oral).direction}" == "open your mouth less"
+  expect "{target.compare(nasal).direction}" == "open your mouth more"
+}
+
+test "sound that was clipped and turned down needs a lower clipping level" {
+  clipped = synth.say(Vowel { ..speakers.woman(7), peak: 50_000 }, 16_000, 1000)
+  halved = clipped.map(sample => sample / 2)
+  expect formants_in(clipped, voice: :high) is none
+  expect formants_in(halved, voice: :high) == Formants { f1: 453, f2: 1771 }
+  expect formants_in(halved, :high, Settings { clipping_level: 16_000 }) is none
+}
+
+// Clipping flattens this one's F2, as a reflection would.
+test "a man's who'd that was clipped is unclear, even if it's turned down" {
+  clipped = synth.say(Vowel { f1: 300, f2: 870, f3: 2240, peak: 50_000 }, 16_000, 1000)
+  samples = each(clipped, clipped.map(sample => sample / 2))
+  expect formants_in(samples, :low, Settings { clipping_level: each(32_000, 16_000) }) is none
 }
