@@ -1,14 +1,14 @@
 # Notes
 
 ## Open questions about the spec
-1. What should the cue be when a drill's misses cancel out? Misses on opposite sides can have an average that's on target, as the ticket's waves 13 and 20 do, at 509 and 1528 Hz. The ticket's cue would then be "keep it just like that", even for a speaker who never hit, which breaks rule 5. So on just those drills the package keeps rule 5, and gives the cue in the last line of these notes. Such misses show little or no habit, so would you rather it said that, and gave no cue? Rule 5 would then need an exception.
+None.
 
 ## Rules that must always hold
 1. I'm never scored on sound that was silent, clipped or couldn't be solved.
 2. I get a score exactly when there's a stretch, and the chosen one's wobble is within the limit. Otherwise I'm told that my attempt was unclear.
 3. The stretch that I'm shown is exactly the part of my recording that was scored.
 4. I'm scored on the steadiest of the stretches that are at least a quarter as loud as my loudest, wherever the target is.
-5. The advice never sends me away from my target, and I always get some when I've missed it.
+5. The advice never sends me away from my target, and I always get some when I've missed it. There's no exception for a drill whose misses cancel out, which still has a cue to take away.
 6. The fast code finds the same resonances as the plain version, within the tolerance of 2 Hz.
 7. A frame's result comes from its own samples alone, and no recording crashes the app.
 8. My tries and summary are the same however the sound is cut into pieces, and a reported try never changes.
