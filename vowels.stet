@@ -63,7 +63,8 @@ pub data Settings {
   stretch_frames: StretchFrames = 20,
   // An attempt is unclear if its stretch's wobble is more than this many Bark.
   wobble_limit: WobbleLimit = 0.5,
-  // In a drill, this many quiet frames in a row end a try. 40 of them last about 420 ms.
+  // In a drill, this many quiet frames end a try, whatever knocks are among them. 40 of them last
+  // about 420 ms.
   pause_frames: PauseFrames = 40,
 }
 
