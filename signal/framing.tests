@@ -1,8 +1,10 @@
+import ../tests/waves
+
 const limits = Limits { silence: 100, clipping: 32_000 }
 
-// A square wave, whose standard deviation is its amplitude.
+// Its standard deviation is its amplitude.
 fn buzz(size: Size, amplitude: Int, offset: Int = 0) -> List<i16> {
-  List.filled_by(size, i => i16(offset + if i % 2 == 0 { amplitude } else { -amplitude }))
+  waves.square(1, amplitude, size).map(sample => i16(offset - sample))
 }
 
 fn qualities(samples: [i16], hop_size: HopSize) -> List<Quality> {

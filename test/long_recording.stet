@@ -4,6 +4,7 @@
 import vowels { Analyzer, Settings, Target }
 import ../demo/synth { Vowel }
 import ../tests/plain
+import ../tests/waves
 
 fn main() {
   check(48_000, 900)
@@ -17,11 +18,7 @@ fn is_first_scored(first: i16, second: i16) -> Bool {
   settings = Settings { clipping_level: 32_767, stretch_frames: 10_000 }
   analyzer = Analyzer.new(384_000, :low, settings)
   size = 10_002 * analyzer.hop_size
-  samples = List.filled_by(2 * size, i => {
-    amplitude = if i < size { first } else { second }
-    if i % 960 < 480 { -amplitude } else { amplitude }
-  })
-
+  samples = waves.square(480, first, size) + waves.square(480, second, size)
   verdict = analyzer.assess(samples, Target.new(403, 1210)).verdict
   :scored(stretch, _) = verdict else panic("the attempt is unclear")
   stretch.start == 0

@@ -5,6 +5,7 @@ import ../demo/synth
 import ./plain_choice
 import ./pulses
 import ./speakers
+import ./waves { gap, square }
 
 fn verdict_on(samples: [i16], f1: Int, f2: Int, settings: Settings = Settings {}) -> Verdict {
   (Analyzer.new(16_000, :low, settings).assess(samples, Target.new(f1, f2)).verdict) catch _ {
@@ -17,13 +18,6 @@ fn span_of(samples: [i16]) -> (Int, Int) {
   (found.start, found.end)
 }
 
-// Unless it's clipped, each of its frames is good, and has the amplitude as its loudness.
-fn square(amplitude: Int, size: Size = 8000) -> List<i16> {
-  List.filled_by(size, i => i16(if i % 40 < 20 { -amplitude } else { amplitude }))
-}
-
-fn zeros(size: Size) -> List<i16> { List.filled(size, i16(0)) }
-
 test "a faint buzz isn't scored in place of a rough vowel" {
   var samples = pulses.buzz([600, 1300], 300.0, 3500)
   for i, sample in pulses.rough([270, 2290, 3010], 3000.0, 1500) { samples[16_000 + i] += sample }
@@ -34,17 +28,17 @@ test "a faint buzz isn't scored in place of a rough vowel" {
 }
 
 test "a stretch that's exactly a quarter as loud as the loudest stays in" {
-  expect span_of(square(1000) + zeros(4000) + square(4000)) == (0, 3520)
+  expect span_of(square(20, 1000) + gap(4000) + square(20, 4000)) == (0, 3520)
 }
 
 // The second square's first frame begins with 160 zeros, and has the same formants.
 test "a stretch that's any fainter is passed over" {
-  expect span_of(square(1000) + zeros(4000) + square(4001)) == (11_840, 15_360)
+  expect span_of(square(20, 1000) + gap(4000) + square(20, 4001)) == (11_840, 15_360)
 }
 
 test "a loud sound that's too short or clipped puts nothing out" {
-  loud = each(square(20_000, 1600), square(32_000))
-  expect span_of(square(1000) + zeros(4000) + loud) == (0, 3520)
+  loud = each(square(20, 20_000, 1600), square(20, 32_000))
+  expect span_of(square(20, 1000) + gap(4000) + loud) == (0, 3520)
 }
 
 // It goes from "hod" to "heed", as in "eye", and passes through "head".
@@ -74,7 +68,7 @@ test "a limit from a user can be checked, and is from 0.001 to 24 Bark" {
 test "a slow glide is still scored" { expect verdict_on(glide(800), 530, 1840) is :scored(_, _) }
 
 test "a faint sound isn't scored in a glide's place" {
-  expect verdict_on(square(300) + zeros(16_000) + glide(), 530, 1840) == :unclear(:not_held)
+  expect verdict_on(square(20, 300) + gap(16_000) + glide(), 530, 1840) == :unclear(:not_held)
 }
 
 // A few sounds in a row, which may glide, swell, fade, be clipped or have an offset. Some are
@@ -88,9 +82,9 @@ fn medley(edit rng: random.Rng) -> List<i16> {
     other = speakers.man(rng.below(speakers.vowel_count))
     formants = [vowel.f1, vowel.f2, vowel.f3]
     sound = match rng.below(8) {
-      0 => zeros(16 * ms)
+      0 => gap(16 * ms)
       1 => pulses.buzz([vowel.f1, vowel.f2], F64(level), ms)
-      2..=3 => square(level, 16 * ms)
+      2..=3 => square(20, level, 16 * ms)
       4..=5 => pulses.glide(formants, [other.f1, other.f2, other.f3], F64(level), ms)
       else => pulses.rough(formants, F64(level), ms, rng.below(1000))
     }

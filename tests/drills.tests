@@ -3,16 +3,11 @@ import vowels {
   Analyzer, AverageMiss, Direction, Drill, Formants, PauseFrames, Progress, Settings, Summary,
   Target, Try,
 }
-
-fn square(half_period: Int, amplitude: Int, size: Size) -> List<i16> {
-  List.filled_by(size, i => i16(if i / half_period % 2 == 0 { -amplitude } else { amplitude }))
-}
+import ./waves { gap, square }
 
 fn hit(amplitude: Int = 4000, size: Size = 8000) -> List<i16> { square(16, amplitude, size) }
 
-fn miss(amplitude: Int = 4000) -> List<i16> { square(20, amplitude, 8000) }
-
-fn gap(size: Size = 8000) -> List<i16> { List.filled(size, i16(0)) }
+fn miss(amplitude: Int = 4000) -> List<i16> { square(20, amplitude) }
 
 fn start_drill(settings: Settings = Settings {}) -> Drill {
   Drill.new(Analyzer.new(16_000, :low, settings), Target.new(500, 1500))
@@ -160,7 +155,7 @@ fn outline(spoken: Try) -> Text {
 
 test "a click in a pause doesn't join two tries" {
   pause = gap(6400) + click() + gap(6320)
-  sound = hit() + pause + miss() + pause + square(19, 4000, 8000) + gap()
+  sound = hit() + pause + miss() + pause + square(19) + gap()
   expect timeline(sound) == [
     "hit at 0..8320 after 15200",
     "miss at 20480..29120 after 36000",
@@ -349,7 +344,7 @@ test "there's no average miss until a try has missed" {
 }
 
 test "a miss that's still open only joins the average when the drill ends" {
-  expect averages([wave(20), square(19, 4000, 8000)])[1..]
+  expect averages([wave(20), square(19)])[1..]
     == ["403 and 1210: {raise_both}", "412 and 1237: {raise_both}"]
 }
 

@@ -2,6 +2,7 @@
 // longest, and one of 15 minutes in a single piece. It asks for the summary after every piece.
 import vowels { Analyzer, Drill, Settings, Target, Try }
 import ./plain_drill
+import ./waves { gap, square }
 
 const hops_per_hour = 360_000
 
@@ -11,19 +12,13 @@ fn main() {
   check_one_long_piece()
 }
 
-// A hit at 500 Hz, or a miss at 400.
-fn square(hertz: Int, amplitude: Int, sample_rate: Int, size: Size) -> List<i16> {
-  List.filled_by(size, i => {
-    i16(if 2 * hertz * i / sample_rate % 2 == 0 { -amplitude } else { amplitude })
-  })
-}
-
-// Each try is one hop of sound, which is in three frames, and the next two frames are a pause.
+// Each try is one hop of sound, which is in three frames, and the next two frames are a pause. The
+// first sound is a hit, and the second a miss.
 fn check_many_tries() {
   analyzer = Analyzer.new(16_000, :low, Settings { stretch_frames: 2, pause_frames: 2 })
-  sounds = [square(500, 4000, 16_000, 160), square(400, 4000, 16_000, 160)]
+  sounds = [square(16, size: 160), square(20, size: 160)]
   tries = run_for_an_hour("The most tries", analyzer, hop => {
-    if hop % 5 == 2 { sounds[hop / 5 % 7 % 2] } else { List.filled(160, i16(0)) }
+    if hop % 5 == 2 { sounds[hop / 5 % 7 % 2] } else { gap(160) }
   })
 
   if tries.size != hops_per_hour / 5 { panic("there were {tries.size} tries") }
@@ -34,9 +29,7 @@ fn check_many_tries() {
 // It swells all the while, so the loudest stretch keeps changing.
 fn check_one_long_try() {
   analyzer = Analyzer.new(16_000, :low, Settings { stretch_frames: 10_000, pause_frames: 10_000 })
-  tries = run_for_an_hour("The longest try", analyzer, hop => {
-    square(500, 200 + hop / 12, 16_000, 160)
-  })
+  tries = run_for_an_hour("The longest try", analyzer, hop => square(16, 200 + hop / 12, 160))
 
   [spoken] = tries else panic("there were {tries.size} tries")
   if spoken.start != 0 or spoken.end != 160 * hops_per_hour { panic("the try is misplaced") }
@@ -62,7 +55,7 @@ fn run_for_an_hour(title: Str, analyzer: Analyzer, piece_at: fn(Int) -> List<i16
 }
 
 fn check_one_long_piece() {
-  second = List.filled(24_000, i16(0)) + square(500, 4000, 48_000, 24_000)
+  second = gap(24_000) + square(48, size: 24_000)
   var drill = Drill.new(Analyzer.new(48_000, :low), Target.new(500, 1500))
   tries = drill.add(second.repeat(900))
   if tries.size != 899 or drill.summary().longest_run != 899 { panic("a hit is missing") }

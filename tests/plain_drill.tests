@@ -3,6 +3,7 @@ import vowels { Barks, Drill, Settings }
 import ../demo/synth
 import ./pulses
 import ./speakers
+import ./waves
 
 // Sounds and gaps of any length, which may glide, swell, fade or be clipped. Some are exactly eight
 // times as loud as others, and the square waves often tie for distance. A gap may have clicks.
@@ -19,8 +20,7 @@ fn session(edit rng: random.Rng) -> List<i16> {
       0 => synth.hiss(level, 16_000, ms, rng.below(1000))
       1 => pulses.glide(formants, [other.f1, other.f2, other.f3], F64(level), ms)
       2..=3 => pulses.rough(formants, F64(level), ms, rng.below(1000))
-      else =>
-        List.filled_by(16 * ms, i => i16(if i / half_period % 2 == 0 { -level } else { level }))
+      else => waves.square(half_period, level, 16 * ms)
     }
 
     swell = if rng.below(4) == 0 { 4.0 * rng.normal() } else { 0.0 }

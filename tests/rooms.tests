@@ -3,6 +3,7 @@ import vowels { Analyzer, Formants, Settings, Target, Voice }
 import ../demo/synth { Vowel }
 import ./pulses
 import ./speakers
+import ./waves
 
 fn formants_in(samples: [i16], voice: Voice = :low, settings: Settings = Settings {}) -> Formants? {
   verdict = Analyzer.new(16_000, voice, settings).assess(samples, Target.new(500, 1500)).verdict
@@ -45,7 +46,7 @@ test "a square wave keeps its formants, wherever it starts" {
     (19, 421, 1263),
     (20, 403, 1210),
   )
-  wave = List.filled_by(8000, i => i16(if i / half_period % 2 == 0 { -4000 } else { 4000 }))
+  wave = waves.square(half_period)
   expect formants_in(wave) == Formants { f1, f2 }
 
   analyzer = Analyzer.new(16_000, :low)
