@@ -4,6 +4,7 @@ import vowels { Formants }
 import ../demo/synth { Vowel }
 import ./aimed { Factor, real_roots, resonance }
 import ./plain { Resonance }
+import ./rooms
 import ./sounds { Kind }
 import ./speakers
 
@@ -43,12 +44,7 @@ test "generated voices agree, however noisy or muffled" (seed: u32, voice: Voice
     noise: rng.below(30).pow(2),
   }
 
-  var samples = synth.say(vowel, rate, 80, seed)
-  drag = rng.below(10)
-  for i in 1..samples.size {
-    samples[i] = i16((samples[i] + drag * samples[i - 1]) / (drag + 1))
-  }
-
+  samples = rooms.muffle(synth.say(vowel, rate, 80, seed), rng.below(10))
   expect_agreement(samples, rate, voice)
 }
 

@@ -3,6 +3,7 @@ import math { tau }
 import random
 import vowels { Analyzer, Formants, Settings, Stretch, Target, Verdict, Voice }
 import ../demo/synth { Vowel }
+import ./rooms
 import ./sounds { Kind }
 import ./speakers
 
@@ -84,12 +85,7 @@ test "an app can ask for a shorter hold" {
 expect verdict_on([]) == :unclear(:too_few_good_frames)
 
 test "hiss and rumble are unclear" (seed: u32) {
-  var samples = synth.hiss(3000, rate, 1000, seed)
-  drag = each(0, 1, 9)
-  for i in 1..samples.size {
-    samples[i] = i16((samples[i] + drag * samples[i - 1]) / (drag + 1))
-  }
-
+  samples = rooms.muffle(synth.hiss(3000, rate, 1000, seed), each(0, 1, 9))
   expect verdict_on(samples) is :unclear(_)
 }
 
@@ -129,13 +125,12 @@ test "a silent vowel earns nothing beside a rumble or a whine that nobody hears"
   expect analyzer.frames(vowel).all(frame => frame is :silent)
 
   other = synth.tones([each((19_000.0, 200.0), (5.0, 3000.0))], 48_000, 400)
-  mixed = List.filled_by(vowel.size, i => vowel[i] + other[i])
-  expect analyzer.assess(mixed, target).verdict == :unclear(:too_few_good_frames)
+  expect analyzer.assess(rooms.mix(vowel, other), target).verdict == :unclear(:too_few_good_frames)
 }
 
 test "a room's faint tones aren't scored in place of the vowel, because of its hum" {
-  var samples = synth.tones([(50.0, 200.0), (900.0, 20.0), (1700.0, 20.0)], rate, 1000)
-  for i, sample in synth.say(speakers.man(7), rate, 500) { samples[8000 + i] += sample }
+  room = synth.tones([(50.0, 200.0), (900.0, 20.0), (1700.0, 20.0)], rate, 1000)
+  samples = rooms.mix(room, synth.say(speakers.man(7), rate, 500), at: 8000)
   expect verdict_on(samples, speakers.man(7)) is :scored(_, comparison) and comparison.is_on_target
 }
 
@@ -168,12 +163,12 @@ test "no sound outside the band gives a silent one a good frame" (
   )
 
   // None of the sound's samples is more than a quarter of the silence level from their middle.
-  samples = List.filled_by(sound.size, i => {
-    synth.record(F64(others[i]) + F64(level) / 2.0 * (F64(sound[i]) - low) / (high - low + 1.0))
+  silent = sound.map(sample => {
+    synth.record(F64(level) / 2.0 * (F64(sample) - low) / (high - low + 1.0))
   })
 
   analyzer = Analyzer.new(sample_rate, voice, Settings { silence_level: level })
-  expect analyzer.frames(samples).all(frame => frame is not :good(_))
+  expect analyzer.frames(rooms.mix(others, silent)).all(frame => frame is not :good(_))
 }
 
 test "a vowel that only just reaches the silence level loses no frame" (seed: u32, voice: Voice) {
@@ -191,8 +186,7 @@ test "a vowel that only just reaches the silence level loses no frame" (seed: u3
 test "a vowel is still scored under a whine that's several times as loud" {
   vowel = speakers.man(each(0..speakers.vowel_count))
   whine = synth.tones([(14_700.0, 5000.0)], 44_100, 300)
-  var samples = synth.say(Vowel { ..vowel, peak: 1500, noise: 2 }, 44_100, 300)
-  for i, edit sample in samples { sample += whine[i] }
+  samples = rooms.mix(synth.say(Vowel { ..vowel, peak: 1500, noise: 2 }, 44_100, 300), whine)
 
   attempt = Analyzer.new(44_100, :low).assess(samples, Target.new(vowel.f1, vowel.f2))
   expect attempt.verdict is :scored(_, comparison) and comparison.is_on_target

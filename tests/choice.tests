@@ -4,6 +4,7 @@ import vowels { Analyzer, Barks, Formants, Settings, Target, Unclear, Verdict, W
 import ../demo/synth
 import ./plain_choice
 import ./pulses
+import ./rooms
 import ./speakers
 import ./waves { gap, square }
 
@@ -19,8 +20,8 @@ fn span_of(samples: [i16]) -> (Int, Int) {
 }
 
 test "a faint buzz isn't scored in place of a rough vowel" {
-  var samples = pulses.buzz([600, 1300], 300.0, 3500)
-  for i, sample in pulses.rough([270, 2290, 3010], 3000.0, 1500) { samples[16_000 + i] += sample }
+  vowel = pulses.rough([270, 2290, 3010], 3000.0, 1500)
+  samples = rooms.mix(pulses.buzz([600, 1300], 300.0, 3500), vowel, at: 16_000)
 
   :scored(found, comparison) = verdict_on(samples, 270, 2290) else panic("the attempt is unclear")
   expect comparison.is_on_target

@@ -3,6 +3,7 @@ import random
 import vowels { Analyzer, Formants, Frame, Settings, Voice }
 import ../demo/synth { Vowel }
 import ./aimed { real_roots, resonance }
+import ./rooms
 import ./sounds { Kind }
 import ./speakers
 
@@ -81,22 +82,16 @@ test "the frames of generated filters are the model's" (seed: u32) {
 }
 
 test "the frames that are faint beside an offset or a whine are the model's" {
-  var samples = synth.say(Vowel { ..speakers.man(7), peak: each(150, 600), noise: 1 }, 44_100, 100)
+  vowel = synth.say(Vowel { ..speakers.man(7), peak: each(150, 600), noise: 1 }, 44_100, 100)
   whine = synth.tones([(14_700.0, each(0.0, 2000.0, 6000.0))], 44_100, 100)
   offset = i16(each(0, 25_000))
-  for i, edit sample in samples { sample += whine[i] + offset }
+  samples = rooms.mix(vowel, whine).map(sample => sample + offset)
   expect_same(samples, 44_100, :low, Settings { silence_level: 10 })
 }
 
 // Hiss makes the search for roots slow, and now and then makes it start again.
 test "the frames of a long hiss are the model's" {
-  var samples = synth.hiss(3000, 10_000, 4000)
-  drag = each(0, 3)
-  for i in 1..samples.size {
-    samples[i] = i16((samples[i] + drag * samples[i - 1]) / (drag + 1))
-  }
-
-  expect_same(samples, 10_000, :low)
+  expect_same(rooms.muffle(synth.hiss(3000, 10_000, 4000), each(0, 3)), 10_000, :low)
 }
 
 test "generated recordings' frames are the model's" (seed: u32, voice: Voice) {

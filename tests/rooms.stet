@@ -1,11 +1,25 @@
-// What can spoil a vowel on its way to the microphone, at 16 kHz.
+// What can spoil a vowel on its way to the microphone.
 import math { pi, tau }
 import ../demo/synth
 
-pub fn mix(first: [i16], second: [i16]) -> List<i16> {
-  require first.size == second.size
+// Adds the second sound to the first, from sample `at` on.
+pub fn mix(take first: List<i16>, second: [i16], at: Size = 0) -> List<i16> {
+  require at + second.size <= first.size
 
-  List.filled_by(first.size, i => synth.record(F64(first[i]) + F64(second[i])))
+  for i, sample in second {
+    first[at + i] = synth.record(F64(first[at + i]) + F64(sample))
+  }
+
+  first
+}
+
+// Weakens the high frequencies, by counting the last sample `drag` times in each new one.
+pub fn muffle(take samples: List<i16>, drag: Int) -> List<i16> {
+  for i in 1..samples.size {
+    samples[i] = i16((samples[i] + drag * samples[i - 1]) / (drag + 1))
+  }
+
+  samples
 }
 
 // The standard deviation of a sound that has no offset.
@@ -20,8 +34,8 @@ pub fn reflect(samples: [i16], delay: Size, strength: F64) -> List<i16> {
   })
 }
 
-// Passes a vowel through a nose: a resonance at 270 Hz and an antiresonance at 550, each 100 Hz
-// wide.
+// Passes a vowel at 16 kHz through a nose: a resonance at 270 Hz and an antiresonance at 550, each
+// 100 Hz wide.
 pub fn nasalize(samples: [i16]) -> List<i16> {
   radius = (-pi * 100.0 / 16_000.0).exp()
   pole = 2.0 * radius * (tau * 270.0 / 16_000.0).cos()
