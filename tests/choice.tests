@@ -1,7 +1,7 @@
 // Which stretch of an attempt is scored, if any.
 import random
 import vowels { Analyzer, Barks, Formants, Settings, Target, Unclear, Verdict, WobbleLimit }
-import ../demo/synth
+import ./medleys
 import ./plain_choice
 import ./pulses
 import ./rooms
@@ -72,37 +72,9 @@ test "a faint sound isn't scored in a glide's place" {
   expect verdict_on(square(20, 300) + gap(16_000) + glide(), 530, 1840) == :unclear(:not_held)
 }
 
-// A few sounds in a row, which may glide, swell, fade, be clipped or have an offset. Some are
-// exactly four times as loud as others.
-fn medley(edit rng: random.Rng) -> List<i16> {
-  var samples = List<i16>()
-  for _ in 0..rng.between(1, 6) {
-    level = 125 * (1 << rng.below(8)) + rng.below(2)
-    ms = rng.between(10, 400)
-    vowel = speakers.man(rng.below(speakers.vowel_count))
-    other = speakers.man(rng.below(speakers.vowel_count))
-    formants = [vowel.f1, vowel.f2, vowel.f3]
-    sound = match rng.below(8) {
-      0 => gap(16 * ms)
-      1 => pulses.buzz([vowel.f1, vowel.f2], F64(level), ms)
-      2..=3 => square(20, level, 16 * ms)
-      4..=5 => pulses.glide(formants, [other.f1, other.f2, other.f3], F64(level), ms)
-      else => pulses.rough(formants, F64(level), ms, rng.below(1000))
-    }
-
-    swell = if rng.below(3) == 0 { 4.0 * rng.normal() } else { 0.0 }
-    offset = if rng.below(4) == 0 { 5000.0 * rng.normal() } else { 0.0 }
-    for i, sample in sound {
-      samples.push(synth.record(offset + F64(sample) * 2.0.pow(swell * F64(i) / F64(sound.size))))
-    }
-  }
-
-  samples
-}
-
 test "the stretch that's scored is the plain version's, wherever the target is" (seed: u32) {
   var rng = random.new(seed)
-  samples = medley(edit rng)
+  samples = medleys.any_attempt(edit rng)
   size = rng.between(2, 20)
   wanted = speakers.man(rng.below(speakers.vowel_count))
   millibarks = if rng.below(4) == 0 { 24_000 } else { rng.between(1, 30).pow(2) }

@@ -1,46 +1,10 @@
 import random
 import vowels { Barks, Drill, Settings }
-import ../demo/synth
-import ./pulses
-import ./speakers
-import ./waves
-
-// Sounds and gaps of any length, which may glide, swell, fade or be clipped. Some are exactly eight
-// times as loud as others, and the square waves often tie for distance. A gap may have clicks.
-fn session(edit rng: random.Rng) -> List<i16> {
-  var samples = List<i16>()
-  for _ in 0..rng.between(1, 24) {
-    level = 63 * (1 << rng.below(10)) + rng.below(2)
-    ms = rng.between(5, 160)
-    vowel = speakers.man(rng.below(speakers.vowel_count))
-    other = speakers.man(rng.below(speakers.vowel_count))
-    formants = [vowel.f1, vowel.f2, vowel.f3]
-    half_period = if rng.below(2) == 0 { 16 } else { 20 }
-    sound = match rng.below(8) {
-      0 => synth.hiss(level, 16_000, ms, rng.below(1000))
-      1 => pulses.glide(formants, [other.f1, other.f2, other.f3], F64(level), ms)
-      2..=3 => pulses.rough(formants, F64(level), ms, rng.below(1000))
-      else => waves.square(half_period, level, 16 * ms)
-    }
-
-    swell = if rng.below(4) == 0 { 4.0 * rng.normal() } else { 0.0 }
-    for i, sample in sound {
-      samples.push(synth.record(F64(sample) * 2.0.pow(swell * F64(i) / F64(sound.size))))
-    }
-
-    if rng.below(4) > 0 { samples.grow_by(rng.below(2000), 0) }
-    while rng.below(3) == 0 {
-      samples += synth.hiss(8000, 16_000, rng.between(1, 30), rng.below(1000))
-      samples.grow_by(rng.below(1500), 0)
-    }
-  }
-
-  samples
-}
+import ./medleys
 
 test "after every piece, a drill has reported just what the plain version has" (seed: u32) {
   var rng = random.new(seed)
-  samples = session(edit rng)
+  samples = medleys.any_drill(edit rng)
   settings = Settings {
     silence_level: rng.between(20, 200),
     stretch_frames: rng.between(2, 13),
