@@ -9,25 +9,77 @@ fn hit(amplitude: Int = 4000, size: Size = 8000) -> List<i16> { square(16, ampli
 
 fn miss(amplitude: Int = 4000) -> List<i16> { square(20, amplitude) }
 
-fn start_drill(settings: Settings = Settings {}) -> Drill {
-  Drill.new(Analyzer.new(16_000, :low, settings), Target.new(500, 1500))
+// It's in three frames.
+fn click() -> List<i16> { hit(size: 80) }
+
+// A square wave and the pause after it.
+fn wave(half_period: Int, amplitude: Int = 4000, size: Size = 8000) -> List<i16> {
+  square(half_period, amplitude, size) + gap()
 }
 
-// `last` is the try that ending the drill reported.
-data Outcome { tries: List<Try>, last: Try?, summary: Summary }
+data Setup { settings: Settings = Settings {}, tolerance: F64 = 1.0 }
 
-// Runs a drill on the sound in one piece, and checks that it's the same in smaller ones.
-fn outcome_of(sound: [i16], settings: Settings = Settings {}) -> Outcome {
-  whole = outcome_in_pieces(sound, sound.size + 1, settings)
-  for size in [1, 160, 4097] { expect outcome_in_pieces(sound, size, settings) == whole }
-  whole
+fn start_drill(setup: Setup = Setup {}) -> Drill {
+  Drill.new(Analyzer.new(16_000, :low, setup.settings), Target.new(500, 1500, setup.tolerance))
 }
 
-fn outcome_in_pieces(sound: [i16], size: Int, settings: Settings) -> Outcome {
-  var drill = start_drill(settings), tries = List<Try>()
-  for piece in sound.chunks(size) { tries += drill.add(piece) }
-  last = drill.end()
-  Outcome { tries, last, summary: drill.summary() }
+data Outcome {
+  tries: List<Try> = [],
+  // How many samples the drill had taken when it reported each try, or none if ending it did.
+  times: List<Int?> = [],
+  // The summary after each sound, and then after the end.
+  summaries: List<Summary> = [],
+}
+
+// Gives a drill each sound in pieces of this size, and then ends it.
+fn feed(sounds: [List<i16>], size: Int, setup: Setup) -> Outcome {
+  var drill = start_drill(setup), outcome = Outcome {}, time = 0
+  for sound in sounds {
+    for piece in sound.chunks(size) {
+      time += piece.size
+      for spoken in drill.add(piece) { outcome.note(spoken, time) }
+      expect drill.add([]) == []
+    }
+
+    outcome.summaries.push(drill.summary())
+  }
+
+  if drill.end() is some(spoken) { outcome.note(spoken, none) }
+  outcome.summaries.push(drill.summary())
+  outcome
+}
+
+fn Outcome.note(edit self, spoken: Try, time: Int?) {
+  @tries.push(spoken)
+  @times.push(time)
+}
+
+// Feeds a drill one sample at a time, and checks that larger pieces change only the times.
+fn run(sounds: [List<i16>], setup: Setup = Setup {}) -> Outcome {
+  outcome = feed(sounds, 1, setup)
+  for size in [160, 4097, Int.max_value()] {
+    apart = feed(sounds, size, setup)
+    expect apart.summaries == outcome.summaries
+
+    // The pieces may also run from one sound into the next.
+    joined = feed([sounds.flat_map(sound => sound)], size, setup)
+    expect joined.summary() == outcome.summary()
+    for other in [apart, joined] {
+      expect other.tries == outcome.tries and other.times.has(none) == outcome.times.has(none)
+    }
+  }
+
+  outcome
+}
+
+fn Outcome.summary(self) -> Summary { @summaries[@summaries.size - 1] }
+
+// Says of each try what its number is, where it is, what it earned and when it was reported.
+fn Outcome.timeline(self) -> List<Text> {
+  List.filled_by(@tries.size, i => {
+    time = if @times[i] is some(count) { "after {count}" } else { "at the end" }
+    "{describe(@tries[i])}, {time}"
+  })
 }
 
 fn describe(spoken: Try) -> Text {
@@ -41,10 +93,12 @@ fn describe(spoken: Try) -> Text {
   "{spoken.number}: {spoken.start}..{spoken.end}, {verdict}"
 }
 
-fn spans(tries: [Try]) -> List<(Int, Int)> { tries.map(spoken => (spoken.start, spoken.end)) }
-
-fn is_hit(spoken: Try) -> Bool {
-  spoken.verdict is :scored(_, comparison) and comparison.is_on_target
+// Gives the average miss after each sound, and then after the end.
+fn Outcome.averages(self) -> List<Text> {
+  @summaries.map(summary => {
+    average = summary.average_miss else return "none"
+    "{average.formants.f1} and {average.formants.f2}: {average.cue}"
+  })
 }
 
 fn unscored(try_count: Size) -> Summary {
@@ -66,17 +120,17 @@ const average_of_miss = AverageMiss {
 }
 
 test "a miss and then a hit are two tries, and the second is closer" {
-  outcome = outcome_of(miss() + gap() + hit() + gap())
+  outcome = run([miss(), gap(), hit(), gap()])
   expect outcome.tries.map(describe)
     == ["1: 0..8320, miss on 0..3520", "2: 15680..24320, hit on 15840..19360"]
   expect outcome.tries.map(spoken => spoken.progress) == [none, Progress.closer]
-  expect outcome.last is none
+  expect not outcome.times.has(none)
   expect outcome.tries[0].verdict is :scored(found, comparison)
     and found.formants == Formants { f1: 403, f2: 1210 }
     and comparison.distance.is_near(1.643, 0.0005)
   expect outcome.tries[1].verdict is :scored(found, _)
     and found.formants == Formants { f1: 500, f2: 1500 }
-  expect outcome.summary == Summary {
+  expect outcome.summary() == Summary {
     try_count: 2,
     scored_count: 2,
     hit_count: 1,
@@ -89,160 +143,124 @@ test "a miss and then a hit are two tries, and the second is closer" {
 }
 
 test "a try is reported by the very sample that completes its pause" {
-  var drill = start_drill(), reports = List<(Int, Int)>()
-  for i, sample in miss() + gap() + hit() + gap() {
-    for spoken in drill.add([sample]) { reports.push((spoken.number, i + 1)) }
-    expect drill.add([]) == []
-  }
-
-  expect reports == [(1, 14_720), (2, 30_720)]
+  expect run([miss(), gap(), hit(), gap()]).times == [14_720, 30_720]
 }
 
 test "ending a drill reports the try that's still open" {
-  outcome = outcome_of(hit() + gap(6720) + hit())
-  expect spans(outcome.tries) == [(0, 8320)]
-  expect outcome.last is some(last)
-    and (last.number, last.start, last.end) == (2, 14_400, 22_720)
-    and last.progress == Progress.about_the_same
+  outcome = run([hit(), gap(6720), hit()])
+  expect outcome.timeline() == [
+    "1: 0..8320, hit on 0..3520, after 14720",
+    "2: 14400..22720, hit on 14560..18080, at the end",
+  ]
+  expect outcome.tries[1].progress == Progress.about_the_same
 }
 
 test "a gap that's one frame short of a pause joins two sounds" {
   (zeros, pause_frames, end) = each((6560, 40, 22_560), (6720, 41, 22_720))
-  outcome = outcome_of(hit() + gap(zeros) + hit(), Settings { pause_frames })
-  expect outcome.tries == []
-  expect outcome.last is some(last) and (last.start, last.end) == (0, end)
+  expect run([hit(), gap(zeros), hit()], Setup { settings: Settings { pause_frames } }).timeline()
+    == ["1: 0..{end}, hit on 0..3520, at the end"]
 }
 
 test "nine frames are a knock, and ten are an unclear try" {
-  knock = outcome_of(gap() + hit(size: 1120) + gap())
-  expect knock.tries == [] and knock.last is none
+  expect run([gap(), hit(size: 1120), gap()]).tries == []
 
-  short = outcome_of(gap() + hit(size: 1280) + gap())
-  expect short.tries.map(describe) == ["1: 7680..9600, too few"] and short.last is none
-  expect short.summary == unscored(1)
-}
-
-// It's in three frames.
-fn click() -> List<i16> { hit(size: 80) }
-
-// Says of each try where it is, what it earned and when it was reported.
-fn timeline(sound: [i16]) -> List<Text> {
-  var drill = start_drill(), tries = List<Try>(), lines = List<Text>()
-  for i, sample in sound {
-    for spoken in drill.add([sample]) {
-      tries.push(spoken)
-      lines.push("{outline(spoken)} after {i + 1}")
-    }
-  }
-
-  outcome = outcome_of(sound)
-  expect outcome.tries == tries
-  if outcome.last is some(last) { lines.push("{outline(last)} at the end") }
-  lines
-}
-
-fn outline(spoken: Try) -> Text {
-  verdict = if spoken.verdict is :unclear(_) {
-    "unclear"
-  } else if is_hit(spoken) {
-    "hit"
-  } else {
-    "miss"
-  }
-
-  "{verdict} at {spoken.start}..{spoken.end}"
+  short = run([gap(), hit(size: 1280), gap()])
+  expect short.timeline() == ["1: 7680..9600, too few, after 16000"]
+  expect short.summary() == unscored(1)
 }
 
 test "a click in a pause doesn't join two tries" {
   pause = gap(6400) + click() + gap(6320)
-  sound = hit() + pause + miss() + pause + square(19) + gap()
-  expect timeline(sound) == [
-    "hit at 0..8320 after 15200",
-    "miss at 20480..29120 after 36000",
-    "miss at 41280..49920 after 56320",
+  outcome = run([hit(), pause, miss(), pause, square(19), gap()])
+  expect outcome.timeline() == [
+    "1: 0..8320, hit on 0..3520, after 15200",
+    "2: 20480..29120, miss on 20640..24160, after 36000",
+    "3: 41280..49920, miss on 41440..44960, after 56320",
   ]
-  expect outcome_of(sound).summary.average_miss?.formants == Formants { f1: 412, f2: 1237 }
+  expect outcome.summary().average_miss?.formants == Formants { f1: 412, f2: 1237 }
 }
 
 test "nine frames in a pause are a knock, and ten break it" {
-  expect timeline(hit() + gap(4800) + hit(size: 1120) + gap(4800) + miss())
-    == ["hit at 0..8320 after 16160", "miss at 18400..26720 at the end"]
-  expect timeline(hit() + gap(4800) + hit(size: 1280) + gap(4800) + miss())
-    == ["hit at 0..26880 at the end"]
+  expect run([hit(), gap(4800), hit(size: 1120), gap(4800), miss()]).timeline() == [
+    "1: 0..8320, hit on 0..3520, after 16160",
+    "2: 18400..26720, miss on 18560..22080, at the end",
+  ]
+  expect run([hit(), gap(4800), hit(size: 1280), gap(4800), miss()]).timeline()
+    == ["1: 0..26880, hit on 0..3520, at the end"]
 }
 
 test "a knock's frames neither count toward a pause nor restart it" {
-  expect timeline(hit() + gap(3520) + click() + gap(3600) + miss())
-    == ["hit at 0..8320 after 15200", "miss at 14880..23200 at the end"]
-  expect timeline(hit() + gap(3520) + click() + gap(3440) + miss())
-    == ["hit at 0..23040 at the end"]
+  expect run([hit(), gap(3520), click(), gap(3600), miss()]).timeline() == [
+    "1: 0..8320, hit on 0..3520, after 15200",
+    "2: 14880..23200, miss on 15040..18560, at the end",
+  ]
+  expect run([hit(), gap(3520), click(), gap(3440), miss()]).timeline()
+    == ["1: 0..23040, hit on 0..3520, at the end"]
 }
 
 test "a knock before or after a try isn't part of it" {
-  expect timeline(gap() + click() + gap(1520) + hit() + gap(1600) + click() + gap(1520))
-    == ["hit at 9280..17920 at the end"]
-  expect timeline(hit() + gap(1600) + click()) == ["hit at 0..8320 at the end"]
+  expect run([gap(), click(), gap(1520), hit(), gap(1600), click(), gap(1520)]).timeline()
+    == ["1: 9280..17920, hit on 9440..12960, at the end"]
+  expect run([hit(), gap(1600), click()]).timeline() == ["1: 0..8320, hit on 0..3520, at the end"]
 }
 
 test "knocks never add up to a try" {
-  expect timeline(gap() + hit(size: 1120) + gap(1600) + hit(size: 1120) + gap()) == []
+  expect run([gap(), hit(size: 1120), gap(1600), hit(size: 1120), gap()]).tries == []
 }
 
 test "a drill with no samples has no tries" {
-  expect outcome_of([]) == Outcome { tries: [], last: none, summary: unscored(0) }
+  expect run([]) == Outcome { summaries: [unscored(0)] }
 }
 
 test "a try that's an eighth as loud as an earlier one is found, and a softer one isn't" {
-  eighth = outcome_of(hit() + gap() + hit(500) + gap())
-  expect eighth.tries.size == 2 and eighth.last is none
-  expect describe(eighth.tries[1]) == "2: 16000..24000, hit on 16000..19520"
+  eighth = run([hit(), gap(), hit(500), gap()])
+  expect eighth.timeline() == [
+    "1: 0..8320, hit on 0..3520, after 14720",
+    "2: 16000..24000, hit on 16000..19520, after 30400",
+  ]
 
-  softer = outcome_of(hit() + gap() + hit(499) + gap())
-  expect softer.tries == eighth.tries[..1] and softer.last is none
+  softer = run([hit(), gap(), hit(499), gap()])
+  expect softer.tries == eighth.tries[..1] and softer.times == eighth.times[..1]
 }
 
 test "a loud try doesn't put out a soft one that came before it" {
-  outcome = outcome_of(hit(499) + gap() + hit() + gap())
-  expect spans(outcome.tries) == [(0, 8320), (15_680, 24_320)] and outcome.last is none
-  expect outcome.tries.all(is_hit)
+  expect run([hit(499), gap(), hit(), gap()]).timeline() == [
+    "1: 0..8320, hit on 0..3520, after 14720",
+    "2: 15680..24320, hit on 15840..19360, after 30720",
+  ]
 }
 
 test "a stretch has ended before the very next frame, though they overlap" {
-  sound = hit(size: 3200) + hit(200)
-  outcome = outcome_of(sound)
-  expect outcome.tries.map(describe) == ["1: 0..3520, hit on 0..3520"] and outcome.last is none
-  expect outcome.summary.average_miss is none
-
-  var drill = start_drill()
-  expect drill.add(sound[..9919]) == []
-  expect drill.add(sound[9919..9920]) == outcome.tries
+  outcome = run([hit(size: 3200), hit(200)])
+  expect outcome.timeline() == ["1: 0..3520, hit on 0..3520, after 9920"]
+  expect outcome.summary().average_miss is none
 }
 
 test "a buzz is a pause once the speaker has been heard over it" {
   buzz = miss(300)
-  outcome = outcome_of(buzz + hit() + buzz + hit() + buzz)
-  expect outcome.tries.map(describe)
-    == ["1: 0..16320, hit on 8000..11520", "2: 23680..32320, hit on 24000..27520"]
-  expect outcome.last is none
+  expect run([buzz, hit(), buzz, hit(), buzz]).timeline() == [
+    "1: 0..16320, hit on 8000..11520, after 22720",
+    "2: 23680..32320, hit on 24000..27520, after 38720",
+  ]
 }
 
 test "a buzz that's at least an eighth as loud as the speaker joins their tries" {
   buzz = miss(500)
-  outcome = outcome_of(buzz + hit() + buzz + hit() + buzz)
-  expect outcome.tries == []
-  expect outcome.last is some(last) and (last.start, last.end) == (0, 40_000) and is_hit(last)
+  expect run([buzz, hit(), buzz, hit(), buzz]).timeline()
+    == ["1: 0..40000, hit on 8000..11520, at the end"]
 }
 
 test "progress and the summary pass over the unclear tries" {
   sounds = [miss(), miss(), miss(32_000), hit(), hit(size: 1600), hit(), hit(), miss(), hit()]
-  outcome = outcome_of(sounds.flat_map(sound => sound + gap()))
+  outcome = run(sounds.map(sound => sound + gap()))
+  expect not outcome.times.has(none)
   expect outcome.tries.filter(spoken => spoken.verdict is :unclear(_)).map(spoken => spoken.number)
     == [3, 5]
 
   same = Progress.about_the_same
   expect outcome.tries.map(spoken => spoken.progress)
     == [none, same, none, :closer, none, same, same, :farther, :closer]
-  expect outcome.summary == Summary {
+  expect outcome.summary() == Summary {
     try_count: 9,
     scored_count: 7,
     hit_count: 4,
@@ -278,58 +296,21 @@ test "a pause from a user can be checked, and is from 2 to 10,000 frames" {
   expect [1, 2, 10_000, 10_001].map(n => PauseFrames.of(n)) == [none, 2, 10_000, none]
 }
 
-// A square wave and the pause after it.
-fn wave(half_period: Int, amplitude: Int = 4000, size: Size = 8000) -> List<i16> {
-  square(half_period, amplitude, size) + gap()
-}
-
-// Returns the average miss after each sound, and then after the end. It checks that they're the
-// same in pieces of any size.
-fn averages(sounds: [List<i16>], tolerance: F64 = 1.0) -> List<Text> {
-  target = Target.new(500, 1500, tolerance)
-  whole = averages_in_pieces(sounds, Int.max_value(), target)
-  for size in [1, 160, 4097] { expect averages_in_pieces(sounds, size, target) == whole }
-
-  // The pieces may also run from one sound into the next.
-  for size in [4097, Int.max_value()] {
-    expect averages_in_pieces([sounds.flat_map(sound => sound)], size, target).last()
-      == whole.last()
-  }
-
-  whole
-}
-
-fn averages_in_pieces(sounds: [List<i16>], size: Int, target: Target) -> List<Text> {
-  var drill = Drill.new(Analyzer.new(16_000, :low), target), seen = List<Text>()
-  for sound in sounds {
-    for piece in sound.chunks(size) { _ = drill.add(piece) }
-    seen.push(describe_average(drill.summary()))
-  }
-
-  _ = drill.end()
-  seen + [describe_average(drill.summary())]
-}
-
-fn describe_average(summary: Summary) -> Text {
-  average = summary.average_miss else return "none"
-  "{average.formants.f1} and {average.formants.f2}: {average.cue}"
-}
-
 const raise_both = "open your mouth more and bring your tongue forward"
 const lower_both = "open your mouth less and pull your tongue back"
 
 test "the average of two misses is midway between them" {
-  expect averages([wave(20), wave(19)]).last() == "412 and 1237: {raise_both}"
+  expect run([wave(20), wave(19)]).averages().last() == "412 and 1237: {raise_both}"
 }
 
 test "a hit or an unclear try doesn't change the average miss" {
   average = "571 and 1715: pull your tongue back"
-  expect averages([wave(16), wave(14), wave(20, 32_000), wave(15), wave(16)])
+  expect run([wave(16), wave(14), wave(20, 32_000), wave(15), wave(16)]).averages()
     == ["none", average, average, average, average, average]
 }
 
 test "the cue is the average miss's own, and follows the misses so far" {
-  expect averages([wave(13), wave(14), wave(14), wave(14)])[1..4] == [
+  expect run([wave(13), wave(14), wave(14), wave(14)]).averages()[1..4] == [
     "593 and 1781: {lower_both}",
     "586 and 1759: {lower_both}",
     "582 and 1748: pull your tongue back",
@@ -337,25 +318,26 @@ test "the cue is the average miss's own, and follows the misses so far" {
 }
 
 test "there's no average miss until a try has missed" {
-  expect averages([wave(16), wave(18)]) == ["none", "none", "none"]
-  expect averages([wave(20, 32_000)]) == ["none", "none"]
-  expect averages([]) == ["none"]
-  expect averages([wave(16), wave(18)], tolerance: 0.5).last() == "444 and 1333: {raise_both}"
+  expect run([wave(16), wave(18)]).averages() == ["none", "none", "none"]
+  expect run([wave(20, 32_000)]).averages() == ["none", "none"]
+  expect run([]).averages() == ["none"]
+  expect run([wave(16), wave(18)], Setup { tolerance: 0.5 }).averages().last()
+    == "444 and 1333: {raise_both}"
 }
 
 test "a miss that's still open only joins the average when the drill ends" {
-  expect averages([wave(20), square(19)])[1..]
+  expect run([wave(20), square(19)]).averages()[1..]
     == ["403 and 1210: {raise_both}", "412 and 1237: {raise_both}"]
 }
 
 test "a long, loud miss counts no more than a short, soft one" {
-  expect averages([wave(14, 1000, 4000), wave(13, 16_000, 24_000)]).last()
+  expect run([wave(14, 1000, 4000), wave(13, 16_000, 24_000)]).averages().last()
     == "593 and 1781: {lower_both}"
 }
 
 test "a speaker who misses on both sides isn't told to keep it just like that" {
   sounds = each([wave(13), wave(20)], [wave(20), wave(13)])
   average = "509 and 1528: pull your tongue back"
-  expect averages(sounds + [wave(16), wave(20, 32_000)])[1..]
+  expect run(sounds + [wave(16), wave(20, 32_000)]).averages()[1..]
     == [average, average, average, average]
 }
