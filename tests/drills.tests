@@ -119,27 +119,13 @@ const average_of_miss = AverageMiss {
   cue: Direction { f1: :raise, f2: :raise },
 }
 
-test "a miss and then a hit are two tries, and the second is closer" {
-  outcome = run([miss(), gap(), hit(), gap()])
-  expect outcome.tries.map(describe)
-    == ["1: 0..8320, miss on 0..3520", "2: 15680..24320, hit on 15840..19360"]
-  expect outcome.tries.map(spoken => spoken.progress) == [none, Progress.closer]
-  expect not outcome.times.has(none)
-  expect outcome.tries[0].verdict is :scored(found, comparison)
-    and found.formants == Formants { f1: 403, f2: 1210 }
-    and comparison.distance.is_near(1.643, 0.0005)
-  expect outcome.tries[1].verdict is :scored(found, _)
-    and found.formants == Formants { f1: 500, f2: 1500 }
-  expect outcome.summary() == Summary {
-    try_count: 2,
-    scored_count: 2,
-    hit_count: 1,
-    longest_run: 1,
-    best: outcome.tries[1],
-    typical: outcome.tries[0],
-    trend: none,
-    average_miss: average_of_miss,
-  }
+const raise_both = "open your mouth more and bring your tongue forward"
+const lower_both = "open your mouth less and pull your tongue back"
+
+// Starting, reporting and ending.
+
+test "a drill with no samples has no tries" {
+  expect run([]) == Outcome { summaries: [unscored(0)] }
 }
 
 test "a try is reported by the very sample that completes its pause" {
@@ -155,61 +141,24 @@ test "ending a drill reports the try that's still open" {
   expect outcome.tries[1].progress == Progress.about_the_same
 }
 
+test "nothing can be added to a drill that has ended, and nothing is reported twice" {
+  var drill = start_drill()
+  expect drill.add(hit()) == []
+  expect drill.end() is not none
+  expect drill.add(each([], gap() + hit() + gap())) fails :ended
+  expect drill.end() is none
+}
+
+// Pauses, and which frames are quiet.
+
 test "a gap that's one frame short of a pause joins two sounds" {
   (zeros, pause_frames, end) = each((6560, 40, 22_560), (6720, 41, 22_720))
   expect run([hit(), gap(zeros), hit()], Setup { settings: Settings { pause_frames } }).timeline()
     == ["1: 0..{end}, hit on 0..3520, at the end"]
 }
 
-test "nine frames are a knock, and ten are an unclear try" {
-  expect run([gap(), hit(size: 1120), gap()]).tries == []
-
-  short = run([gap(), hit(size: 1280), gap()])
-  expect short.timeline() == ["1: 7680..9600, too few, after 16000"]
-  expect short.summary() == unscored(1)
-}
-
-test "a click in a pause doesn't join two tries" {
-  pause = gap(6400) + click() + gap(6320)
-  outcome = run([hit(), pause, miss(), pause, square(19), gap()])
-  expect outcome.timeline() == [
-    "1: 0..8320, hit on 0..3520, after 15200",
-    "2: 20480..29120, miss on 20640..24160, after 36000",
-    "3: 41280..49920, miss on 41440..44960, after 56320",
-  ]
-  expect outcome.summary().average_miss?.formants == Formants { f1: 412, f2: 1237 }
-}
-
-test "nine frames in a pause are a knock, and ten break it" {
-  expect run([hit(), gap(4800), hit(size: 1120), gap(4800), miss()]).timeline() == [
-    "1: 0..8320, hit on 0..3520, after 16160",
-    "2: 18400..26720, miss on 18560..22080, at the end",
-  ]
-  expect run([hit(), gap(4800), hit(size: 1280), gap(4800), miss()]).timeline()
-    == ["1: 0..26880, hit on 0..3520, at the end"]
-}
-
-test "a knock's frames neither count toward a pause nor restart it" {
-  expect run([hit(), gap(3520), click(), gap(3600), miss()]).timeline() == [
-    "1: 0..8320, hit on 0..3520, after 15200",
-    "2: 14880..23200, miss on 15040..18560, at the end",
-  ]
-  expect run([hit(), gap(3520), click(), gap(3440), miss()]).timeline()
-    == ["1: 0..23040, hit on 0..3520, at the end"]
-}
-
-test "a knock before or after a try isn't part of it" {
-  expect run([gap(), click(), gap(1520), hit(), gap(1600), click(), gap(1520)]).timeline()
-    == ["1: 9280..17920, hit on 9440..12960, at the end"]
-  expect run([hit(), gap(1600), click()]).timeline() == ["1: 0..8320, hit on 0..3520, at the end"]
-}
-
-test "knocks never add up to a try" {
-  expect run([gap(), hit(size: 1120), gap(1600), hit(size: 1120), gap()]).tries == []
-}
-
-test "a drill with no samples has no tries" {
-  expect run([]) == Outcome { summaries: [unscored(0)] }
+test "a pause from a user can be checked, and is from 2 to 10,000 frames" {
+  expect [1, 2, 10_000, 10_001].map(n => PauseFrames.of(n)) == [none, 2, 10_000, none]
 }
 
 test "a try that's an eighth as loud as an earlier one is found, and a softer one isn't" {
@@ -250,6 +199,80 @@ test "a buzz that's at least an eighth as loud as the speaker joins their tries"
     == ["1: 0..40000, hit on 8000..11520, at the end"]
 }
 
+// Knocks.
+
+test "nine frames are a knock, and ten are an unclear try" {
+  expect run([gap(), hit(size: 1120), gap()]).tries == []
+
+  short = run([gap(), hit(size: 1280), gap()])
+  expect short.timeline() == ["1: 7680..9600, too few, after 16000"]
+  expect short.summary() == unscored(1)
+}
+
+test "knocks never add up to a try" {
+  expect run([gap(), hit(size: 1120), gap(1600), hit(size: 1120), gap()]).tries == []
+}
+
+test "a knock before or after a try isn't part of it" {
+  expect run([gap(), click(), gap(1520), hit(), gap(1600), click(), gap(1520)]).timeline()
+    == ["1: 9280..17920, hit on 9440..12960, at the end"]
+  expect run([hit(), gap(1600), click()]).timeline() == ["1: 0..8320, hit on 0..3520, at the end"]
+}
+
+test "a click in a pause doesn't join two tries" {
+  pause = gap(6400) + click() + gap(6320)
+  outcome = run([hit(), pause, miss(), pause, square(19), gap()])
+  expect outcome.timeline() == [
+    "1: 0..8320, hit on 0..3520, after 15200",
+    "2: 20480..29120, miss on 20640..24160, after 36000",
+    "3: 41280..49920, miss on 41440..44960, after 56320",
+  ]
+  expect outcome.summary().average_miss?.formants == Formants { f1: 412, f2: 1237 }
+}
+
+test "nine frames in a pause are a knock, and ten break it" {
+  expect run([hit(), gap(4800), hit(size: 1120), gap(4800), miss()]).timeline() == [
+    "1: 0..8320, hit on 0..3520, after 16160",
+    "2: 18400..26720, miss on 18560..22080, at the end",
+  ]
+  expect run([hit(), gap(4800), hit(size: 1280), gap(4800), miss()]).timeline()
+    == ["1: 0..26880, hit on 0..3520, at the end"]
+}
+
+test "a knock's frames neither count toward a pause nor restart it" {
+  expect run([hit(), gap(3520), click(), gap(3600), miss()]).timeline() == [
+    "1: 0..8320, hit on 0..3520, after 15200",
+    "2: 14880..23200, miss on 15040..18560, at the end",
+  ]
+  expect run([hit(), gap(3520), click(), gap(3440), miss()]).timeline()
+    == ["1: 0..23040, hit on 0..3520, at the end"]
+}
+
+// Progress and the summary.
+
+test "a miss and then a hit are two tries, and the second is closer" {
+  outcome = run([miss(), gap(), hit(), gap()])
+  expect outcome.tries.map(describe)
+    == ["1: 0..8320, miss on 0..3520", "2: 15680..24320, hit on 15840..19360"]
+  expect outcome.tries.map(spoken => spoken.progress) == [none, Progress.closer]
+  expect not outcome.times.has(none)
+  expect outcome.tries[0].verdict is :scored(found, comparison)
+    and found.formants == Formants { f1: 403, f2: 1210 }
+    and comparison.distance.is_near(1.643, 0.0005)
+  expect outcome.tries[1].verdict is :scored(found, _)
+    and found.formants == Formants { f1: 500, f2: 1500 }
+  expect outcome.summary() == Summary {
+    try_count: 2,
+    scored_count: 2,
+    hit_count: 1,
+    longest_run: 1,
+    best: outcome.tries[1],
+    typical: outcome.tries[0],
+    trend: none,
+    average_miss: average_of_miss,
+  }
+}
+
 test "progress and the summary pass over the unclear tries" {
   sounds = [miss(), miss(), miss(32_000), hit(), hit(size: 1600), hit(), hit(), miss(), hit()]
   outcome = run(sounds.map(sound => sound + gap()))
@@ -284,38 +307,7 @@ test "the summary covers the tries reported so far, and has a trend from the fou
   expect trends == [none, none, none, :farther, :farther, :farther, same, :closer]
 }
 
-test "nothing can be added to a drill that has ended, and nothing is reported twice" {
-  var drill = start_drill()
-  expect drill.add(hit()) == []
-  expect drill.end() is not none
-  expect drill.add(each([], gap() + hit() + gap())) fails :ended
-  expect drill.end() is none
-}
-
-test "a pause from a user can be checked, and is from 2 to 10,000 frames" {
-  expect [1, 2, 10_000, 10_001].map(n => PauseFrames.of(n)) == [none, 2, 10_000, none]
-}
-
-const raise_both = "open your mouth more and bring your tongue forward"
-const lower_both = "open your mouth less and pull your tongue back"
-
-test "the average of two misses is midway between them" {
-  expect run([wave(20), wave(19)]).averages().last() == "412 and 1237: {raise_both}"
-}
-
-test "a hit or an unclear try doesn't change the average miss" {
-  average = "571 and 1715: pull your tongue back"
-  expect run([wave(16), wave(14), wave(20, 32_000), wave(15), wave(16)]).averages()
-    == ["none", average, average, average, average, average]
-}
-
-test "the cue is the average miss's own, and follows the misses so far" {
-  expect run([wave(13), wave(14), wave(14), wave(14)]).averages()[1..4] == [
-    "593 and 1781: {lower_both}",
-    "586 and 1759: {lower_both}",
-    "582 and 1748: pull your tongue back",
-  ]
-}
+// The average miss.
 
 test "there's no average miss until a try has missed" {
   expect run([wave(16), wave(18)]).averages() == ["none", "none", "none"]
@@ -325,14 +317,32 @@ test "there's no average miss until a try has missed" {
     == "444 and 1333: {raise_both}"
 }
 
-test "a miss that's still open only joins the average when the drill ends" {
-  expect run([wave(20), square(19)]).averages()[1..]
-    == ["403 and 1210: {raise_both}", "412 and 1237: {raise_both}"]
+test "the average of two misses is midway between them" {
+  expect run([wave(20), wave(19)]).averages().last() == "412 and 1237: {raise_both}"
 }
 
 test "a long, loud miss counts no more than a short, soft one" {
   expect run([wave(14, 1000, 4000), wave(13, 16_000, 24_000)]).averages().last()
     == "593 and 1781: {lower_both}"
+}
+
+test "a hit or an unclear try doesn't change the average miss" {
+  average = "571 and 1715: pull your tongue back"
+  expect run([wave(16), wave(14), wave(20, 32_000), wave(15), wave(16)]).averages()
+    == ["none", average, average, average, average, average]
+}
+
+test "a miss that's still open only joins the average when the drill ends" {
+  expect run([wave(20), square(19)]).averages()[1..]
+    == ["403 and 1210: {raise_both}", "412 and 1237: {raise_both}"]
+}
+
+test "the cue is the average miss's own, and follows the misses so far" {
+  expect run([wave(13), wave(14), wave(14), wave(14)]).averages()[1..4] == [
+    "593 and 1781: {lower_both}",
+    "586 and 1759: {lower_both}",
+    "582 and 1748: pull your tongue back",
+  ]
 }
 
 test "a speaker who misses on both sides isn't told to keep it just like that" {
