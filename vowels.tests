@@ -6,6 +6,9 @@ expect Analyzer.new(9999, :low) fails UnsupportedSampleRate { lowest: 10_000 }
 expect Analyzer.new(10_999, :high) fails UnsupportedSampleRate { lowest: 11_000 }
 expect Analyzer.new(384_001, :high) fails UnsupportedSampleRate { .. }
 
+expect "{UnsupportedSampleRate { lowest: 10_000 }}"
+  == "the sample rate has to be from 10000 to 384000 Hz"
+
 test "a frame depends on its own samples alone" {
   analyzer = Analyzer.new(22_050, :low)
   samples = synth.say(speakers.man(2), 22_050, 350)

@@ -28,6 +28,11 @@ test "the edge of the target counts as a hit" {
   expect not Target.new(500, 1500, 0.992).compare(Formants { f1: 620, f2: 1500 }).is_on_target
 }
 
+test "a tolerance is rounded to the nearest thousandth" {
+  expect Target.new(500, 1500, 0.9926).compare(Formants { f1: 620, f2: 1500 }).is_on_target
+  expect not Target.new(500, 1500, 0.9924).compare(Formants { f1: 620, f2: 1500 }).is_on_target
+}
+
 test "a target that nobody could reach is refused" {
   (f1, f2) = each((1500, 500), (900, 900), (0, 1500), (500, 9000), (Int.min_value(), 1500))
   expect Target.new(f1, f2) fails :formants
@@ -35,6 +40,13 @@ test "a target that nobody could reach is refused" {
 
 test "a tolerance that makes no sense is refused" {
   expect Target.new(500, 1500, each(0.0, -1.0, 50.0, F64.nan(), F64.infinity())) fails :tolerance
+}
+
+test "a refusal gives the ranges, and those of the formants come first" {
+  expect Target.new(179, 1500, each(1.0, 0.0)) fails :formants
+  expect "{InvalidTarget.formants}"
+    == "F1 has to be 180 to 1200 Hz, and F2 500 to 3400 Hz and at least 100 Hz above it"
+  expect "{InvalidTarget.tolerance}" == "the tolerance has to be from 0.001 to 24 Bark"
 }
 
 test "progress is a change in distance that a listener would notice" {

@@ -1,7 +1,7 @@
 // The tries and the summary of a drill, on sounds whose answers are known.
 import vowels {
-  Analyzer, AverageMiss, Direction, Drill, Formants, PauseFrames, Progress, Settings, Summary,
-  Target, Try,
+  Analyzer, AverageMiss, Direction, Drill, DrillOver, Formants, PauseFrames, Progress, Settings,
+  Summary, Target, Try, Voice,
 }
 import ./waves { gap, square }
 
@@ -17,10 +17,17 @@ fn wave(half_period: Int, amplitude: Int = 4000, size: Size = 8000) -> List<i16>
   square(half_period, amplitude, size) + gap()
 }
 
-data Setup { settings: Settings = Settings {}, tolerance: F64 = 1.0 }
+data Setup {
+  sample_rate: Int = 16_000,
+  voice: Voice = :low,
+  settings: Settings = Settings {},
+  center: Formants = Formants { f1: 500, f2: 1500 },
+  tolerance: F64 = 1.0,
+}
 
 fn start_drill(setup: Setup = Setup {}) -> Drill {
-  Drill.new(Analyzer.new(16_000, :low, setup.settings), Target.new(500, 1500, setup.tolerance))
+  target = Target.new(setup.center.f1, setup.center.f2, setup.tolerance)
+  Drill.new(Analyzer.new(setup.sample_rate, setup.voice, setup.settings), target)
 }
 
 data Outcome {
@@ -93,6 +100,11 @@ fn describe(spoken: Try) -> Text {
   "{spoken.number}: {spoken.start}..{spoken.end}, {verdict}"
 }
 
+fn formants_of(spoken: Try) -> Formants? {
+  :scored(found, _) = spoken.verdict else return none
+  found.formants
+}
+
 // Gives the average miss after each sound, and then after the end.
 fn Outcome.averages(self) -> List<Text> {
   @summaries.map(summary => {
@@ -147,6 +159,28 @@ test "nothing can be added to a drill that has ended, and nothing is reported tw
   expect drill.end() is not none
   expect drill.add(each([], gap() + hit() + gap())) fails :ended
   expect drill.end() is none
+  expect "{DrillOver.ended}" == "the drill has ended"
+}
+
+test "a drill works at another sample rate, and for a high voice" {
+  sounds = [square(44, size: 22_050), gap(22_050), square(36, size: 22_050)]
+  outcome = run(sounds, Setup { sample_rate: 44_100, voice: :high })
+  expect outcome.timeline() == [
+    "1: 0..22932, hit on 0..9702, after 40572",
+    "2: 43218..66150, miss on 43218..52920, at the end",
+  ]
+  expect outcome.tries.map(formants_of)
+    == [Formants { f1: 501, f2: 1504 }, Formants { f1: 613, f2: 1837 }]
+  expect outcome.tries[1].progress == Progress.farther
+}
+
+test "ending a copy of a drill leaves the original running" {
+  var drill = start_drill()
+  expect drill.add(hit()[..4000]) == []
+
+  var twin = copy drill
+  expect twin.end().map(describe) == "1: 0..4000, hit on 0..3520"
+  expect drill.add(hit()[4000..] + gap()).map(describe) == ["1: 0..8320, hit on 0..3520"]
 }
 
 // Pauses, and which frames are quiet.
@@ -199,6 +233,16 @@ test "a buzz that's at least an eighth as loud as the speaker joins their tries"
     == ["1: 0..40000, hit on 8000..11520, at the end"]
 }
 
+// This shows a limit that README.md warns of.
+test "a buzz between two false starts is scored" {
+  outcome = run([hit(), gap(), hit(size: 1600), square(20, 300, 4800), hit(size: 1600), gap()])
+  expect outcome.timeline() == [
+    "1: 0..8320, hit on 0..3520, after 14720",
+    "2: 15680..24320, miss on 17600..21120, after 30720",
+  ]
+  expect formants_of(outcome.tries[1]) == Formants { f1: 403, f2: 1210 }
+}
+
 // Knocks.
 
 test "nine frames are a knock, and ten are an unclear try" {
@@ -209,6 +253,18 @@ test "nine frames are a knock, and ten are an unclear try" {
   expect short.summary() == unscored(1)
 }
 
+test "half of an odd stretch isn't rounded down, so ten frames of 21 are a knock" {
+  setup = Setup { settings: Settings { stretch_frames: 21 } }
+  expect run([gap(), hit(size: 1280), gap()], setup).tries == []
+  expect run([gap(), hit(size: 1440), gap()], setup).timeline()
+    == ["1: 7680..9760, too few, after 16160"]
+}
+
+test "a burst that the end cuts short is a knock if it's too short so far" {
+  expect run([gap(), hit(size: 1440)]).tries == []
+  expect run([gap(), hit(size: 1600)]).timeline() == ["1: 7680..9600, too few, at the end"]
+}
+
 test "knocks never add up to a try" {
   expect run([gap(), hit(size: 1120), gap(1600), hit(size: 1120), gap()]).tries == []
 }
@@ -217,6 +273,11 @@ test "a knock before or after a try isn't part of it" {
   expect run([gap(), click(), gap(1520), hit(), gap(1600), click(), gap(1520)]).timeline()
     == ["1: 9280..17920, hit on 9440..12960, at the end"]
   expect run([hit(), gap(1600), click()]).timeline() == ["1: 0..8320, hit on 0..3520, at the end"]
+}
+
+test "a knock between a false start and a vowel is inside their try" {
+  expect run([hit(size: 1600), gap(1600), click(), gap(1520), miss(), gap()]).timeline()
+    == ["1: 0..13120, miss on 4640..8160, after 19520"]
 }
 
 test "a click in a pause doesn't join two tries" {
@@ -256,11 +317,10 @@ test "a miss and then a hit are two tries, and the second is closer" {
     == ["1: 0..8320, miss on 0..3520", "2: 15680..24320, hit on 15840..19360"]
   expect outcome.tries.map(spoken => spoken.progress) == [none, Progress.closer]
   expect not outcome.times.has(none)
-  expect outcome.tries[0].verdict is :scored(found, comparison)
-    and found.formants == Formants { f1: 403, f2: 1210 }
+  expect outcome.tries.map(formants_of)
+    == [Formants { f1: 403, f2: 1210 }, Formants { f1: 500, f2: 1500 }]
+  expect outcome.tries[0].verdict is :scored(_, comparison)
     and comparison.distance.is_near(1.643, 0.0005)
-  expect outcome.tries[1].verdict is :scored(found, _)
-    and found.formants == Formants { f1: 500, f2: 1500 }
   expect outcome.summary() == Summary {
     try_count: 2,
     scored_count: 2,
@@ -350,4 +410,11 @@ test "a speaker who misses on both sides isn't told to keep it just like that" {
   average = "509 and 1528: pull your tongue back"
   expect run(sounds + [wave(16), wave(20, 32_000)]).averages()[1..]
     == [average, average, average, average]
+}
+
+test "if the average miss is the very center, the cue is the latest miss's" {
+  (first, second, cue) = each((13, 20, raise_both), (20, 13, lower_both))
+  outcome = run([wave(first), wave(second)], Setup { center: Formants { f1: 509, f2: 1528 } })
+  expect outcome.summary().scored_count == 2 and outcome.summary().hit_count == 0
+  expect outcome.averages().last() == "509 and 1528: {cue}"
 }

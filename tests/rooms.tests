@@ -1,4 +1,5 @@
 // Vowels that were spoiled on their way to the package.
+import random
 import vowels { Analyzer, Formants, Settings, Target, Voice }
 import ../demo/synth { Vowel }
 import ./pulses
@@ -55,7 +56,15 @@ test "a square wave keeps its formants, wherever it starts" {
   }
 }
 
-// These two show limits that README.md warns of.
+// These three show limits that README.md warns of.
+test "the rule for tones leaves a long throat's perfect heed unclear" {
+  var rng = random.new(each(0..30))
+  spacing = each(1000, 900)
+  heed = pulses.breathe(Vowel { f1: 250, f2: 2100, f3: 2900, spacing }, 0.0, 2000.0, 1000, edit rng)
+  is_hit = formants_in(heed).map(found => Target.new(250, 2100).compare(found).is_on_target)
+  expect is_hit == if spacing == 1000 { true } else { none }
+}
+
 test "a nasal voice's F1 is found too low, which reverses the cue" {
   hud = synth.say(Vowel { f1: 640, f2: 1190, f3: 2390, peak: 6000 }, 16_000, 1000)
   target = Target.new(480, 1190)
