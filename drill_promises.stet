@@ -52,7 +52,7 @@ pub proof fn tries_share_no_sample(drill: Drill, earlier: Size, later: Size) {
   require earlier < later < drill.tally.tries.size
   claim drill.tally.tries[earlier].end <= drill.tally.tries[later].start
 
-  sounds.tries_are_apart(drill.splitter, drill.is_ended)
+  splitting.tries_are_apart(drill.splitter, drill.is_ended)
 }
 
 // A knock in a pause never joins two of my tries: no try holds the frames `from..to` of a pause.
@@ -61,7 +61,7 @@ pub proof fn no_try_holds_a_pause(drill: Drill, index: Size, from: Size, to: Siz
   spec hop_size = drill.analyzer.hop_size
 
   require index < drill.tally.tries.size
-  require sounds.is_pause(
+  require splitting.is_pause(
     drill.splitter.marks(),
     from,
     to,
@@ -72,7 +72,7 @@ pub proof fn no_try_holds_a_pause(drill: Drill, index: Size, from: Size, to: Siz
   spec spoken = drill.tally.tries[index]
   claim from * hop_size < spoken.start or spoken.end < (to + 2) * hop_size
 
-  sounds.tries_are_unbroken(drill.splitter, drill.is_ended)
+  splitting.tries_are_unbroken(drill.splitter, drill.is_ended)
 }
 
 // A hit or an unclear try never changes my average miss or its cue, whenever I ask for them.

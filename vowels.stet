@@ -8,7 +8,7 @@ must not panic
 part drill, drill_lemmas, drill_promises
 
 import ./feedback/misses
-import ./feedback/sounds { Sound, Span, Splitter }
+import ./feedback/splitting { Sound, Span, Splitter }
 import ./feedback/stretch
 import ./feedback/tally { Tally }
 import ./feedback/target as targets
@@ -20,7 +20,7 @@ import ./signal/solver { Solution, Solver }
 pub type Amplitude = framing.Amplitude
 pub type HopSize = framing.HopSize
 pub type StretchFrames = stretch.StretchFrames
-pub type PauseFrames = sounds.PauseFrames
+pub type PauseFrames = splitting.PauseFrames
 pub type Barks = verdicts.Barks
 pub type WobbleLimit = verdicts.WobbleLimit
 

@@ -1,4 +1,24 @@
-part of sounds
+// Ties the splitter, which takes one frame at a time, to its model.
+part of splitting
+
+// Says whether this is the sound that's open after these frames.
+spec fn OpenSound.fits(self, marks: [Bool], size: Int, pause: Int) -> Bool {
+  first = marks.size - @frames.size
+  burst_start = marks.size - @burst_size
+  is_loud(marks, burst_start, marks.size)
+    and (burst_start == 0 or marks[burst_start - 1])
+    and if @try_size == 0 {
+      first == burst_start
+        and @quiet_count == 0
+        and @burst_size < shortest(size)
+        and every end in 0..marks.size + 1 {
+          if is_voiced(marks, end, size) { quiet_in(marks, end, marks.size) >= pause }
+        }
+    } else {
+      is_latest_try(marks, first, first + @try_size, size, pause)
+        and @quiet_count == quiet_in(marks, first + @try_size, marks.size)
+    }
+}
 
 proof fn burst_has_no_quiet(marks: [Bool], from: Int, to: Int) {
   require is_loud(marks, from, to)
@@ -83,13 +103,6 @@ proof fn try_is_closed(open: OpenSound, marks: [Bool], size: StretchFrames, paus
   }
 }
 
-// Says whether no pause lies within `first..end`.
-pub spec fn is_unbroken(marks: [Bool], first: Int, end: Int, size: Int, pause: Int) -> Bool {
-  every from in first..end {
-    every to in from..end + 1 { not is_pause(marks, from, to, size, pause) }
-  }
-}
-
 proof fn pauses_are_kept(marks: [Bool], mark: Bool, size: Int, pause: Int) {
   claim every from in 0..marks.size {
     every to in from..marks.size + 1 {
@@ -109,13 +122,6 @@ proof fn no_pause_ends_here(
   require open.fits(marks, size, pause), open.quiet_count < pause
   require marks.size - open.frames.size <= from < marks.size
   claim not is_pause(marks, from, marks.size, size, pause)
-}
-
-// Says whether the tries are in order, with a pause between any two.
-pub spec fn are_apart(spans: [Span], pause: Int) -> Bool {
-  every j in 0..spans.size {
-    every i in 0..j { spans[i].end + pause <= spans[j].first }
-  }
 }
 
 pub proof fn tries_are_apart(splitter: Splitter, is_ended: Bool) {

@@ -1,0 +1,145 @@
+// Splits a drill's frames into tries at its pauses, as they arrive.
+//
+// A burst is an unbroken run of frames that aren't quiet. One of under half a stretch is a knock,
+// which neither makes a try nor breaks a pause.
+
+part splitting_model, splitting_lemmas
+
+import ../signal/framing { Power }
+import ../signal/solver { Frame }
+import ./quiet { Gate, is_quiet }
+import ./stretch { StretchFrames }
+
+// A number of frames. Each overlaps the next two, so a shorter pause would let two tries share
+// samples.
+pub type PauseFrames = Int where 2 <= it <= 10_000
+
+// The frames from the drill's frame `first` on. The first and the last of them aren't quiet.
+pub data Sound { first: Size, frames: List<Frame>, powers: List<Power> }
+
+pub type Splitter {
+  pub readonly gate: Gate,
+  pub readonly pause_frames: PauseFrames,
+  pub readonly frame_count: Size = 0,
+  open: OpenSound = OpenSound {},
+}
+  claim @frame_count == @gate.frames.size == @gate.powers.size
+  claim @open.frames.size <= @frame_count
+    and @open.frames == @gate.frames[@frame_count - @open.frames.size..]
+    and @open.powers == @gate.powers[@frame_count - @open.frames.size..]
+  claim @open.fits(
+    marks_of(@gate.frames, @gate.powers, @gate.stretch_frames),
+    @gate.stretch_frames,
+    @pause_frames,
+  )
+  claim @open.quiet_count < @pause_frames
+
+  // There's a pause between any two tries, and none within one, even if it's still open.
+  claim are_apart(@closed_spans(), @pause_frames)
+  claim every span in @closed_spans() {
+    0 <= span.first
+      and span.end + @pause_frames <= @frame_count - @open.frames.size
+      and is_unbroken(@marks(), span.first, span.end, @gate.stretch_frames, @pause_frames)
+  }
+  claim is_unbroken(
+    @marks(),
+    @frame_count - @open.frames.size,
+    @frame_count,
+    @gate.stretch_frames,
+    @pause_frames,
+  )
+
+pub fn Splitter.new(stretch_frames: StretchFrames, pause_frames: PauseFrames) -> Splitter {
+  Splitter { gate: Gate.new(stretch_frames), pause_frames }
+}
+
+// Takes the next frame. If that completes the pause after a try, it returns the try's sound.
+pub fn Splitter.hear(edit self, frame: Frame, power: Power) -> Sound? {
+  proved require @frame_count < 1 << 48
+  claim @gate.frames == old @gate.frames + [frame] and @gate.powers == old @gate.powers + [power]
+  claim @gate.stretch_frames == old @gate.stretch_frames and @pause_frames == old @pause_frames
+  claim @closed_spans() == (old self).closed_spans() + spans_of(result)
+  claim if result is some(sound) { sound.is_part_of(@gate.frames, @gate.powers) }
+
+  spec before = @marks()
+  spec size = @gate.stretch_frames
+  mark = @gate.hear(frame, power)
+  @frame_count += 1
+  spec marks = before + [mark]
+  prove marks_of(@gate.frames, @gate.powers, size) == marks
+  prove closed_tries(marks, size, @pause_frames)
+    == closed_tries(before, size, @pause_frames) + just_closed(marks, size, @pause_frames)
+
+  spec was_open = @open
+  @open.push(frame, power, mark, @gate.stretch_frames)
+  proof sound_goes_on(was_open, @open, before, mark, size, @pause_frames)
+  proof closing_is_found(was_open, @open, before, mark, size, @pause_frames)
+  proof pauses_are_kept(before, mark, size, @pause_frames)
+  if @open.quiet_count < @pause_frames {
+    prove every from in marks.size - @open.frames.size..marks.size {
+      not is_pause(marks, from, marks.size, size, @pause_frames)
+    } by {
+      no_pause_ends_here(@open, marks, from, size, @pause_frames)
+    }
+
+    return none
+  }
+
+  proof try_is_closed(@open, marks, size, @pause_frames)
+  closed = replace(edit @open, OpenSound {})
+  closed.as_try(@frame_count)
+}
+
+// Returns the try that no pause has followed yet, if there is one.
+pub fn Splitter.open_try(self) -> Sound? {
+  claim spans_of(result) == @open_spans()
+  claim if result is some(sound) { sound.is_part_of(@gate.frames, @gate.powers) }
+
+  @open.as_try(@frame_count)
+}
+
+// The latest try, and the quiet frames and knocks that have followed it. Between tries, it only has
+// a burst that may yet start one.
+type OpenSound {
+  frames: List<Frame> = [],
+  powers: List<Power> = [],
+  // How many of those frames are the try's, and how many of the rest are quiet.
+  try_size: Size = 0,
+  quiet_count: Size = 0,
+  // How many frames at their end aren't quiet.
+  burst_size: Size = 0,
+}
+  claim @powers.size == @frames.size and @try_size + @quiet_count <= @frames.size
+  claim @burst_size <= @frames.size
+
+fn OpenSound.push(
+  edit self,
+  frame: Frame,
+  power: Power,
+  is_hushed: Bool,
+  stretch_frames: StretchFrames,
+) {
+  if is_hushed and @try_size == 0 {
+    self = OpenSound {}
+    return
+  }
+
+  @frames.push(frame)
+  @powers.push(power)
+  @quiet_count += Int(is_hushed)
+  @burst_size = if is_hushed { 0 } else { @burst_size + 1 }
+  if 2 * @burst_size >= stretch_frames { (@try_size, @quiet_count) = (@frames.size, 0) }
+}
+
+// `frame_count` is the whole drill's.
+fn OpenSound.as_try(self, frame_count: Size) -> Sound? {
+  require @frames.size <= frame_count
+
+  if @try_size == 0 { return none }
+
+  Sound {
+    first: frame_count - @frames.size,
+    frames: @frames[..@try_size],
+    powers: @powers[..@try_size],
+  }
+}
