@@ -114,8 +114,8 @@ pub fn Drill.end(edit self) -> Try? {
 
   @is_ended = true
   @pending = []
-  sound = try @splitter.open_try()
-  @analyzer.report(sound, edit @tally)
+  found = try @splitter.open_try()
+  @analyzer.report(found, edit @tally)
 }
 
 // Sums up the tries that have been reported so far. Its time doesn't grow with their number.
@@ -146,25 +146,25 @@ fn Analyzer.follow(
     invariant splitter.gate.frames == old splitter.gate.frames + frames[..i]
     invariant identical(log.tries, old log.tries + tries) and log.target == old log.target
 
-    found = splitter.hear(frame, powers[i])
-    if found is some(sound) { tries.push(@report(sound, edit log)) }
+    closed = splitter.hear(frame, powers[i])
+    if closed is some(found) { tries.push(@report(found, edit log)) }
   }
 
   tries
 }
 
 // A try starts on a hop, so its samples alone would make the very frames that the drill found.
-fn Analyzer.report(self, sound: Sound, edit log: Tally) -> Try {
-  proved require sound.powers.size == sound.frames.size,
-    sound.end() * @hop_size <= max_drill_samples
+fn Analyzer.report(self, found: TryFrames, edit log: Tally) -> Try {
+  proved require found.powers.size == found.frames.size,
+    found.end() * @hop_size <= max_drill_samples
   proved require log.tries.size <= 1 << 48
-  claim @is_report(result, sound.first, sound.frames, sound.powers, log.target)
+  claim @is_report(result, found.first, found.frames, found.powers, log.target)
   claim identical(log.tries, old log.tries + [result]) and log.target == old log.target
 
-  start = sound.first * @hop_size
-  end = start + (sound.frames.size - 1 + hops_per_frame) * @hop_size
+  start = found.first * @hop_size
+  end = start + (found.frames.size - 1 + hops_per_frame) * @hop_size
   verdict = verdicts.judge(
-    sound.frames, sound.powers, @hop_size, @settings.stretch_frames, @settings.wobble_limit,
+    found.frames, found.powers, @hop_size, @settings.stretch_frames, @settings.wobble_limit,
     log.target,
   )
   log.record(start, end, verdicts.delayed(verdict, start))

@@ -62,7 +62,7 @@ pub proof fn no_try_holds_a_pause(drill: Drill, index: Size, from: Size, to: Siz
 
   require index < drill.tally.tries.size
   require splitting.is_pause(
-    drill.splitter.marks(),
+    drill.splitter.quiet_flags(),
     from,
     to,
     settings.stretch_frames,

@@ -8,7 +8,7 @@ must not panic
 part drill, drill_lemmas, drill_promises
 
 import ./feedback/misses
-import ./feedback/splitting { Sound, Span, Splitter }
+import ./feedback/splitting { Span, Splitter, TryFrames }
 import ./feedback/stretch
 import ./feedback/tally { Tally }
 import ./feedback/target as targets

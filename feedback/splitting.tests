@@ -1,20 +1,20 @@
 // Takes a "." for each silent frame and a "!" for each clipped one. It returns each try's frames,
 // and how many had been heard when it was reported.
-fn tries_in(marks: Str, stretch_frames: StretchFrames, pause_frames: PauseFrames) -> List<Text> {
-  var splitter = Splitter.new(stretch_frames, pause_frames), found = List<Text>()
-  for i, mark in marks.bytes {
-    frame = if mark == '.' { Frame.silent } else { Frame.clipped }
-    if splitter.hear(frame, i) is some(sound) { found.push("{span_of(sound)} after {i + 1}") }
+fn tries_in(symbols: Str, stretch_frames: StretchFrames, pause_frames: PauseFrames) -> List<Text> {
+  var splitter = Splitter.new(stretch_frames, pause_frames), tries = List<Text>()
+  for i, symbol in symbols.bytes {
+    frame = if symbol == '.' { Frame.silent } else { Frame.clipped }
+    if splitter.hear(frame, i) is some(found) { tries.push("{span_of(found)} after {i + 1}") }
   }
 
-  if splitter.open_try() is some(sound) { found.push("{span_of(sound)} at the end") }
-  found
+  if splitter.open_try() is some(found) { tries.push("{span_of(found)} at the end") }
+  tries
 }
 
 // Each frame's power is its position.
-fn span_of(sound: Sound) -> Text {
-  expect sound.powers == List.filled_by(sound.frames.size, i => Power(sound.first + i))
-  "{sound.first}..{sound.first + sound.frames.size}"
+fn span_of(found: TryFrames) -> Text {
+  expect found.powers == List.filled_by(found.frames.size, i => Power(found.first + i))
+  "{found.first}..{found.first + found.frames.size}"
 }
 
 test tries_in {
