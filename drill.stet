@@ -96,7 +96,7 @@ fn Drill.hear(edit self, samples: [i16]) -> List<Try> {
     return []
   }
 
-  Solution { frames, powers } = @analyzer.solver.solve(@pending, @analyzer.hop_size)
+  Solution { frames, powers } = @analyzer.solver.solve(@pending)
   proof frames_go_on(
     @analyzer, before.gate.frames, before.gate.powers, earlier, samples, frames, powers,
   )

@@ -126,7 +126,7 @@ pub fn Analyzer.frames(self, samples: [i16]) -> List<Frame> {
   claim @is_screened(result, samples)
   claim @solver.has_solved(result, samples)
 
-  solution = @solver.solve(samples, @hop_size)
+  solution = @solver.solve(samples)
   solution.frames
 }
 
@@ -180,7 +180,7 @@ pub fn Analyzer.assess(self, samples: [i16], target: Target) -> Attempt {
     found.wobble <= F64(@settings.wobble_limit.units) / 1000.0 + 1e-8
   }
 
-  Solution { frames, powers } = @solver.solve(samples, @hop_size)
+  Solution { frames, powers } = @solver.solve(samples)
   verdict = verdicts.judge(
     frames, powers, @hop_size, @settings.stretch_frames, @settings.wobble_limit, target,
   )
