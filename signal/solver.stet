@@ -4,6 +4,7 @@
 part solver_model
 
 import parallel
+import ./band
 import ./formants { Formants, Peaks, Picker }
 import ./framing {
   HopSize, Limits, Power, Quality, Screening, frame_count, frame_samples, hops_per_frame,
@@ -219,7 +220,7 @@ inline fn Solver.correct_filter(
   claim identical(@filter_of(frame), if result { column(fit.filters, lane) } else { none })
   claim every k in 0..lanes.count { k == lane or identical(fit.in_lane(k), (old fit).in_lane(k)) }
 
-  floor = refit.doubtful_energy(screening.squares, frame.size, @window.size, @limits.silence)
+  floor = band.doubtful_energy(screening.squares, frame.size, @window.size, @limits.silence)
   if not refit.is_needed(fit.sensitivity[lane], fit.energy[lane], floor) { return true }
 
   filter = refit.fit(frame, screening, @resampler, @window, @limits.silence) else return false

@@ -64,7 +64,7 @@ spec fn Solver.filter_of(self, frame: [i16]) -> [F32]? {
 
   screening = screening_of(frame)
   rough = predictor.fit_of(@resampler.steps_of(frame), @window)
-  floor = refit.doubtful_energy(screening.squares, frame.size, @window.size, @limits.silence)
+  floor = band.doubtful_energy(screening.squares, frame.size, @window.size, @limits.silence)
   if not refit.is_needed(rough.sensitivity, rough.energy, floor) { return rough.filter }
   if refit.fit(frame, screening, @resampler, @window, @limits.silence) is some(filter) {
     filter[..]
