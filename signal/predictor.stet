@@ -31,6 +31,13 @@ pub data Fit {
   sensitivity: Row,
 }
 
+pub inline fn Fit.set_filter(edit self, lane: Lane, filter: [F32; order]) {
+  claim identical(column(@filters, lane), filter[..])
+  claim every k in 0..lanes.count { k == lane or identical(@in_lane(k), (old self).in_lane(k)) }
+
+  for i, coefficient in filter { @filters[i][lane] = coefficient }
+}
+
 // Returns a Hamming window. It leaves out the steps that depend on samples outside the frame.
 pub fn new_window(steps_per_hop: StepCount) -> List<F32> {
   claim result.size == hops_per_frame * steps_per_hop - 2 * reach

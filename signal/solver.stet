@@ -1,19 +1,21 @@
 // Screens a recording's frames and runs the audible ones through the vector code, a batch at a
 // time. The batches share nothing, so idle cores take some of them.
 
-part solver_model
+part solver_fallback, solver_model
 
+import arrays
 import parallel
 import ./band
+import ./complex_roots
 import ./formants { Formants, Peaks, Picker }
 import ./framing {
   HopSize, Limits, Power, Quality, Screening, frame_count, frame_samples, hops_per_frame,
 }
 import ./lanes { Lane, column, has_lane, without_lane }
-import ./predictor { Filters, Fit, frames_per_batch }
-import ./refit
+import ./precise_predictor
+import ./predictor { Filters, Fit, frames_per_batch, order }
 import ./resampler { Resampler, StepCount }
-import ./roots { Factors, Quadratics }
+import ./roots { Factorization, Factors, Quadratics }
 
 // An unsolved frame was loud enough, but a vowel's resonances couldn't be found in it.
 pub type Frame = silent | clipped | unsolved | good(Formants)
@@ -92,19 +94,12 @@ fn Solver.solve_batch(self, sound: [i16], edit batch: [Frame], edit powers: [Pow
     frame = label(screenings[lane].quality, peaks.formants(lane))
   }
 
-  for lane, edit power in powers {
-    power = screenings[lane].power(sound[lane * @hop_size()..(lane + hops_per_frame) * @hop_size()])
-  }
+  for lane, edit power in powers { power = screenings[lane].power(@frame_at(sound, lane)) }
 }
 
 // Solves the audible frames at the start of the sound.
 fn Solver.find_peaks(self, sound: [i16], screenings: [Screening]) -> Peaks {
-  require screenings.size <= frames_per_batch
-  require (screenings.size + hops_per_frame - 1) * @hop_size() <= sound.size
-  proved require every lane, screening in screenings {
-    screening.adds_up(frame_samples(sound, @hop_size(), lane))
-  }
-
+  proved require @are_screenings(screenings, sound)
   claim every lane, screening in screenings {
     if screening.quality is :audible {
       result.formants(lane)
@@ -112,120 +107,25 @@ fn Solver.find_peaks(self, sound: [i16], screenings: [Screening]) -> Peaks {
     }
   }
 
-  var wanted = audible_lanes(screenings)
-  if wanted == 0 { return Peaks {} }
+  audible = audible_lanes(screenings)
+  if audible == 0 { return Peaks {} }
 
   var rows = [[F32(0); lanes.count]; resampler.max_steps]
   edit steps = rows[..@resampler.steps_per_hop]
   @resampler.run(sound, edit steps)
+
   var fit = predictor.fit(steps, @window)
-  spec rough = fit
+  fitted = @correct_filters(sound, screenings, audible, edit fit)
 
-  // So far, each lane has the fit of its own frame's samples.
-  prove every lane in 0..screenings.size {
-    identical(
-      rough.in_lane(lane),
-      predictor.fit_of(@resampler.steps_of(frame_samples(sound, @hop_size(), lane)), @window),
-    )
-  }
-
-  for lane, screening in screenings {
-    invariant every k in lane..screenings.size {
-      identical(fit.in_lane(k), rough.in_lane(k))
-        and has_lane(wanted, k) == (screenings[k].quality is :audible)
-    }
-
-    invariant every k in 0..lane {
-      if screenings[k].quality is :audible {
-        identical(
-          @filter_of(frame_samples(sound, @hop_size(), k)),
-          if has_lane(wanted, k) { column(fit.filters, k) } else { none },
-        )
-      }
-    }
-
-    if screening.quality is not :audible { continue }
-
-    frame = sound[lane * @hop_size()..(lane + hops_per_frame) * @hop_size()]
-    if not @correct_filter(frame, screening, lane, edit fit) { wanted = without_lane(wanted, lane) }
-  }
-
-  @picker.pick(@find_roots(sound, screenings, fit.filters, wanted))
+  var factors = roots.factorize(fit.filters, fitted)
+  @correct_roots(sound, screenings, fit.filters, fitted, edit factors)
+  @picker.pick(factors)
 }
 
-// Finds the roots of the wanted lanes' filters, and solves a frame by itself if they're in doubt.
-inline fn Solver.find_roots(
-  self,
-  sound: [i16],
-  screenings: [Screening],
-  filters: Filters,
-  wanted: u32,
-) -> Factors {
-  require screenings.size <= frames_per_batch
-  require (screenings.size + hops_per_frame - 1) * @hop_size() <= sound.size
-  proved require every k, screening in screenings {
-    frame = frame_samples(sound, @hop_size(), k)
-    screening.adds_up(frame)
-      and if screening.quality is :audible {
-        identical(@filter_of(frame), if has_lane(wanted, k) { column(filters, k) } else { none })
-      }
-  }
+inline fn Solver.frame_at(self, sound: [i16], lane: Lane) -> [i16] {
+  require (lane + hops_per_frame) * @hop_size() <= sound.size
 
-  claim every k, screening in screenings {
-    if screening.quality is :audible {
-      identical(result.in_lane(k), @factors_of(frame_samples(sound, @hop_size(), k)))
-    }
-  }
-
-  var factors = roots.factorize(filters, wanted)
-  doubtful = factors.doubtful_lanes()
-  for lane, screening in screenings {
-    invariant every k in lane..screenings.size {
-      identical(factors.in_lane(k), roots.answer(filters, wanted, k))
-    }
-
-    invariant every k in 0..lane {
-      if screenings[k].quality is :audible {
-        identical(factors.in_lane(k), @factors_of(frame_samples(sound, @hop_size(), k)))
-      }
-    }
-
-    if ((wanted & doubtful) >> lane) & 1 == 0 { continue }
-
-    frame = sound[lane * @hop_size()..(lane + hops_per_frame) * @hop_size()]
-    factors.set_lane(lane, @factorize_precisely(frame, screening))
-  }
-
-  factors
-}
-
-fn Solver.factorize_precisely(self, frame: [i16], screening: Screening) -> roots.Factorization {
-  require frame.size == hops_per_frame * @hop_size()
-
-  refit.factorize(frame, screening, @resampler, @window, @limits.silence)
-    else roots.no_factorization
-}
-
-// Fits the lane's filter again if it needs that. Returns false if the frame has none.
-inline fn Solver.correct_filter(
-  self,
-  frame: [i16],
-  screening: Screening,
-  lane: Lane,
-  edit fit: Fit,
-) -> Bool {
-  require frame.size == hops_per_frame * @hop_size()
-  proved require screening.quality is :audible, screening.adds_up(frame)
-  proved require identical(fit.in_lane(lane), predictor.fit_of(@resampler.steps_of(frame), @window))
-  claim identical(@filter_of(frame), if result { column(fit.filters, lane) } else { none })
-  claim every k in 0..lanes.count { k == lane or identical(fit.in_lane(k), (old fit).in_lane(k)) }
-
-  floor = band.doubtful_energy(screening.squares, frame.size, @window.size, @limits.silence)
-  if not refit.is_needed(fit.sensitivity[lane], fit.energy[lane], floor) { return true }
-
-  filter = refit.fit(frame, screening, @resampler, @window, @limits.silence) else return false
-  for i, coefficient in filter { fit.filters[i][lane] = coefficient }
-  true
+  sound[lane * @hop_size()..(lane + hops_per_frame) * @hop_size()]
 }
 
 fn label(quality: Quality, found: Formants?) -> Frame {

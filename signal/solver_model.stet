@@ -1,4 +1,4 @@
-// What the solver gives for one frame, without lanes.
+// What the solver gives for one frame, without lanes, and the terms that tie the code to that.
 part of solver
 
 pub spec fn quality_of(frame: Frame) -> Quality {
@@ -48,7 +48,7 @@ spec fn Solver.factors_of(self, frame: [i16]) -> Quadratics {
   filter = @filter_of(frame) else return roots.no_factors()
   rough = roots.factors_of(filter)
   if not roots.is_doubtful(rough) { return rough }
-  roots.quadratics_of(@factorize_precisely(frame, screening_of(frame)))
+  roots.quadratics_of(@precise_factors(frame, screening_of(frame)))
 }
 
 spec fn screening_of(frame: [i16]) -> Screening {
@@ -63,12 +63,50 @@ spec fn Solver.filter_of(self, frame: [i16]) -> [F32]? {
   require frame.size == hops_per_frame * @hop_size()
 
   screening = screening_of(frame)
-  rough = predictor.fit_of(@resampler.steps_of(frame), @window)
-  floor = band.doubtful_energy(screening.squares, frame.size, @window.size, @limits.silence)
-  if not refit.is_needed(rough.sensitivity, rough.energy, floor) { return rough.filter }
-  if refit.fit(frame, screening, @resampler, @window, @limits.silence) is some(filter) {
-    filter[..]
-  } else {
-    none
+  rough = @rough_fit_of(frame)
+  if not @is_doubtful(screening, rough.sensitivity, rough.energy) { return rough.filter }
+  if @rounded_filter(frame, screening) is some(filter) { filter[..] } else { none }
+}
+
+spec fn Solver.rough_fit_of(self, frame: [i16]) -> predictor.FrameFit {
+  require frame.size == hops_per_frame * @hop_size()
+
+  predictor.fit_of(@resampler.steps_of(frame), @window)
+}
+
+// Says whether these have the totals of a batch of frames at the start of the sound.
+spec fn Solver.are_screenings(self, screenings: [Screening], sound: [i16]) -> Bool {
+  @is_batch(screenings.size, sound)
+    and every k, screening in screenings { screening.adds_up(frame_samples(sound, @hop_size(), k)) }
+}
+
+spec fn Solver.is_batch(self, count: Int, sound: [i16]) -> Bool {
+  count <= frames_per_batch and (count + hops_per_frame - 1) * @hop_size() <= sound.size
+}
+
+// Says whether each audible frame's lane has its filter, or isn't `fitted` if it has none.
+spec fn Solver.has_filters(
+  self,
+  filters: Filters,
+  fitted: u32,
+  sound: [i16],
+  screenings: [Screening],
+) -> Bool {
+  @is_batch(screenings.size, sound) and every k, screening in screenings {
+    if screening.quality is :audible {
+      identical(
+        @filter_of(frame_samples(sound, @hop_size(), k)),
+        if has_lane(fitted, k) { column(filters, k) } else { none },
+      )
+    }
+  }
+}
+
+// Says whether each audible frame's lane has its factors.
+spec fn Solver.has_factors(self, factors: Factors, sound: [i16], screenings: [Screening]) -> Bool {
+  @is_batch(screenings.size, sound) and every k, screening in screenings {
+    if screening.quality is :audible {
+      identical(factors.in_lane(k), @factors_of(frame_samples(sound, @hop_size(), k)))
+    }
   }
 }

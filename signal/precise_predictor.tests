@@ -1,0 +1,1 @@
+expect levinson([0.0; lag_count]) is none
