@@ -25,16 +25,16 @@ const broadest_candidate = 700.0
 // turn one pair of formants into another.
 const broadest_formant = 400.0
 
-// A mouth has three resonances in the lowest 63% of the band. A root there is low, and has a larger
-// cosine than `low_cosine`.
-const low_count = 3
-const low_cosine = F32((0.63 * pi).cos())
+// A mouth has three resonances in the lowest 63% of the band. A candidate there is low, and has a
+// larger cosine than `min_low_cosine`.
+const usual_low_count = 3
+const min_low_cosine = F32((0.63 * pi).cos())
 
-// So if that many low candidates peak at this many times F2's power, F2 may be a faint tone.
+// A low candidate is stronger than F2 if it peaks at over this many times F2's power.
 const stronger_ratio: F32 = 1.5
 
-// And if there are fewer low candidates, a root below F2 that's too broad to be one may be the true
-// F2, which a reflection has flattened. One that's broader than this is usual in a clean vowel.
+// A root below F2 is flattened if it's too broad to be a candidate, but sharper than this. One
+// that's any broader is usual in a clean vowel.
 const broadest_flattened = 1200.0
 
 // Holds those limits in terms of a factor z^2 + p z + q, whose roots have a size of sqrt(q), and an
@@ -76,18 +76,29 @@ pub simd fn Picker.pick(self, factors: Factors) -> Peaks {
   claim every k in 0..lanes.count { result.formants(k) == @formants_in(factors.in_lane(k)) }
 
   (first, second) = @lowest_two(factors)
-  stronger = @count_stronger(factors, second.cosine)
-  (low, flattened) = @count_low_and_flattened(factors, second.cosine)
+  stronger_counts = @count_stronger(factors, second.cosine)
+  (low_counts, flattened_counts) = @count_low_and_flattened(factors, second.cosine)
   var peaks = Peaks {}
   for k in 0..lanes.count {
     is_sharp = (first.q[k] > @min_formant_q) & (second.q[k] > @min_formant_q)
-    is_sure = is_sharp & (stronger[k] < low_count) & ((low[k] >= low_count) | (flattened[k] == 0))
+    is_in_doubt = may_be_tone(stronger_counts[k]) | may_be_f3(low_counts[k], flattened_counts[k])
+    is_sure = is_sharp & (not is_in_doubt)
     (f1, f2) = (@hertz(first.cosine[k]), @hertz(second.cosine[k]))
     peaks.f1[k] = if is_sure { f1 } else { 0 }
     peaks.f2[k] = if is_sure { f2 } else { 0 }
   }
 
   peaks
+}
+
+// The rule for a tone. If the mouth's low resonances are all accounted for by candidates that are
+// stronger than F2, then F2 may be a faint tone in the room.
+inline fn may_be_tone(stronger_count: u32) -> Bool { stronger_count >= usual_low_count }
+
+// The rule for a reflection. If a low resonance is missing, a root that a reflection has flattened
+// may be the true F2, so that what was picked is F3.
+inline fn may_be_f3(low_count: u32, flattened_count: u32) -> Bool {
+  (low_count < usual_low_count) & (flattened_count > 0)
 }
 
 // Returns none unless these frequencies could be a vowel's.
@@ -108,11 +119,11 @@ inline fn Picker.is_candidate(self, cosine: F32, q: F32) -> Bool {
 }
 
 inline fn Picker.is_low(self, cosine: F32, q: F32) -> Bool {
-  @is_candidate(cosine, q) & (cosine > low_cosine)
+  @is_candidate(cosine, q) & (cosine > min_low_cosine)
 }
 
-inline fn Picker.is_flattened(self, cosine: F32, q: F32, f2: F32) -> Bool {
-  (q > @min_flattened_q) & (q <= @min_candidate_q) & (cosine < @max_cosine) & (cosine > f2)
+inline fn Picker.is_flattened(self, cosine: F32, q: F32, f2_cosine: F32) -> Bool {
+  (q > @min_flattened_q) & (q <= @min_candidate_q) & (cosine < @max_cosine) & (cosine > f2_cosine)
 }
 
 type Counts = [u32; lanes.count]
@@ -156,50 +167,54 @@ inline fn Picker.lowest_two(self, factors: Factors) -> (Candidates, Candidates) 
   (first, second)
 }
 
-// Counts each lane's low candidates, and its flattened roots below F2, which has this cosine.
-inline fn Picker.count_low_and_flattened(self, factors: Factors, f2: Row) -> (Counts, Counts) {
+// Counts each lane's low candidates, and its flattened roots below F2.
+inline fn Picker.count_low_and_flattened(
+  self,
+  factors: Factors,
+  f2_cosines: Row,
+) -> (Counts, Counts) {
   claim every k in 0..lanes.count {
     (Int(result.0[k]), Int(result.1[k]))
-      == @low_and_flattened(factors.in_lane(k), f2[k], factor_count)
+      == @low_and_flattened(factors.in_lane(k), f2_cosines[k], factor_count)
   }
 
-  var low: Counts = [0; lanes.count], flattened = low
+  var low_counts: Counts = [0; lanes.count], flattened_counts = low_counts
   for i in 0..factor_count {
     for k in 0..lanes.count {
       q = factors.q[i][k]
       cosine = cosine_of(factors.p[i][k], q)
-      low[k] += u32(@is_low(cosine, q))
-      flattened[k] += u32(@is_flattened(cosine, q, f2[k]))
+      low_counts[k] += u32(@is_low(cosine, q))
+      flattened_counts[k] += u32(@is_flattened(cosine, q, f2_cosines[k]))
     }
   }
 
-  (low, flattened)
+  (low_counts, flattened_counts)
 }
 
-// Counts each lane's low candidates that are stronger than F2, which has this cosine.
-inline fn Picker.count_stronger(self, factors: Factors, f2: Row) -> Counts {
+// Counts each lane's low candidates that are stronger than F2.
+inline fn Picker.count_stronger(self, factors: Factors, f2_cosines: Row) -> Counts {
   claim every k in 0..lanes.count {
-    result[k] == @stronger_count(factors.in_lane(k), f2[k], factor_count)
+    result[k] == @stronger_count(factors.in_lane(k), f2_cosines[k], factor_count)
   }
 
-  f2_loss = losses(factors, f2)
-  var stronger: Counts = [0; lanes.count]
+  f2_loss = losses(factors, f2_cosines)
+  var stronger_counts: Counts = [0; lanes.count]
   for i in 0..factor_count {
     invariant every k in 0..lanes.count {
-      stronger[k] == @stronger_count(factors.in_lane(k), f2[k], i)
+      stronger_counts[k] == @stronger_count(factors.in_lane(k), f2_cosines[k], i)
     }
 
     var cosines = lanes.zeros
     for k in 0..lanes.count { cosines[k] = cosine_of(factors.p[i][k], factors.q[i][k]) }
     loss = losses(factors, cosines)
     for k in 0..lanes.count {
-      stronger[k] += u32(
+      stronger_counts[k] += u32(
         @is_low(cosines[k], factors.q[i][k]) & (stronger_ratio * loss[k] < f2_loss[k])
       )
     }
   }
 
-  stronger
+  stronger_counts
 }
 
 // Returns what each lane's filter divides a tone's power by, at the angle that has this cosine.

@@ -4,10 +4,12 @@ part of formants
 pub spec fn Picker.formants_in(self, factors: Quadratics) -> Formants? {
   (first, second) = @lowest_of(factors, factor_count)
   if not (first.q > @min_formant_q and second.q > @min_formant_q) { return none }
-  if @stronger_count(factors, second.cosine, factor_count) >= low_count { return none }
 
-  (low, flattened) = @low_and_flattened(factors, second.cosine, factor_count)
-  if low < low_count and flattened > 0 { return none }
+  // These two restate the rules for a tone and a reflection, so that the proof checks the code's.
+  if @stronger_count(factors, second.cosine, factor_count) >= usual_low_count { return none }
+
+  (low_count, flattened_count) = @low_and_flattened(factors, second.cosine, factor_count)
+  if low_count < usual_low_count and flattened_count > 0 { return none }
   formants_of(@hertz(first.cosine), @hertz(second.cosine))
 }
 
@@ -33,20 +35,25 @@ spec fn Picker.lowest_of(self, factors: Quadratics, count: Int) -> (Candidate, C
 }
 
 // How many of the first `count` factors are low candidates, and how many are flattened below F2.
-spec fn Picker.low_and_flattened(self, factors: Quadratics, f2: F32, count: Int) -> (Int, Int) {
+spec fn Picker.low_and_flattened(
+  self,
+  factors: Quadratics,
+  f2_cosine: F32,
+  count: Int,
+) -> (Int, Int) {
   claim 0 <= result.0 <= max(count, 0) and 0 <= result.1 <= max(count, 0)
   decreases count
 
   if not (0 < count <= factor_count and factors.is_complete()) { return (0, 0) }
 
-  (low, flattened) = @low_and_flattened(factors, f2, count - 1)
+  (low_count, flattened_count) = @low_and_flattened(factors, f2_cosine, count - 1)
   q = factors.q[count - 1]
   cosine = cosine_of(factors.p[count - 1], q)
-  (low + Int(@is_low(cosine, q)), flattened + Int(@is_flattened(cosine, q, f2)))
+  (low_count + Int(@is_low(cosine, q)), flattened_count + Int(@is_flattened(cosine, q, f2_cosine)))
 }
 
 // How many of the first `count` factors are low candidates that are stronger than F2.
-spec fn Picker.stronger_count(self, factors: Quadratics, f2: F32, count: Int) -> Int {
+spec fn Picker.stronger_count(self, factors: Quadratics, f2_cosine: F32, count: Int) -> Int {
   claim 0 <= result <= max(count, 0)
   decreases count
 
@@ -54,8 +61,8 @@ spec fn Picker.stronger_count(self, factors: Quadratics, f2: F32, count: Int) ->
 
   (p, q) = (factors.p[count - 1], factors.q[count - 1])
   loss = loss_of(factors, cosine_of(p, q), factor_count)
-  is_stronger = stronger_ratio * loss < loss_of(factors, f2, factor_count)
-  @stronger_count(factors, f2, count - 1) + Int(@is_low(cosine_of(p, q), q) and is_stronger)
+  is_stronger = stronger_ratio * loss < loss_of(factors, f2_cosine, factor_count)
+  @stronger_count(factors, f2_cosine, count - 1) + Int(@is_low(cosine_of(p, q), q) and is_stronger)
 }
 
 // The loss of the first `count` factors.
