@@ -120,7 +120,7 @@ pub fn Drill.end(edit self) -> Try? {
 
 // Sums up the tries that have been reported so far. Its time doesn't grow with their number.
 pub fn Drill.summary(self) -> Summary {
-  claim tally.is_summary(result, @tally.tries, @tally.target)
+  claim tallies.is_summary(result, @tally.tries, @tally.target)
 
   @tally.summary()
 }
@@ -131,41 +131,41 @@ fn Analyzer.follow(
   frames: [Frame],
   powers: [framing.Power],
   edit splitter: Splitter,
-  edit log: Tally,
+  edit tally: Tally,
 ) -> List<Try> {
   proved require powers.size == frames.size,
     (splitter.frame_count + frames.size) * @hop_size <= max_drill_samples
-  proved require @has_reported(log, splitter, false)
+  proved require @has_reported(tally, splitter, false)
   claim splitter.gate.frames == old splitter.gate.frames + frames
   claim splitter.gate.powers == old splitter.gate.powers + powers
-  claim identical(log.tries, old log.tries + result) and log.target == old log.target
-  claim @has_reported(log, splitter, false)
+  claim identical(tally.tries, old tally.tries + result) and tally.target == old tally.target
+  claim @has_reported(tally, splitter, false)
 
   var tries = List<Try>()
   for i, frame in frames {
     invariant splitter.gate.frames == old splitter.gate.frames + frames[..i]
-    invariant identical(log.tries, old log.tries + tries) and log.target == old log.target
+    invariant identical(tally.tries, old tally.tries + tries) and tally.target == old tally.target
 
     closed = splitter.hear(frame, powers[i])
-    if closed is some(found) { tries.push(@report(found, edit log)) }
+    if closed is some(found) { tries.push(@report(found, edit tally)) }
   }
 
   tries
 }
 
 // A try starts on a hop, so its samples alone would make the very frames that the drill found.
-fn Analyzer.report(self, found: TryFrames, edit log: Tally) -> Try {
+fn Analyzer.report(self, found: TryFrames, edit tally: Tally) -> Try {
   proved require found.powers.size == found.frames.size,
     found.end() * @hop_size <= max_drill_samples
-  proved require log.tries.size <= 1 << 48
-  claim @is_report(result, found.first, found.frames, found.powers, log.target)
-  claim identical(log.tries, old log.tries + [result]) and log.target == old log.target
+  proved require tally.tries.size <= 1 << 48
+  claim @is_report(result, found.first, found.frames, found.powers, tally.target)
+  claim identical(tally.tries, old tally.tries + [result]) and tally.target == old tally.target
 
   start = found.first * @hop_size
   end = start + (found.frames.size - 1 + hops_per_frame) * @hop_size
   verdict = verdicts.judge(
     found.frames, found.powers, @hop_size, @settings.stretch_frames, @settings.wobble_limit,
-    log.target,
+    tally.target,
   )
-  log.record(start, end, verdicts.delayed(verdict, start))
+  tally.record(start, end, verdicts.delayed(verdict, start))
 }

@@ -12,11 +12,11 @@ spec fn Analyzer.are_frames_of(self, frames: [Frame], powers: [Int], sound: [i16
 }
 
 // Says whether the tally has a try for each that the splitter has found, and no others.
-spec fn Analyzer.has_reported(self, log: Tally, splitter: Splitter, is_ended: Bool) -> Bool {
+spec fn Analyzer.has_reported(self, tally: Tally, splitter: Splitter, is_ended: Bool) -> Bool {
   spans = splitter.spans(is_ended)
   splitter.gate.stretch_frames == @settings.stretch_frames
     and splitter.pause_frames == @settings.pause_frames
-    and @are_reports(log.tries, spans, splitter.gate.frames, splitter.gate.powers, log.target)
+    and @are_reports(tally.tries, spans, splitter.gate.frames, splitter.gate.powers, tally.target)
 }
 
 spec fn Analyzer.are_reports(

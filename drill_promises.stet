@@ -17,7 +17,7 @@ pub proof fn pieces_make_no_difference(a: Drill, b: Drill) {
     one.start == other.start and one.end == other.end and identical(one.verdict, other.verdict)
   }
 
-  tally.verdicts_decide_tries(a.tally, b.tally, a.tally.tries.size)
+  tallies.verdicts_decide_tries(a.tally, b.tally, a.tally.tries.size)
 }
 
 // Each try is judged exactly as its samples would be alone.
@@ -79,14 +79,14 @@ pub proof fn no_try_holds_a_pause(drill: Drill, index: Size, from: Size, to: Siz
 pub proof fn only_misses_count(before: Drill, after: Drill, more: [Try]) {
   require after.tally.target == before.tally.target
   require identical(after.tally.tries, before.tally.tries + more)
-  require every spoken in more { not tally.is_miss(spoken) }
+  require every spoken in more { not tallies.is_miss(spoken) }
   claim after.summary().average_miss == before.summary().average_miss
 
-  tally.others_add_no_miss(before.tally.tries, more)
+  tallies.others_add_no_miss(before.tally.tries, more)
   misses.average_is_unique(
     before.summary().average_miss,
     after.summary().average_miss,
-    tally.misses_of(before.tally.tries),
+    tallies.misses_of(before.tally.tries),
     before.tally.target,
   )
 }
@@ -97,7 +97,7 @@ pub proof fn a_miss_leaves_advice(drill: Drill) {
   spec average = drill.summary().average_miss
   spec center = drill.tally.target.formants
 
-  claim (average is not none) == any spoken in drill.tally.tries { tally.is_miss(spoken) }
+  claim (average is not none) == any spoken in drill.tally.tries { tallies.is_miss(spoken) }
   claim if average is some(found) { found.cue != Direction { f1: :keep, f2: :keep } }
   claim if average is some(found) and found.formants != center {
     targets.leads_toward(found.cue.f1, found.formants.f1, center.f1)

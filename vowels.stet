@@ -10,7 +10,7 @@ part drill, drill_lemmas, drill_promises
 import ./feedback/misses
 import ./feedback/splitting { Span, Splitter, TryFrames }
 import ./feedback/stretch
-import ./feedback/tally { Tally }
+import ./feedback/tally as tallies { Tally }
 import ./feedback/target as targets
 import ./feedback/verdict as verdicts
 import ./signal/formants
@@ -40,8 +40,8 @@ pub type Verdict = verdicts.Verdict
 pub type Stretch = verdicts.Stretch
 pub type Unclear = verdicts.Unclear
 
-pub type Try = tally.Try
-pub type Summary = tally.Summary
+pub type Try = tallies.Try
+pub type Summary = tallies.Summary
 pub type AverageMiss = misses.AverageMiss
 
 // A shorter throat spreads its resonances over a wider band, in Hz. `low` suits most men, and

@@ -121,6 +121,7 @@ spec fn progress_of(verdict: Verdict, earlier: [Try], target: Target) -> Progres
   target.progress(last.formants, found.formants)
 }
 
+// A drill's record of its tries.
 pub type Tally {
   pub readonly target: Target,
   try_count: Size = 0,

@@ -145,9 +145,9 @@ const read_ahead = 1024
 
 type Block = [i16; block_size]
 
-// Running totals, each for its own part of a block. The low and the high 16 bits of the squares
+// Each of these is for its own part of a block. The low and the high 16 bits of the squares
 // are added up separately, so that a hop's worth of them fits.
-type Tally {
+type RunningTotals {
   sums: [i32; 16] = [0; 16],
   lows: [i32; 16] = [0; 16],
   highs: [i32; 16] = [0; 16],
@@ -159,17 +159,17 @@ simd fn measure(hop: [i16], clipping: Amplitude) -> Level {
   require block_size <= hop.size <= 3840
   claim result.describes(hop, clipping) and result.fits(hop.size)
 
-  var tally = Tally {}, block: Block = [0; block_size]
+  var totals = RunningTotals {}, block: Block = [0; block_size]
   whole = (hop.size - 1) / block_size
   for i in 0..whole {
-    // The tally covers the blocks so far.
-    invariant tally.describes(hop[..i * block_size], clipping)
+    // The totals cover the blocks so far.
+    invariant totals.describes(hop[..i * block_size], clipping)
 
     for k in 0..block_size { block[k] = hop[i * block_size + k] }
     hop.prefetch(i * block_size + read_ahead)
-    spec before = tally
-    tally.add(block)
-    proof add_block(before, tally, block, hop, i * block_size, (i + 1) * block_size, clipping)
+    spec before = totals
+    totals.add(block)
+    proof add_block(before, totals, block, hop, i * block_size, (i + 1) * block_size, clipping)
   }
 
   // The last block overlaps the one before, whose samples are replaced by zeros.
@@ -179,26 +179,26 @@ simd fn measure(hop: [i16], clipping: Amplitude) -> Level {
     block[k] = if i16(k) >= overlap { block[k] } else { 0 }
   }
 
-  spec before = tally
-  tally.add(block)
-  proof add_block(before, tally, block, hop, whole * block_size, hop.size, clipping)
+  spec before = totals
+  totals.add(block)
+  proof add_block(before, totals, block, hop, whole * block_size, hop.size, clipping)
   proof totals_are_bounded(hop)
-  tally.level(i16(clipping))
+  totals.level(i16(clipping))
 }
 
-spec fn Tally.squares(self) -> Int { @highs.sum() * 65_536 + @lows.sum() }
+spec fn RunningTotals.squares(self) -> Int { @highs.sum() * 65_536 + @lows.sum() }
 
-spec fn Tally.reaches(self, limit: Int) -> Bool {
+spec fn RunningTotals.reaches(self, limit: Int) -> Bool {
   any k in 0..block_size { @highest[k] >= limit or @lowest[k] <= -limit }
 }
 
-spec fn Tally.describes(self, samples: [i16], clipping: Int) -> Bool {
+spec fn RunningTotals.describes(self, samples: [i16], clipping: Int) -> Bool {
   @sums.sum() == samples.sum()
     and @squares() == sum_of_squares(samples)
     and @reaches(clipping) == is_clipped(samples, clipping)
 }
 
-spec fn Tally.has_added(self, before: Tally, block: Block) -> Bool {
+spec fn RunningTotals.has_added(self, before: RunningTotals, block: Block) -> Bool {
   (every k in 0..block_size {
     @lowest[k] == min(before.lowest[k], block[k])
       and @highest[k] == max(before.highest[k], block[k])
@@ -213,7 +213,7 @@ spec fn Tally.has_added(self, before: Tally, block: Block) -> Bool {
     })
 }
 
-inline fn Tally.add(edit self, block: Block) {
+inline fn RunningTotals.add(edit self, block: Block) {
   claim @has_added(old self, block)
 
   for k in 0..block_size { @lowest[k] = min(@lowest[k], block[k]) }
@@ -229,7 +229,7 @@ inline fn Tally.add(edit self, block: Block) {
   }
 }
 
-inline fn Tally.level(self, limit: i16) -> Level {
+inline fn RunningTotals.level(self, limit: i16) -> Level {
   require limit > 0
   claim result.sum == @sums.sum() and result.squares == @squares()
   claim result.is_clipped == @reaches(limit)

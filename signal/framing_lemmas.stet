@@ -2,8 +2,8 @@ part of framing
 
 // The block has `hop[start..end]` at its end, after any zeros.
 proof fn add_block(
-  before: Tally,
-  after: Tally,
+  before: RunningTotals,
+  after: RunningTotals,
   block: Block,
   hop: [i16],
   start: Size,
@@ -30,7 +30,7 @@ proof fn add_block(
     == (is_clipped(hop[..start], clipping) or is_clipped(hop[start..end], clipping))
 }
 
-proof fn add_pairs(before: Tally, after: Tally, block: Block, count: Size) {
+proof fn add_pairs(before: RunningTotals, after: RunningTotals, block: Block, count: Size) {
   require count <= 16, after.has_added(before, block)
   claim after.sums[..count].sum() == before.sums[..count].sum() + block[..2 * count].sum()
   claim after.highs[..count].sum() * 65_536 + after.lows[..count].sum()

@@ -5,7 +5,7 @@ import ./plain { Analysis }
 // In Hz.
 const tolerance = 2.0
 
-pub data Tally {
+pub data FrameCounts {
   // Both versions solved these frames, and found the same resonances.
   both: Size = 0,
   // Just one version solved these, and each has a root within the tolerance of a limit.
@@ -20,10 +20,10 @@ pub fn compare(
   sample_rate: Int,
   voice: Voice,
   silence_level: Amplitude = 1,
-) -> Tally {
+) -> FrameCounts {
   settings = Settings { silence_level, clipping_level: 32_767 }
   analyzer = Analyzer.new(sample_rate, voice, settings) catch _ { panic("the rate is supported") }
-  var tally = Tally {}
+  var counts = FrameCounts {}
   for i, frame in analyzer.frames(samples) {
     if frame is :silent | :clipped { continue }
 
@@ -31,15 +31,15 @@ pub fn compare(
     analysis =
       plain.analyze(samples[start..start + analyzer.frame_size()], sample_rate, voice.band / 50)
     if not agrees(frame, analysis, silence_level) {
-      tally.wrong.push(i)
+      counts.wrong.push(i)
     } else if (frame is :good(_)) != (analysis.formants(0.0, silence_level) is not none) {
-      tally.at_a_limit += 1
+      counts.at_a_limit += 1
     } else if frame is :good(_) {
-      tally.both += 1
+      counts.both += 1
     }
   }
 
-  tally
+  counts
 }
 
 // A good frame has to be one that the plain version solves if its limits are eased by the

@@ -11,25 +11,26 @@ import ./speakers
 test "every frame of every vowel agrees" {
   index = each(0..speakers.vowel_count)
   (vowel, voice) = each((speakers.man(index), Voice.low), (speakers.woman(index), Voice.high))
-  expect compare(synth.say(vowel, 16_000, 400), 16_000, voice) == Tally { both: 38 }
+  expect compare(synth.say(vowel, 16_000, 400), 16_000, voice) == FrameCounts { both: 38 }
 }
 
 test "every frame agrees at every sample rate" {
   rate = each(11_000, 11_025, 12_345, 22_050, 44_100, 48_000, 96_000, 384_000)
-  expect compare(synth.say(speakers.woman(4), rate, 60), rate, each(Voice.all)) == Tally { both: 4 }
+  expect compare(synth.say(speakers.woman(4), rate, 60), rate, each(Voice.all))
+    == FrameCounts { both: 4 }
 }
 
 test "frames agree around pauses, in whichever lane they fall" {
   pause = synth.hiss(0, 16_000, each(10, 290, 300, 310, 700))
   first = synth.say(speakers.man(0), 16_000, 100)
   second = synth.say(speakers.man(4), 16_000, 350)
-  tally = compare(pause + first + pause + second, 16_000, :low)
-  expect tally.both >= 8 + 33 and tally == Tally { both: tally.both }
+  counts = compare(pause + first + pause + second, 16_000, :low)
+  expect counts.both >= 8 + 33 and counts == FrameCounts { both: counts.both }
 }
 
 fn expect_agreement(samples: [i16], sample_rate: Int, voice: Voice) {
-  tally = compare(samples, sample_rate, voice)
-  expect tally.wrong == [] and tally.at_a_limit <= 1
+  counts = compare(samples, sample_rate, voice)
+  expect counts.wrong == [] and counts.at_a_limit <= 1
 }
 
 test "generated voices agree, however noisy or muffled" (seed: u32, voice: Voice) {
@@ -61,8 +62,8 @@ test "generated pairs of tones agree" (seed: u32, voice: Voice) {
 test "generated odd sounds agree" (seed: u32, kind: Kind, voice: Voice) {
   var rng = random.new(seed)
   rate = sounds.any_rate(voice, edit rng)
-  tally = compare(sounds.make(kind, rate, 60, edit rng), rate, voice)
-  expect tally.wrong == []
+  counts = compare(sounds.make(kind, rate, 60, edit rng), rate, voice)
+  expect counts.wrong == []
 }
 
 test "generated odd sounds agree near the silence level" (seed: u32, kind: Kind, voice: Voice) {
@@ -80,18 +81,18 @@ test "tones that magnify rounding agree" {
     [(1990.0, 2000.0), (2400.0, 7000.0), (2490.0, 2000.0), (4730.0, 2000.0)],
     [(3000.0, 3000.0), (3210.0, 8000.0), (3870.0, 2000.0), (4630.0, 8000.0)],
   )
-  tally = compare(synth.tones(parts, 16_000, 100), 16_000, :low)
-  expect tally.both > 0 and tally == Tally { both: tally.both }
+  counts = compare(synth.tones(parts, 16_000, 100), 16_000, :low)
+  expect counts.both > 0 and counts == FrameCounts { both: counts.both }
 }
 
 // Rounding was all that the fast code found in these, which are far above the voice's band.
 test "a short pattern that's repeated agrees" {
   pattern: List<i16> = each([4702, 1876, 5026], [5105, 4455, 4903])
   samples = List.filled_by(22_050, i => pattern[i % pattern.size])
-  expect compare(samples, 44_100, :low) == Tally {}
+  expect compare(samples, 44_100, :low) == FrameCounts {}
 }
 
-fn compare_aimed(factors: [Factor]) -> Tally {
+fn compare_aimed(factors: [Factor]) -> FrameCounts {
   compare(aimed.frame(factors) else panic("its spectrum is even enough"), aimed.sample_rate, :low)
 }
 
@@ -115,7 +116,7 @@ test "a filter with several real roots agrees" {
       real_roots(-0.9, 0.4),
     ],
   )
-  expect compare_aimed(factors) == Tally { both: 1 }
+  expect compare_aimed(factors) == FrameCounts { both: 1 }
 }
 
 // In the lanes, F2 is 3 Hz off in the first of these and 5 Hz off in the second.
@@ -139,7 +140,7 @@ test "a filter whose roots nearly coincide agrees" {
     ],
   )
   factors = resonances.map(((frequency, bandwidth)) => resonance(frequency, bandwidth))
-  expect compare_aimed(factors) == Tally { both: 1 }
+  expect compare_aimed(factors) == FrameCounts { both: 1 }
 }
 
 // Says which of a good frame and an unsolved one would agree with these roots, beside one at 1500
