@@ -13,13 +13,13 @@ pub data AverageMiss {
 pub spec fn is_average(average: AverageMiss?, misses: [Formants], target: Target) -> Bool {
   latest = misses.last() else return average is none
   average is some(found)
-    and is_rounded(found.formants.f1, misses.sum(miss => miss.f1), misses.size)
-    and is_rounded(found.formants.f2, misses.sum(miss => miss.f2), misses.size)
+    and is_rounded_half_up(found.formants.f1, misses.sum(miss => miss.f1), misses.size)
+    and is_rounded_half_up(found.formants.f2, misses.sum(miss => miss.f2), misses.size)
     and is_cue(found.cue, found.formants, latest, target)
 }
 
 // Says whether sum / count is from half below the mean to just under half above it.
-spec fn is_rounded(mean: Int, sum: Int, count: Int) -> Bool {
+spec fn is_rounded_half_up(mean: Int, sum: Int, count: Int) -> Bool {
   -count <= 2 * (sum - mean * count) < count
 }
 
@@ -71,7 +71,7 @@ fn cue_for(mean: Formants, latest: Formants, target: Target) -> Direction {
 
   // Misses on opposite sides have canceled out. A hit's direction would tell the speaker to keep it
   // just like that, though they may never have hit.
-  targets.nudge(target, mean) else target.compare(latest).direction
+  target.nudge(mean) else target.compare(latest).direction
 }
 
 pub proof fn average_is_unique(

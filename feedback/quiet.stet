@@ -6,7 +6,7 @@ import ./stretch { StretchFrames, has_stretch_of, is_ceiling, is_held, least_pow
 
 // A frame that's under an eighth as loud as a stretch is taken to be the room. Power goes by the
 // square of loudness.
-const max_power_ratio = 8 * 8
+const quiet_power_ratio = 8 * 8
 
 // Says whether a frame is quiet, given all those before it. An eighth of the loudness is a 64th of
 // the power.
@@ -62,7 +62,7 @@ pub fn Gate.hear(edit self, frame: Frame, power: Power) -> Bool {
   answer = match frame {
     :silent => true
     :clipped => false
-    :unsolved | :good(_) => power < @loudest.ceil_div(max_power_ratio)
+    :unsolved | :good(_) => power < @loudest.ceil_div(quiet_power_ratio)
   }
 
   prove answer == is_quiet(frame, power, @frames, @powers, @stretch_frames)

@@ -1,60 +1,60 @@
-// Keeps track of the typical one of some distances, as they come and go. An app may ask for it
-// after every piece of sound, so it's never found by sorting them all.
+// Keeps track of the typical one of some keys, as they come and go. An app may ask for it after
+// every piece of sound, so it's never found by sorting them all.
+//
+// A key stands for a try. The smaller it is, the nearer that try came to the target.
 
 part ranking_lemmas
 
-// Returns how many of the distances from `first` on rank before the one at `index`. The nearer
+// Returns how many of the keys from `first` on rank before the one at `index`. The nearer
 // ranks first, or the earlier of equals.
-pub spec fn place_of(distances: [Int], first: Int, index: Int) -> Int {
-  require 0 <= first, 0 <= index < distances.size
-  decreases distances.size - first
+pub spec fn place_of(keys: [Int], first: Int, index: Int) -> Int {
+  require 0 <= first, 0 <= index < keys.size
+  decreases keys.size - first
 
-  if first >= distances.size { return 0 }
+  if first >= keys.size { return 0 }
 
-  is_before =
-    distances[first] < distances[index] or (distances[first] == distances[index] and first < index)
-  Int(is_before) + place_of(distances, first + 1, index)
+  is_before = keys[first] < keys[index] or (keys[first] == keys[index] and first < index)
+  Int(is_before) + place_of(keys, first + 1, index)
 }
 
 // Returns the index of the one that has this many before it by rank, of those from `first` on.
-pub spec fn ranked(distances: [Int], first: Int, place: Int) -> Int? {
+pub spec fn ranked(keys: [Int], first: Int, place: Int) -> Int? {
   require 0 <= first
 
-  range_list(0, distances.size)
-    .find_where(i => i >= first and place_of(distances, first, i) == place)
+  range_list(0, keys.size).find_where(i => i >= first and place_of(keys, first, i) == place)
 }
 
 pub type Ranking {
   // All that were ever added. Those before `first` have been removed.
-  pub readonly distances: List<Int> = [],
+  pub readonly keys: List<Int> = [],
   pub readonly first: Size = 0,
   halves: Halves = Halves {},
 }
-  claim @halves.holds(@distances, @first) and @halves.has_clear_tops(@first)
-  claim @halves.nearer_count == (@distances.size - @first) / 2
+  claim @halves.holds(@keys, @first) and @halves.has_clear_tops(@first)
+  claim @halves.nearer_count == (@keys.size - @first) / 2
 
 pub fn Ranking.new() -> Ranking { Ranking {} }
 
-// Returns the index in `distances` of the middle one by rank, or the second of two middles.
+// Returns the index in `keys` of the middle one by rank, or the second of two middles.
 pub fn Ranking.typical(self) -> Size? {
-  claim result == ranked(@distances, @first, (@distances.size - @first) / 2)
-  claim (result is none) == (@first == @distances.size)
+  claim result == ranked(@keys, @first, (@keys.size - @first) / 2)
+  claim (result is none) == (@first == @keys.size)
 
   proof if @halves.farther.peek() is some(top) {
-    nearer_ones_rank_before(@halves, @distances, @first, @first)
-    place_is_unique(@distances, @first, top.index)
+    nearer_ones_rank_before(@halves, @keys, @first, @first)
+    place_is_unique(@keys, @first, top.index)
   }
 
   @halves.farther.peek()?.index
 }
 
-pub fn Ranking.add(edit self, distance: Int) {
-  claim @distances == old @distances + [distance] and @first == old @first
+pub fn Ranking.add(edit self, key: Int) {
+  claim @keys == old @keys + [key] and @first == old @first
 
   spec before = @halves
-  spec earlier = @distances
-  rank = Rank { distance, index: @distances.size }
-  @distances.push(distance)
+  spec earlier = @keys
+  rank = Rank { key, index: @keys.size }
+  @keys.push(key)
   if @halves.is_nearer(rank) {
     @halves.nearer.push(rank, ranks_after)
     @halves.nearer_count += 1
@@ -69,26 +69,26 @@ pub fn Ranking.add(edit self, distance: Int) {
     none_is_later(before, earlier, @first)
   }
 
-  @halves.balance(@distances, @first)
+  @halves.balance(@keys, @first)
 }
 
 pub fn Ranking.remove_earliest(edit self) {
-  require @first < @distances.size
-  claim @distances == old @distances and @first == old @first + 1
+  require @first < @keys.size
+  claim @keys == old @keys and @first == old @first + 1
 
   // The heaps needn't be searched, since its rank says which of them it's in.
-  proof side_follows_rank(@halves, @distances, @first, @first)
-  rank = Rank { distance: @distances[@first], index: @first }
+  proof side_follows_rank(@halves, @keys, @first, @first)
+  rank = Rank { key: @keys[@first], index: @first }
   if @halves.is_nearer(rank) { @halves.nearer_count -= 1 }
   @first += 1
-  @halves.clear_tops(@distances, @first)
-  @halves.balance(@distances, @first)
+  @halves.clear_tops(@keys, @first)
+  @halves.balance(@keys, @first)
 }
 
-data Rank { distance: Int, index: Size }
+data Rank { key: Int, index: Size }
 
 fn ranks_before(a: Rank, b: Rank) -> Bool {
-  a.distance < b.distance or (a.distance == b.distance and a.index < b.index)
+  a.key < b.key or (a.key == b.key and a.index < b.index)
 }
 
 fn ranks_after(a: Rank, b: Rank) -> Bool { ranks_before(b, a) }
@@ -102,14 +102,14 @@ fn Halves.is_nearer(self, rank: Rank) -> Bool {
 }
 
 // Restores the balance after one has been added or removed.
-fn Halves.balance(edit self, distances: [Int], first: Size) {
-  proved require @holds(distances, first), @has_clear_tops(first)
-  proved require (@nearer_count - (distances.size - first) / 2).abs() <= 1
-  claim @holds(distances, first) and @has_clear_tops(first)
-  claim @nearer_count == (distances.size - first) / 2
+fn Halves.balance(edit self, keys: [Int], first: Size) {
+  proved require @holds(keys, first), @has_clear_tops(first)
+  proved require (@nearer_count - (keys.size - first) / 2).abs() <= 1
+  claim @holds(keys, first) and @has_clear_tops(first)
+  claim @nearer_count == (keys.size - first) / 2
 
   spec before = self
-  half = (distances.size - first) / 2
+  half = (keys.size - first) / 2
   if @nearer_count < half {
     rank = @farther.pop(ranks_before) else panic("it has more than half")
     @nearer.push(rank, ranks_after)
@@ -128,12 +128,12 @@ fn Halves.balance(edit self, distances: [Int], first: Size) {
     }
   }
 
-  @clear_tops(distances, first)
+  @clear_tops(keys, first)
 }
 
-fn Halves.clear_tops(edit self, distances: [Int], first: Size) {
-  proved require @holds(distances, first)
-  claim @holds(distances, first) and @has_clear_tops(first) and @nearer_count == old @nearer_count
+fn Halves.clear_tops(edit self, keys: [Int], first: Size) {
+  proved require @holds(keys, first)
+  claim @holds(keys, first) and @has_clear_tops(first) and @nearer_count == old @nearer_count
 
   while @nearer.peek() is some(top) and top.index < first {
     decreases @nearer.size

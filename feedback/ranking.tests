@@ -1,6 +1,6 @@
-fn typical_of(distances: [Int]) -> Int? {
+fn typical_of(keys: [Int]) -> Int? {
   var ranking = Ranking.new()
-  for distance in distances { ranking.add(distance) }
+  for key in keys { ranking.add(key) }
   ranking.typical()
 }
 
@@ -14,22 +14,22 @@ test typical_of {
   [4, 4, 4, 4] => 2
 }
 
-// There are few distances, so that many tries tie.
-type Distance = Int where 0 <= it <= 5
-type Step = add(Distance) | add_two(Distance, Distance) | remove
+// There are few keys, so that many tries tie.
+type SmallKey = Int where 0 <= it <= 5
+type Step = add(SmallKey) | add_two(SmallKey, SmallKey) | remove
 
 test "the typical try is the middle of a sorted list, as tries come and go" (steps: List<Step>) {
   var ranking = Ranking.new(), left = List<(Int, Int)>(), index = 0
   for step in steps {
-    distances: List<Distance> = match step {
+    keys: List<SmallKey> = match step {
       :add(a) => [a]
       :add_two(a, b) => [a, b]
       :remove => []
     }
 
-    for distance in distances {
-      left.push((distance, index))
-      ranking.add(distance)
+    for key in keys {
+      left.push((key, index))
+      ranking.add(key)
       index += 1
     }
 

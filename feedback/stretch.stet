@@ -14,7 +14,7 @@ const max_jump = bark.unit
 
 // A sound that's under a quarter as loud as another is taken to be the room. Power goes by the
 // square of loudness.
-const max_power_ratio = 4 * 4
+const contender_power_ratio = 4 * 4
 
 // Says whether both frames are good, and have the same two resonances.
 pub spec fn is_linked(earlier: Frame, later: Frame) -> Bool {
@@ -97,7 +97,7 @@ pub fn steadiest(frames: [Frame], powers: [Power], size: StretchFrames) -> Stead
   }
 
   loudest = loudest_power(frames, powers, size)
-  steadiest_reaching(frames, powers, size, loudest.ceil_div(max_power_ratio))
+  steadiest_reaching(frames, powers, size, loudest.ceil_div(contender_power_ratio))
 }
 
 // Returns the power of the loudest held stretch, or 0. Its time doesn't grow with `size`.

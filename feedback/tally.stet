@@ -71,7 +71,7 @@ spec fn scores_of(tries: [Try], target: Target) -> [Score] {
   score = Score {
     spoken,
     formants: found.formants,
-    distance: target.squared_distance(found.formants),
+    squared_millibarks: target.squared_distance(found.formants),
     is_hit: comparison.is_on_target,
   }
 
@@ -91,13 +91,13 @@ spec fn longest_run_of(scores: [Score]) -> Int {
   max(longest_run_of(scores[..scores.size - 1]), last_run_of(scores))
 }
 
-spec fn distances_of(scores: [Score]) -> [Int] { scores.map(score => score.distance) }
+spec fn keys_of(scores: [Score]) -> [Int] { scores.map(score => score.squared_millibarks) }
 
 // Returns the score that has this many before it by rank, of those from `first` on.
 spec fn score_at(scores: [Score], first: Int, place: Int) -> Score? {
   require 0 <= first
 
-  scores[try ranked(distances_of(scores), first, place)]
+  scores[try ranked(keys_of(scores), first, place)]
 }
 
 spec fn trend_of(scores: [Score], target: Target) -> Progress? {
@@ -163,8 +163,8 @@ pub fn Tally.record(edit self, start: Size, end: Size, verdict: Verdict) -> Try 
   if verdict is :scored(found, comparison) {
     formants = found.formants
     spoken.progress = @scores.in_order.last().map(last => @target.progress(last.formants, formants))
-    distance = targets.remoteness(@target, formants)
-    @scores.add(Score { spoken, formants, distance, is_hit: comparison.is_on_target })
+    squared_millibarks = @target.squared_millibarks_to(formants)
+    @scores.add(Score { spoken, formants, squared_millibarks, is_hit: comparison.is_on_target })
     if not comparison.is_on_target { @misses.add(formants) }
   }
 
@@ -176,8 +176,8 @@ pub fn Tally.summary(self) -> Summary {
   claim is_summary(result, @tries, @target)
 
   proof if @scores.best is some(best) {
-    ranking.nearest_ranks_first(@scores.all.distances, 0, best)
-    ranking.place_is_unique(@scores.all.distances, 0, best)
+    ranking.nearest_ranks_first(@scores.all.keys, 0, best)
+    ranking.place_is_unique(@scores.all.keys, 0, best)
   }
 
   Summary {
@@ -192,8 +192,9 @@ pub fn Tally.summary(self) -> Summary {
   }
 }
 
-// A scored try, with the parts of its verdict that it's compared by. Its distance is squared.
-data Score { spoken: Try, formants: Formants, distance: Int, is_hit: Bool }
+// A scored try, with the parts of its verdict that it's compared by. It's ranked by the square of
+// its distance from the target's center, which is exact.
+data Score { spoken: Try, formants: Formants, squared_millibarks: Int, is_hit: Bool }
 
 // All that's known of the scored tries. An unclear one never gets here.
 type Scores {
@@ -210,15 +211,10 @@ type Scores {
 }
   claim @hit_count == @in_order.count(score => score.is_hit)
   claim @run == last_run_of(@in_order) and @longest_run == longest_run_of(@in_order)
-  claim if @best is some(best) {
-    ranking.is_nearest(@all.distances, best)
-  } else {
-    @in_order.is_empty()
-  }
-  claim @all.distances == distances_of(@in_order) and @all.first == 0
-  claim @first_half.distances == distances_of(@in_order[..@in_order.size / 2])
-    and @first_half.first == 0
-  claim @second_half.distances == @all.distances and @second_half.first == (@in_order.size + 1) / 2
+  claim if @best is some(best) { ranking.is_nearest(@all.keys, best) } else { @in_order.is_empty() }
+  claim @all.keys == keys_of(@in_order) and @all.first == 0
+  claim @first_half.keys == keys_of(@in_order[..@in_order.size / 2]) and @first_half.first == 0
+  claim @second_half.keys == @all.keys and @second_half.first == (@in_order.size + 1) / 2
 
 fn Scores.add(edit self, score: Score) {
   claim identical(@in_order, old @in_order + [score])
@@ -228,15 +224,18 @@ fn Scores.add(edit self, score: Score) {
   @hit_count += Int(score.is_hit)
   @run = if score.is_hit { @run + 1 } else { 0 }
   @longest_run = max(@longest_run, @run)
-  if @best is not some(best) or score.distance < @in_order[best].distance { @best = index }
-  @all.add(score.distance)
-  @second_half.add(score.distance)
+  if @best is not some(best) or score.squared_millibarks < @in_order[best].squared_millibarks {
+    @best = index
+  }
+
+  @all.add(score.squared_millibarks)
+  @second_half.add(score.squared_millibarks)
 
   // The middle one of an odd number is in neither half, and joins the first with the next score.
   if @in_order.size % 2 == 1 {
     @second_half.remove_earliest()
   } else {
-    @first_half.add(@in_order[index / 2].distance)
+    @first_half.add(@in_order[index / 2].squared_millibarks)
   }
 }
 

@@ -85,12 +85,13 @@ pub spec fn Target.squared_distance(self, spoken: Formants) -> Int {
   squared_gap(spoken.f1, @formants.f1) + squared_gap(spoken.f2, @formants.f2)
 }
 
-// Puts attempts in the order of their distances, with no rounding.
-pub fn remoteness(target: Target, spoken: Formants) -> Int {
-  claim result == target.squared_distance(spoken)
+// Puts attempts in the order of their distances, with no rounding. It's `internal`, as is `nudge`,
+// because a `pub` method of Target would be part of the package's interface.
+internal fn Target.squared_millibarks_to(self, spoken: Formants) -> Int {
+  claim result == @squared_distance(spoken)
 
-  (f1_gap, f2_gap) = target.gaps(spoken)
-  f1_gap * f1_gap + f2_gap * f2_gap
+  (f1_rise, f2_rise) = @gaps(spoken)
+  f1_rise * f1_rise + f2_rise * f2_rise
 }
 
 pub fn Target.compare(self, spoken: Formants) -> Comparison {
@@ -132,11 +133,11 @@ pub fn Target.compare(self, spoken: Formants) -> Comparison {
   spec f2_left = if result.direction.f2 is :keep { f2_error } else { 0 }
   claim f1_left + f2_left <= @radius * @radius
 
-  (f1_rise, f2_rise) = @gaps(spoken)
-  is_on_target = f1_rise * f1_rise + f2_rise * f2_rise <= @radius * @radius
+  is_on_target = @squared_millibarks_to(spoken) <= @radius * @radius
   direction = if is_on_target {
     Direction { f1: :keep, f2: :keep }
   } else {
+    (f1_rise, f2_rise) = @gaps(spoken)
     Direction { f1: @move_across(f1_rise), f2: @move_across(f2_rise) }
   }
 
@@ -162,11 +163,11 @@ pub spec fn is_nudge(direction: Direction, spoken: Formants, target: Target) -> 
 
 // Moves the formant that's farther from the target's center, or both if they tie, however near they
 // are. Returns none at the very center.
-pub fn nudge(target: Target, spoken: Formants) -> Direction? {
-  claim (result is none) == (spoken == target.formants)
-  claim if result is some(direction) { is_nudge(direction, spoken, target) }
+internal fn Target.nudge(self, spoken: Formants) -> Direction? {
+  claim (result is none) == (spoken == @formants)
+  claim if result is some(direction) { is_nudge(direction, spoken, self) }
 
-  (f1_rise, f2_rise) = target.gaps(spoken)
+  (f1_rise, f2_rise) = @gaps(spoken)
   if f1_rise == 0 and f2_rise == 0 { return none }
 
   (f1_error, f2_error) = (f1_rise * f1_rise, f2_rise * f2_rise)
@@ -184,8 +185,7 @@ fn Target.gaps(self, spoken: Formants) -> (Int, Int) {
 fn Target.millibarks_to(self, spoken: Formants) -> F64 {
   claim is_root(result, @squared_distance(spoken))
 
-  (f1_gap, f2_gap) = @gaps(spoken)
-  F64(f1_gap * f1_gap + f2_gap * f2_gap).sqrt()
+  F64(@squared_millibarks_to(spoken)).sqrt()
 }
 
 spec fn is_root(root: F64, square: Int) -> Bool {

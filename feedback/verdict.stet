@@ -59,11 +59,12 @@ pub fn delayed(verdict: Verdict, offset: Size) -> Verdict {
 
 // Says whether these are the mean formants of the frames, which are all good.
 pub spec fn is_mean(mean: Formants, frames: [Frame]) -> Bool {
-  is_rounded(mean.f1, frames.sum(frame => f1_of(frame)), frames.size)
-    and is_rounded(mean.f2, frames.sum(frame => f2_of(frame)), frames.size)
+  is_within_half(mean.f1, frames.sum(frame => f1_of(frame)), frames.size)
+    and is_within_half(mean.f2, frames.sum(frame => f2_of(frame)), frames.size)
 }
 
-spec fn is_rounded(mean: Int, sum: Int, count: Int) -> Bool {
+// Says whether sum / count is at most a half from the mean, so a tie may go either way.
+spec fn is_within_half(mean: Int, sum: Int, count: Int) -> Bool {
   2 * (mean * count - sum).abs() <= count
 }
 
