@@ -2,10 +2,6 @@
 
 part of vowels
 
-// This is the most that any recording can have, and lasts 23 years at the highest sample rate. It
-// keeps positions from overflowing.
-const max_drill_samples = 1 << 48
-
 // A long piece is taken six seconds at a time, so that it's never all copied at once.
 const hops_per_portion = 600
 
@@ -31,7 +27,7 @@ pub type Drill {
   // All the pieces joined.
   sound: ProofOnly<List<i16>> = proof_only([]),
 }
-  claim @sound.size <= max_drill_samples and @analyzer.has_heard(@splitter, @sound)
+  claim @sound.size <= max_samples and @analyzer.has_heard(@splitter, @sound)
 
   // It only keeps the samples that are too few to make a frame.
   claim @pending.size < @analyzer.frame_size()
@@ -53,14 +49,14 @@ pub fn Drill.new(take analyzer: Analyzer, target: Target) -> Drill {
 // completes, in the order spoken.
 pub fn Drill.add(edit self, piece: [i16]) -> List<Try> fails DrillOver {
   claim terminates
-  claim fails == (old @is_ended or old @sound.size + piece.size > max_drill_samples)
+  claim fails == (old @is_ended or old @sound.size + piece.size > max_samples)
   claim if fails { identical(self, old self) }
   claim if succeeds { @goes_on_from(old self, piece, result) and not @is_ended }
 
   if @is_ended { fail :ended }
 
   sample_count = @splitter.frame_count * @analyzer.hop_size + @pending.size
-  if piece.size > max_drill_samples - sample_count { fail :too_long }
+  if piece.size > max_samples - sample_count { fail :too_long }
 
   var tries = List<Try>(), at: Size = 0
   while at < piece.size {
@@ -84,7 +80,7 @@ spec fn Drill.goes_on_from(self, before: Drill, samples: [i16], tries: [Try]) ->
 }
 
 fn Drill.hear(edit self, samples: [i16]) -> List<Try> {
-  proved require not @is_ended, @sound.size + samples.size <= max_drill_samples
+  proved require not @is_ended, @sound.size + samples.size <= max_samples
   claim @goes_on_from(old self, samples, result) and not @is_ended
 
   spec before = @splitter
@@ -134,7 +130,7 @@ fn Analyzer.follow(
   edit tally: Tally,
 ) -> List<Try> {
   proved require powers.size == frames.size,
-    (splitter.frame_count + frames.size) * @hop_size <= max_drill_samples
+    (splitter.frame_count + frames.size) * @hop_size <= max_samples
   proved require @has_reported(tally, splitter, false)
   claim splitter.gate.frames == old splitter.gate.frames + frames
   claim splitter.gate.powers == old splitter.gate.powers + powers
@@ -155,9 +151,8 @@ fn Analyzer.follow(
 
 // A try starts on a hop, so its samples alone would make the very frames that the drill found.
 fn Analyzer.report(self, found: TryFrames, edit tally: Tally) -> Try {
-  proved require found.powers.size == found.frames.size,
-    found.end() * @hop_size <= max_drill_samples
-  proved require tally.tries.size <= 1 << 48
+  proved require found.powers.size == found.frames.size, found.end() * @hop_size <= max_samples
+  proved require tally.tries.size <= max_samples
   claim @is_report(result, found.first, found.frames, found.powers, tally.target)
   claim identical(tally.tries, old tally.tries + [result]) and tally.target == old tally.target
 

@@ -6,7 +6,7 @@ spec fn Analyzer.has_heard(self, splitter: Splitter, sound: [i16]) -> Bool {
 }
 
 spec fn Analyzer.are_frames_of(self, frames: [Frame], powers: [Int], sound: [i16]) -> Bool {
-  sound.size <= 1 << 48
+  sound.size <= max_samples
     and @solver.has_solved(frames, sound)
     and powers == framing.frame_powers(sound, @hop_size)
 }
@@ -52,7 +52,7 @@ spec fn Analyzer.is_report(
   spoken.start == first * @hop_size
     and spoken.end == (first + frames.size + 2) * @hop_size
     and powers.size == frames.size
-    and frames.size * @hop_size <= 1 << 48
+    and frames.size * @hop_size <= max_samples
     and verdicts.is_delayed(spoken.verdict, @verdict_on(frames, powers, target), spoken.start)
 }
 
@@ -70,7 +70,7 @@ proof fn frames_go_on(
   spec whole = sound + piece
   spec rest = whole[frames.size * hop_size..]
 
-  require whole.size <= 1 << 48, analyzer.are_frames_of(frames, powers, sound)
+  require whole.size <= max_samples, analyzer.are_frames_of(frames, powers, sound)
   require analyzer.are_frames_of(more_frames, more_powers, rest)
 
   claim analyzer.are_frames_of(frames + more_frames, powers + more_powers, whole)

@@ -14,7 +14,7 @@ import ./feedback/tally as tallies { Tally }
 import ./feedback/target as targets
 import ./feedback/verdict as verdicts
 import ./signal/formants
-import ./signal/framing { Limits, hops_per_frame }
+import ./signal/framing { Limits, hops_per_frame, max_samples }
 import ./signal/solver { Solution, Solver }
 
 pub type Amplitude = framing.Amplitude
@@ -205,7 +205,7 @@ spec fn Analyzer.verdict_on(
   powers: [framing.Power],
   target: Target,
 ) -> Verdict {
-  require powers.size == frames.size, frames.size * @hop_size <= 1 << 48
+  require powers.size == frames.size, frames.size * @hop_size <= max_samples
 
   verdicts.judge(
     frames, powers, @hop_size, @settings.stretch_frames, @settings.wobble_limit, target,

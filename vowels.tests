@@ -9,6 +9,9 @@ expect Analyzer.new(384_001, :high) fails UnsupportedSampleRate { .. }
 expect "{UnsupportedSampleRate { lowest: 10_000 }}"
   == "the sample rate has to be from 10000 to 384000 Hz"
 
+// A drill's claims share this limit with its code, so they wouldn't notice if it changed.
+expect max_samples == 1 << 48
+
 test "a frame depends on its own samples alone" {
   analyzer = Analyzer.new(22_050, :low)
   samples = synth.say(speakers.man(2), 22_050, 350)

@@ -6,7 +6,17 @@
 pub const unit = 1000
 
 pub type Hertz = Int where 0 <= it <= 4000
-pub type Millibarks = Int where 0 <= it <= 18_000
+pub type Millibarks = Int where 0 <= it <= max_millibarks
+
+// This is just above the place of 4000 Hz.
+pub const max_millibarks = 18_000
+
+// No two places on the vowel chart are farther apart than its corners. This is the square of that
+// distance in millibarks, which is 2 * 18,000^2, rounded up.
+pub const max_squared_distance = 650_000_000
+
+// The same distance in Bark, rounded up.
+pub const max_distance = 26.0
 
 pub fn of(hertz: Hertz) -> Millibarks {
   // The published formula is 26.81 / (1 + 1960 / f) Bark, and this rounds it down.

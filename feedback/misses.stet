@@ -1,5 +1,6 @@
 // Averages a drill's misses, to find the habit behind them.
 import ../signal/formants { Formants }
+import ../signal/framing { max_samples }
 import ./target as targets { Direction, Target }
 
 pub data AverageMiss {
@@ -52,7 +53,7 @@ pub type Misses {
 pub fn Misses.new(target: Target) -> Misses { Misses { target } }
 
 pub fn Misses.add(edit self, miss: Formants) {
-  proved require @in_order.size <= 1 << 48, not @target.compare(miss).is_on_target
+  proved require @in_order.size <= max_samples, not @target.compare(miss).is_on_target
   claim @in_order == old @in_order + [miss] and @target == old @target
 
   @count += 1

@@ -5,7 +5,7 @@
 
 part splitting_model, splitting_lemmas
 
-import ../signal/framing { Power }
+import ../signal/framing { Power, max_samples }
 import ../signal/solver { Frame }
 import ./quiet as gates { Gate }
 import ./stretch { StretchFrames }
@@ -55,7 +55,7 @@ pub fn Splitter.new(stretch_frames: StretchFrames, pause_frames: PauseFrames) ->
 
 // Takes the next frame. If that completes the pause after a try, it returns the try's frames.
 pub fn Splitter.hear(edit self, frame: Frame, power: Power) -> TryFrames? {
-  proved require @frame_count < 1 << 48
+  proved require @frame_count < max_samples
   claim @gate.frames == old @gate.frames + [frame] and @gate.powers == old @gate.powers + [power]
   claim @gate.stretch_frames == old @gate.stretch_frames and @pause_frames == old @pause_frames
   claim @closed_spans() == (old self).closed_spans() + spans_of(result)

@@ -5,8 +5,10 @@ import ../signal/framing { Power }
 import ../signal/solver { Frame }
 import ./bark { Millibarks }
 
-// A number of frames. The upper limit is longer than a breath, and keeps the sums within 64 bits.
-pub type StretchFrames = Int where 2 <= it <= 10_000
+// This is longer than a breath, and keeps a stretch's sums within 64 bits.
+pub const max_frames = 10_000
+
+pub type StretchFrames = Int where 2 <= it <= max_frames
 
 // A mouth can't move a formant by more than a Bark in one hop, so a larger jump means that the two
 // frames picked different resonances.
@@ -245,7 +247,9 @@ fn Totals.spread(self, size: StretchFrames) -> Int {
 
 // Says whether these could be the totals of the longest stretch.
 spec fn Totals.fits(self) -> Bool {
-  0 <= @x <= 180_000_000 and 0 <= @y <= 180_000_000 and 0 <= @squares <= 6_500_000_000_000
+  0 <= @x <= max_frames * bark.max_millibarks
+    and 0 <= @y <= max_frames * bark.max_millibarks
+    and 0 <= @squares <= max_frames * bark.max_squared_distance
 }
 
 spec fn Totals.adds_up(self, frames: [Frame]) -> Bool {
@@ -309,20 +313,20 @@ spec fn is_best_before(
 }
 
 proof fn totals_fit(totals: Totals, frames: [Frame]) {
-  require totals.adds_up(frames), frames.size <= 10_000
+  require totals.adds_up(frames), frames.size <= max_frames
   claim totals.fits()
 }
 
 // A variance is never negative, and the chart has a limited size.
 pub proof fn spread_is_bounded(frames: [Frame]) {
-  claim 0 <= spread(frames) <= frames.size * frames.size * 650_000_000
+  claim 0 <= spread(frames) <= frames.size * frames.size * bark.max_squared_distance
 
   if frames.last() is some(last) {
     spec rest = frames[..frames.size - 1]
     spread_is_bounded(rest)
     gaps_are_squares(rest, x_of(last), y_of(last))
     prove spread(frames) == spread(rest) + squared_gaps(rest, x_of(last), y_of(last))
-    prove frames.sum(frame => square_of(frame)) <= frames.size * 650_000_000
+    prove frames.sum(frame => square_of(frame)) <= frames.size * bark.max_squared_distance
   }
 }
 

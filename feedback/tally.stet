@@ -1,5 +1,6 @@
 // Numbers a drill's tries, compares each with the last that was scored, and sums them up.
 import ../signal/formants { Formants }
+import ../signal/framing { max_samples }
 import ./misses { AverageMiss, Misses }
 import ./ranking { Ranking, ranked }
 import ./target as targets { Progress, Target }
@@ -140,7 +141,7 @@ pub fn Tally.new(target: Target) -> Tally {
 
 // Counts the next try, and returns it.
 pub fn Tally.record(edit self, start: Size, end: Size, verdict: Verdict) -> Try {
-  proved require @tries.size <= 1 << 48
+  proved require @tries.size <= max_samples
   proved require if verdict is :scored(found, comparison) {
     comparison.is_on_target == @target.compare(found.formants).is_on_target
   }

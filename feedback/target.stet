@@ -102,7 +102,7 @@ pub fn Target.compare(self, spoken: Formants) -> Comparison {
 
   // The distance is the one on the chart, apart from rounding.
   spec millibarks = 1000.0 * result.distance
-  claim 0.0 <= result.distance <= 26.0
+  claim 0.0 <= result.distance <= bark.max_distance
   claim (millibarks * millibarks - F64(f1_error + f2_error)).abs() <= 1e-5
 
   // The speaker never sees a hit that's beyond the tolerance, or a miss that's within it.
@@ -189,8 +189,8 @@ fn Target.millibarks_to(self, spoken: Formants) -> F64 {
 }
 
 spec fn is_root(root: F64, square: Int) -> Bool {
-  0 <= square <= 650_000_000
-    and 0.0 <= root <= 26_000.0
+  0 <= square <= bark.max_squared_distance
+    and 0.0 <= root <= 1000.0 * bark.max_distance
     and (root * root - F64(square)).abs() <= 1e-6
 }
 

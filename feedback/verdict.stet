@@ -80,9 +80,9 @@ spec fn f2_of(frame: Frame) -> Int {
 // from rounding.
 pub spec fn is_wobble(wobble: F64, spread: Int, size: Int) -> Bool {
   opaque
-  0 <= spread <= size * size * 650_000_000
-    and 2 <= size <= 10_000
-    and 0.0 <= wobble <= 26.0
+  0 <= spread <= size * size * bark.max_squared_distance
+    and 2 <= size <= stretch.max_frames
+    and 0.0 <= wobble <= bark.max_distance
     and (wobble * wobble - F64(spread) / (F64(size) * F64(size)) / 1e6).abs() <= 1e-11
 }
 
@@ -151,6 +151,8 @@ pub fn judge(
   target: Target,
 ) -> Verdict {
   require powers.size == frames.size
+
+  // A position has to be a Size, which is below 2^56. Half of that leaves room for the last frame.
   proved require frames.size * hop_size <= 1 << 55
   claim never panics
   claim terminates
@@ -180,7 +182,7 @@ pub fn judge(
 }
 
 fn wobble_of(spread: Int, size: StretchFrames) -> F64 {
-  proved require 0 <= spread <= size * size * 650_000_000
+  proved require 0 <= spread <= size * size * bark.max_squared_distance
   claim is_wobble(result, spread, size)
 
   F64(spread).sqrt() / F64(size * bark.unit)
@@ -188,7 +190,7 @@ fn wobble_of(spread: Int, size: StretchFrames) -> F64 {
 
 fn mean_formants(frames: [Frame]) -> Formants {
   require frames.size > 0
-  proved require frames.size <= 10_000, every frame in frames { frame is :good(_) }
+  proved require frames.size <= stretch.max_frames, every frame in frames { frame is :good(_) }
   claim is_mean(result, frames)
 
   var f1 = 0, f2 = 0

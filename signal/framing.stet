@@ -9,7 +9,14 @@ import masks
 pub const hops_per_frame = 3
 
 // The number of samples in a hop, for sample rates from 10 to 384 kHz.
-pub type HopSize = Int where 100 <= it <= 3840
+pub type HopSize = Int where 100 <= it <= max_hop_size
+
+const max_hop_size = 3840
+pub const max_frame_size = hops_per_frame * max_hop_size
+
+// No list in Stet can hold more samples. A drill has the same limit, which lasts 23 years at
+// 384 kHz and keeps positions from overflowing. It also bounds any count of frames or tries.
+pub const max_samples = 1 << 48
 
 // A size on the scale of 16-bit samples.
 pub type Amplitude = Int where 1 <= it <= 32_767
@@ -72,7 +79,7 @@ pub spec fn Screening.adds_up(self, samples: [i16]) -> Bool {
 
 // Works out the frame's power from its totals, without reading its samples again.
 pub inline fn Screening.power(self, frame: [i16]) -> Power {
-  require frame.size <= 11_520
+  require frame.size <= max_frame_size
   proved require @adds_up(frame)
   claim result == power_of(frame)
 
@@ -117,9 +124,10 @@ spec fn Level.describes(self, samples: [i16], clipping: Int) -> Bool {
     and @is_clipped == is_clipped(samples, clipping)
 }
 
-// Says whether these could be the totals of that many samples, which are no more than a frame.
+// Says whether these could be the totals of that many samples, which are no more than a frame. A
+// sample is at most 2^15 from zero.
 spec fn Level.fits(self, size: Int) -> Bool {
-  0 <= size <= 11_520 and @sum.abs() <= size << 15 and 0 <= @squares <= size << 30
+  0 <= size <= max_frame_size and @sum.abs() <= size << 15 and 0 <= @squares <= size << 30
 }
 
 pub spec fn hop_samples(samples: [i16], hop_size: Int, hop: Int) -> [i16] {
@@ -156,7 +164,7 @@ type RunningTotals {
 }
 
 simd fn measure(hop: [i16], clipping: Amplitude) -> Level {
-  require block_size <= hop.size <= 3840
+  require block_size <= hop.size <= max_hop_size
   claim result.describes(hop, clipping) and result.fits(hop.size)
 
   var totals = RunningTotals {}, block: Block = [0; block_size]
@@ -253,8 +261,8 @@ fn Level.quality(self, size: Int, silence: Amplitude) -> Quality {
   proved require @fits(size)
   claim (result is :clipped) == @is_clipped
 
-  // These show that the products below fit.
-  prove -400_000_000 <= @sum <= 400_000_000 and @squares <= 1 << 44
+  // The longest frame's totals are small enough for the products below to fit.
+  prove -(max_frame_size << 15) <= @sum <= max_frame_size << 15 and @squares <= max_frame_size << 30
   if @is_clipped { return :clipped }
   if size * @squares - @sum * @sum < size * size * silence * silence { :silent } else { :audible }
 }

@@ -96,7 +96,10 @@ pub simd fn Resampler.run_precisely(self, frame: [i16], mean: F64) -> List<F64> 
 // Samples are dealt to the lanes a few at a time, so that they never leave the nearest cache.
 const tile_size = 8
 
-// This holds two tiles, and the most samples that lie between two steps, which is 39.
+// The most samples that lie between two steps, when a hop of 3840 makes only 100 steps.
+const max_gap = 39
+
+// This holds two tiles and a gap.
 const ring_size = 64
 
 // The samples from `next` to `dealt` of each lane's hop are waiting in `rows`.
@@ -236,7 +239,7 @@ inline fn shift(edit sums: Sums) -> Row {
 
 // Deals samples until there's a tile of them to spare after `end`.
 inline fn Ring.fill(edit self, samples: [i16], hop_size: HopSize, end: Size) {
-  proved require @holds(samples, hop_size), end <= @next + 39
+  proved require @holds(samples, hop_size), end <= @next + max_gap
   proved require (lanes.count - 1) * hop_size + end + 2 * tile_size <= samples.size
   claim @holds(samples, hop_size) and @next == old @next and @dealt >= end
 

@@ -255,7 +255,7 @@ proof fn gap_is_added(
 
 proof fn gap_is_short(resampler: Resampler, j: Int) {
   require 0 <= j < resampler.steps_per_hop
-  claim resampler.gap_start(j) <= resampler.gap_start(j + 1) <= resampler.gap_start(j) + 39
+  claim resampler.gap_start(j) <= resampler.gap_start(j + 1) <= resampler.gap_start(j) + max_gap
   claim resampler.gap_start(j + 1) <= resampler.hop_size
   claim if j < span {
     resampler.gap_start(j + 1) + 2 * tile_size <= resampler.hop_size

@@ -52,7 +52,7 @@ spec fn Solver.factors_of(self, frame: [i16]) -> Quadratics {
 }
 
 spec fn screening_of(frame: [i16]) -> Screening {
-  require frame.size <= 11_520
+  require frame.size <= framing.max_frame_size
 
   proof framing.totals_are_bounded(frame)
 
