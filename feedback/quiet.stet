@@ -158,13 +158,7 @@ fn Run.advance(edit self) -> Power {
 
   if @older.is_empty() {
     var least: Power = Int.max_value()
-    for at, power in reverse @newer {
-      invariant if at == @newer.size {
-        least == Int.max_value()
-      } else {
-        is_least(least, @newer[at..])
-      }
-
+    for power in reverse @newer {
       // The newest frame ends up at the bottom of the stack.
       invariant every k, each in @older { is_least(each, @newer[@newer.size - 1 - k..]) }
 

@@ -61,8 +61,6 @@ proof fn side_follows_rank(halves: Halves, keys: [Int], first: Size, index: Size
 
   claim count_from(near, index) - count_from(near, index + 1)
     == Int(halves.is_nearer(Rank { key: keys[index], index }))
-
-  tops_are_innermost(halves)
 }
 
 proof fn nearer_ones_rank_before(halves: Halves, keys: [Int], first: Size, from: Size) {

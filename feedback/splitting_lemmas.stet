@@ -57,7 +57,6 @@ proof fn open_frames_go_on(
 
   past_is_kept(quiet, is_quiet, size, pause)
   spec last_start = more.size - shortest_try(size)
-  prove outlasts_knock(more, more.size, size) == (after.burst_size >= shortest_try(size))
 
   // A burst that's no longer a knock starts a try, unless one is open.
   if after.burst_size >= shortest_try(size) {

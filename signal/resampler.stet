@@ -135,8 +135,6 @@ simd fn Resampler.filter(self, samples: [i16], edit steps: [Row]) {
   (ring.next, ring.dealt) = (0, 0)
   done = @steps_per_hop - (span - 1)
   for j in 0..3 {
-    invariant @is_midway(samples, 1, j, ring, sums) and @has_steps(steps, samples, done + j)
-
     store(@advance<0, 11>(samples, 1, j, edit ring, edit sums), edit steps[done + j])
   }
 
