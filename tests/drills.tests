@@ -3,6 +3,8 @@ import vowels {
   Analyzer, AverageMiss, Direction, Drill, DrillOver, Formants, PauseFrames, Progress, Settings,
   Summary, Target, Try, Voice,
 }
+import ../demo/synth { Vowel }
+import ./rooms
 import ./waves { gap, square }
 
 fn hit(amplitude: Int = 4000, size: Size = 8000) -> List<i16> { square(16, amplitude, size) }
@@ -233,7 +235,7 @@ test "a buzz that's at least an eighth as loud as the speaker joins their tries"
     == ["1: 0..40000, hit on 8000..11520, at the end"]
 }
 
-// This shows a limit that README.md warns of.
+// These two show limits that README.md warns of.
 test "a buzz between two false starts is scored" {
   outcome = run([hit(), gap(), hit(size: 1600), square(20, 300, 4800), hit(size: 1600), gap()])
   expect outcome.timeline() == [
@@ -241,6 +243,13 @@ test "a buzz between two false starts is scored" {
     "2: 15680..24320, miss on 17600..21120, after 30720",
   ]
   expect formants_of(outcome.tries[1]) == Formants { f1: 403, f2: 1210 }
+}
+
+test "a rumble in one try can hide the later ones" {
+  vowel = synth.say(Vowel { f1: 500, f2: 1500, peak: 2000 }, 16_000, 600)
+  (rumble, try_count) = each((0.0, 3), (12_000.0, 1))
+  first = rooms.mix(vowel, synth.tones([(20.0, rumble)], 16_000, 600))
+  expect run([first, gap(), vowel, gap(), vowel, gap()]).tries.size == try_count
 }
 
 // Knocks.

@@ -56,7 +56,7 @@ test "a square wave keeps its formants, wherever it starts" {
   }
 }
 
-// These three show limits that README.md warns of.
+// These four show limits that README.md warns of.
 test "the rule for tones leaves a long throat's perfect heed unclear" {
   var rng = random.new(each(0..30))
   spacing = each(1000, 900)
@@ -74,6 +74,12 @@ test "a nasal voice's F1 is found too low, which reverses the cue" {
   expect Target.new(320, 1185).compare(nasal).distance < 0.1
   expect "{target.compare(oral).direction}" == "open your mouth less"
   expect "{target.compare(nasal).direction}" == "open your mouth more"
+}
+
+test "a hum can get a vowel scored that's silent by itself" {
+  vowel = synth.say(Vowel { f1: 500, f2: 1500, peak: 150, noise: 1 }, 16_000, 1000)
+  expect Analyzer.new(16_000, :low).frames(vowel).all(frame => frame is :silent)
+  expect formants_in(mix(vowel, synth.tones([(50.0, 150.0)], 16_000, 1000))) is not none
 }
 
 test "sound that was clipped and turned down needs a lower clipping level" {
