@@ -8,6 +8,7 @@ import ./bark { Millibarks }
 // This is longer than a breath, and keeps a stretch's sums within 64 bits.
 pub const max_frames = 10_000
 
+// A number of frames.
 pub type StretchFrames = Int where 2 <= it <= max_frames
 
 // A mouth can't move a formant by more than a Bark in one hop, so a larger jump means that the two
