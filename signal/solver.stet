@@ -3,7 +3,6 @@
 
 part solver_fallback, solver_model
 
-import arrays
 import parallel
 import ./band
 import ./complex_roots

@@ -89,7 +89,10 @@ fn Solver.rounded_filter(self, frame: [i16], screening: Screening) -> [F32; orde
   claim never panics
   claim terminates
 
-  arrays.map(try @precise_filter(frame, screening), coefficient => F32(coefficient))
+  filter = try @precise_filter(frame, screening)
+  var rounded = [F32(0); order]
+  for i in 0..order { rounded[i] = F32(filter[i]) }
+  rounded
 }
 
 fn Solver.precise_factors(self, frame: [i16], screening: Screening) -> Factorization {
