@@ -126,6 +126,7 @@ simd fn Resampler.filter(self, samples: [i16], edit steps: [Row]) {
   for j in 4..8 { _ = @advance<4, span>(samples, 0, j, edit ring, edit sums) }
 
   for j in 8..@steps_per_hop {
+    // All the steps that have finished, apart from those first 11, have been stored.
     invariant @is_midway(samples, 0, j, ring, sums) and @has_steps(steps, samples, j - (span - 1))
 
     finished = @advance<0, span>(samples, 0, j, edit ring, edit sums)
